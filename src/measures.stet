@@ -1,6 +1,6 @@
 // Temperatures, sizes and times, as a cook writes them.
 
-type Hundredths = Decimal(2)
+pub type Hundredths = Decimal(2)
 
 // The ranges here take in any kitchen. They're there to catch slips, and to keep the sums small.
 pub type Degrees = Hundredths where -100 <= it <= 1000

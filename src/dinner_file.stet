@@ -1,0 +1,150 @@
+// Reads the file in which the host describes her dinner. Its lines can come in any order.
+
+import printf
+import ./dinner { CookingTime, Dinner, Reading, Roast, Shelves, Side }
+import ./measures { Minutes, Temperature, parse_clock, parse_size }
+
+const default_rest = 15
+
+pub data Mistake { line: Int?, problem: Text }
+
+table Keyword | example: Str            | limits: Str {
+  diameter    | "12 cm"                 | "1 to 200 cm, or the same in inches, as 4.5 in"
+  length      | "25 cm"                 | "1 to 200 cm, or the same in inches, as 10 in"
+  oven        | "160 C"                 | "-100 to 1000 C or F"
+  target      | "57 C"                  | "-100 to 1000 C or F"
+  start       | "13:00 5 C"             | "a 24-hour time, and -100 to 1000 C or F"
+  probe       | "13:45 14.5 C"          | "a 24-hour time, and -100 to 1000 C or F"
+  rest        | "20 min"                | "0 to 9999 minutes"
+  shelves     | "2"                     | "0 to 99"
+  side        | "50 min Roast potatoes" | "1 to 9999 minutes, and a name"
+}
+
+// `words` are those after the keyword.
+type Line { number: Int, keyword: Keyword, words: List<Text> }
+
+fn Line.mistake(self, problem: Str) -> Mistake { Mistake { line: @number, problem } }
+
+fn Line.malformed(self) -> Mistake {
+  @mistake("expected a line like \"{@keyword.name} {@keyword.example}\" ({@keyword.limits})")
+}
+
+fn Line.size(self) -> measures.Meters {
+  [number, unit] = @words else fail @malformed()
+  parse_size(number, unit) else fail @malformed()
+}
+
+fn Line.temperature(self) -> Temperature {
+  [number, unit] = @words else fail @malformed()
+  Temperature.parse(number, unit) else fail @malformed()
+}
+
+fn Line.reading(self) -> Reading {
+  [time, number, unit] = @words else fail @malformed()
+  at = parse_clock(time) else fail @malformed()
+  temperature = Temperature.parse(number, unit) else fail @malformed()
+  Reading { at, temperature }
+}
+
+fn Line.whole_number(self, word: Str) -> Int { word.to_int() else fail @malformed() }
+
+fn Line.rest(self) -> Minutes {
+  [number, "min"] = @words else fail @malformed()
+  Minutes.of(@whole_number(number)) else fail @malformed()
+}
+
+fn Line.shelves(self) -> Shelves {
+  [number] = @words else fail @malformed()
+  Shelves.of(@whole_number(number)) else fail @malformed()
+}
+
+fn Line.side(self) -> Side {
+  [number, "min", _, ..] = @words else fail @malformed()
+  minutes = CookingTime.of(@whole_number(number)) else fail @malformed()
+  Side { name: @words[2..].join(" "), minutes }
+}
+
+fn split_lines(text: Str) -> List<Line> {
+  var lines = List<Line>()
+  for index, line in text.trim_prefix("\u{feff}").lines() {
+    (content, _) = line.cut('#')
+    words = content.words().map(word => printf.replace_control_chars(word))
+    first = words.first() else continue
+    keyword = Keyword.from_name(first.lower_ascii()) else {
+      known = Keyword.all.map(keyword => keyword.name).join(", ")
+      fail Mistake { line: index + 1, problem: "\"{first}\" isn't one of {known}" }
+    }
+
+    lines.push(Line { number: index + 1, keyword, words: words[1..] })
+  }
+
+  lines
+}
+
+fn optional_line(lines: [Line], keyword: Keyword) -> Line? {
+  found = lines.filter(line => line.keyword == keyword)
+  if found is [first, second, ..] {
+    fail second.mistake("\"{keyword.name}\" was already given on line {first.number}")
+  }
+
+  found.first()
+}
+
+fn required_line(lines: [Line], keyword: Keyword) -> Line {
+  optional_line(lines, keyword) else fail Mistake {
+    line: none,
+    problem: "add a line like \"{keyword.name} {keyword.example}\"",
+  }
+}
+
+fn read_probes(lines: [Line], start: Reading) -> List<Reading> {
+  var readings = List<Reading>()
+  for line in lines.filter(line => line.keyword == :probe) {
+    reading = line.reading()
+    if reading.at <= start.at {
+      fail line.mistake("a reading has to come after the start (write the next day as 00:30+1)")
+    }
+
+    readings.push(reading)
+  }
+
+  readings
+}
+
+fn read_roast(lines: [Line]) -> Roast {
+  diameter = required_line(lines, :diameter).size()
+  length = required_line(lines, :length).size()
+  oven = required_line(lines, :oven).temperature()
+  start = required_line(lines, :start).reading()
+  target_line = required_line(lines, :target)
+  target = target_line.temperature()
+  if target.is_at_least(oven) {
+    fail target_line.mistake("the target has to be below the oven's {oven}")
+  }
+
+  if start.temperature.is_at_least(target) {
+    fail target_line.mistake("the target has to be above the starting {start.temperature}")
+  }
+
+  Roast { diameter, length, oven, target, start, readings: read_probes(lines, start) }
+}
+
+fn read_sides(lines: [Line]) -> List<Side> {
+  var sides = List<Side>()
+  for line in lines.filter(line => line.keyword == :side) { sides.push(line.side()) }
+  sides
+}
+
+pub fn parse(text: Str) -> Dinner {
+  lines = split_lines(text)
+  roast = read_roast(lines)
+  rest = if optional_line(lines, :rest) is some(line) { line.rest() } else { default_rest }
+  sides = read_sides(lines)
+  shelves_line = required_line(lines, :shelves)
+  shelves = shelves_line.shelves()
+  if shelves == 0 and not sides.is_empty() {
+    fail shelves_line.mistake("side dishes need at least one free shelf")
+  }
+
+  Dinner { roast, rest, shelves, sides }
+}

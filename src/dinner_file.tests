@@ -1,0 +1,80 @@
+const sample = """
+  diameter 12 cm
+  length 10 in
+  oven 325 F
+  target 57 C
+  start 23:00 5 C
+  shelves 2
+
+  """
+
+fn celsius(degrees: measures.Degrees) -> Temperature { Temperature { degrees, scale: :celsius } }
+
+fn complaint(text: Str) -> Text {
+  _ = parse(text) catch mistake { return "{mistake.line else 0}: {mistake.problem}" }
+  "none"
+}
+
+test "a whole dinner is read" {
+  more =
+    "\n# Later\r\nProbe  00:10+1\t21.5 C # in the middle\nrest 20 min\nside 50 min Roast  potatoes"
+  expect parse("\u{feff}" + sample + more) == Dinner {
+    roast: Roast {
+      diameter: 0.12,
+      length: 0.254,
+      oven: Temperature { degrees: 325, scale: :fahrenheit },
+      target: celsius(57),
+      start: Reading { at: 1380, temperature: celsius(5) },
+      readings: [Reading { at: 1450, temperature: celsius(21.5) }],
+    },
+    rest: 20,
+    shelves: 2,
+    sides: [Side { name: "Roast potatoes", minutes: 50 }],
+  }
+}
+
+test "the rest is a quarter of an hour unless it's given" { expect parse(sample).rest == 15 }
+
+test "a missing, repeated or unknown line is reported" {
+  expect complaint("") == `0: add a line like "diameter 12 cm"`
+  expect complaint(sample + "oven 180 C") == `7: "oven" was already given on line 3`
+  expect complaint(sample + "gravy").starts_with(`7: "gravy" isn't one of diameter, length, `)
+}
+
+test "a malformed line is shown what it should look like" {
+  line = each(
+    "probe 23:30",
+    "probe 23:30 20",
+    "probe soon 20 C",
+    "rest -1 min",
+    "rest 1 h",
+    "side 0 min Peas",
+    "side 5 min",
+    "side 10000 min Ham",
+  )
+  expect complaint(sample + line).starts_with(`7: expected a line like "` + line.cut(' ').0)
+}
+
+test "a dinner that can't be cooked is refused" {
+  expect complaint(sample.replace("57 C", "163 C"))
+    == "4: the target has to be below the oven's 325 F"
+  expect complaint(sample.replace("57 C", "41 F"))
+    == "4: the target has to be above the starting 5 C"
+  expect complaint(sample.replace("shelves 2", "shelves 0\nside 5 min Peas"))
+    == "6: side dishes need at least one free shelf"
+}
+
+test "a reading from before the roast went in isn't guessed to be the next day's" {
+  expect complaint(sample + "probe {each("00:30", "23:00")} 60 C")
+    .starts_with("7: a reading has to come after")
+}
+
+test "a name can't send codes to the terminal" {
+  expect not parse(sample + "side 5 min \u{1b}[2JPeas").sides[0].name.has(0x1b)
+}
+
+test "damaged input is read or refused, with no panic" (position: u16, inserted: Text) {
+  text = sample + "probe 23:30 9 C\nrest 20 min\nside 50 min Potatoes\n"
+  at = Int(position) % text.size
+  _ = complaint(text[..at] + inserted + text[at + 1..])
+}
