@@ -1,6 +1,9 @@
 // A slow, plain roast for the tests to compare with. It passes heat between small rings of meat, a
 // step at a time, and shares nothing with the series in cylinder.stet.
 
+import ./dinner { Reading, Roast }
+import ./measures { Degrees, Hundredths, Temperature }
+
 const cells = 20  // along the radius, and along half of the length
 
 // The units are those of `Cylinder`, and degrees Celsius.
@@ -11,6 +14,7 @@ pub data SimulatedRoast {
   surface_transfer: F64 = 45.0,
   start: F64 = 5.0,
   oven: F64 = 160.0,
+  evaporation: F64 = 0.0,  // the degrees of the oven's heat that a boiling surface would lose
 }
 
 // Returns the center's temperature at each minute from 0 to `minutes`.
@@ -50,5 +54,23 @@ fn SimulatedRoast.stepped(self, grid: [F64], seconds: F64) -> List<F64> {
 }
 
 fn SimulatedRoast.at_surface(self, temperature: F64, thickness: F64) -> F64 {
-  (@oven - temperature) / (1.0 / @surface_transfer + thickness / 2.0)
+  cooling = @evaporation * (0.05 * (temperature - 100.0)).exp()
+  (@oven - cooling - temperature) / (1.0 / @surface_transfer + thickness / 2.0)
+}
+
+pub fn celsius(degrees: F64) -> Temperature {
+  rounded = Hundredths.from_float(degrees, :half_even) else panic("that's a number")
+  Temperature { degrees: Degrees.of(rounded) else panic("that's in range"), scale: :celsius }
+}
+
+// Returns the roast as its cook would describe it, if it went in at midnight with a target of 57 C.
+pub fn SimulatedRoast.with_readings(self, readings: [(Int, F64)]) -> Roast {
+  Roast {
+    diameter: @diameter,
+    length: @length,
+    oven: celsius(@oven),
+    target: celsius(57.0),
+    start: Reading { at: 0, temperature: celsius(@start) },
+    readings: readings.map(((at, degrees)) => Reading { at, temperature: celsius(degrees) }),
+  }
 }

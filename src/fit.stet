@@ -1,0 +1,150 @@
+// Fits the cylinder to the readings, and says when it would reach the target.
+//
+// Three things are unknown: how quickly heat travels through the meat, how readily it enters the
+// surface, and how much of the oven's heat is lost to evaporation. A few readings can't tell those
+// apart, so this tries a grid of all three. Every curve that explains the readings nearly as well
+// as the best one has a say in the window.
+
+import ./cylinder { Cylinder }
+import ./dinner { Reading, Roast }
+
+// Meat is near 0.13 mm² a second. Steps of 1% from here reach 0.25, which leaves room for a roast
+// that isn't quite round, but not for readings that no meat could give.
+const lowest_diffusivity = 0.7e-7
+const diffusivity_step = 1.01
+const diffusivity_count = 129
+
+// Per meter, from still air to a strong fan.
+const surface_transfers = [15.0, 20.0, 26.0, 34.0, 45.0, 60.0, 80.0, 110.0, 150.0, 220.0]
+
+// A wet surface makes the oven feel cooler, by these shares of its lead over the raw meat.
+const evaporation_losses = [0.1, 0.2, 0.3, 0.4, 0.5]
+
+// No probe is trusted to be closer than this, in degrees Celsius.
+const probe_error = 0.5
+
+// `surface` is a position in `surface_transfers`, and `felt_oven` is in degrees Celsius.
+type Curve { surface: Size, diffusivity: F64, felt_oven: F64, squared_misses: F64 }
+
+pub type Fit {
+  roast: Roast,
+  cylinders: List<Cylinder>,
+  best: Curve,
+  plausible: List<Curve>,
+
+  // How far each reading is above the best curve, in degrees Celsius.
+  pub readonly misses: List<F64>,
+}
+
+// The times are counted like a ClockTime.
+pub data Window { opens: Int, likeliest: Int, closes: Int } where opens <= likeliest <= closes
+
+fn seconds_in(roast: Roast, time: Int) -> F64 { F64(time - roast.start.at) * 60.0 }
+
+fn gaps_at_readings(roast: Roast, cylinder: Cylinder, diffusivity: F64) -> List<F64> {
+  cylinder.gaps_left(diffusivity, roast.readings.map(reading => seconds_in(roast, reading.at)))
+}
+
+fn misses_of(roast: Roast, gaps: [F64], felt_oven: F64) -> List<F64> {
+  first_gap = felt_oven - roast.start.temperature.celsius()
+  List.filled_by(gaps.size, at => {
+    roast.readings[at].temperature.celsius() - (felt_oven - gaps[at] * first_gap)
+  })
+}
+
+fn sum_of_squares(misses: [F64]) -> F64 {
+  var total = 0.0
+  for miss in misses { total += miss * miss }
+  total
+}
+
+// A surface dries in the end, so this leaves out a loss that would stall the roast near its target.
+fn felt_ovens(roast: Roast) -> List<F64> {
+  oven = roast.oven.celsius()
+  var ovens: List<F64> = [oven]
+  for loss in evaporation_losses {
+    felt = oven - loss * (oven - roast.start.temperature.celsius())
+    if felt >= roast.target.celsius() + 10.0 { ovens.push(felt) }
+  }
+
+  ovens
+}
+
+pub fn Fit.new(roast: Roast) -> Fit {
+  require not roast.readings.is_empty()
+
+  cylinders = surface_transfers.map(transfer => Cylinder(roast.diameter, roast.length, transfer))
+  ovens = felt_ovens(roast)
+  var curves = List<Curve>()
+  for surface, cylinder in cylinders {
+    for step in 0..diffusivity_count {
+      diffusivity = lowest_diffusivity * diffusivity_step.pow(F64(step))
+      gaps = gaps_at_readings(roast, cylinder, diffusivity)
+      for felt_oven in ovens {
+        squared_misses = sum_of_squares(misses_of(roast, gaps, felt_oven))
+        curves.push(Curve { surface, diffusivity, felt_oven, squared_misses })
+      }
+    }
+  }
+
+  best = curves.min_by(curve => curve.squared_misses) else panic("the grid isn't empty")
+  best_gaps = gaps_at_readings(roast, cylinders[best.surface], best.diffusivity)
+
+  // This admits the curves within two standard errors of the best.
+  variance = max(best.squared_misses / F64(roast.readings.size), probe_error * probe_error)
+  plausible = curves.filter(curve => curve.squared_misses <= best.squared_misses + 4.0 * variance)
+  Fit { roast, cylinders, best, plausible, misses: misses_of(roast, best_gaps, best.felt_oven) }
+}
+
+// In m² a second.
+pub fn Fit.diffusivity(self) -> F64 { @best.diffusivity }
+
+// The root mean square of the misses.
+pub fn Fit.typical_miss(self) -> F64 { (@best.squared_misses / F64(@misses.size)).sqrt() }
+
+fn Fit.gap_left(self, curve: Curve, time: Int) -> F64 {
+  @cylinders[curve.surface].gaps_left(curve.diffusivity, [seconds_in(@roast, time)])[0]
+}
+
+// The curve is scaled to pass through `latest`, so that it can't finish before a reading that was
+// still below the target.
+fn Fit.minutes_left(self, curve: Curve, latest: Reading) -> Int {
+  share =
+    (curve.felt_oven - @roast.target.celsius()) / (curve.felt_oven - latest.temperature.celsius())
+  final_gap = share * @gap_left(curve, latest.at)
+
+  // The gap decays exponentially, so the doubling soon ends.
+  var too_few = 0, enough = 1
+  while @gap_left(curve, latest.at + enough) > final_gap {
+    too_few = enough
+    enough *= 2
+  }
+
+  while enough - too_few > 1 {
+    middle = (too_few + enough) / 2
+    if @gap_left(curve, latest.at + middle) > final_gap {
+      too_few = middle
+    } else {
+      enough = middle
+    }
+  }
+
+  enough
+}
+
+// The model leaves out fat, bone and an opened door, so each end of the window moves out by this.
+fn margin(minutes_left: Int) -> Int { minutes_left.ceil_div(10) }
+
+pub fn Fit.window(self, latest: Reading) -> Window {
+  require not latest.temperature.is_at_least(@roast.target)
+
+  // The window covers the middle nine tenths of the plausible curves.
+  estimates = @plausible.map(curve => @minutes_left(curve, latest)).sorted()
+  fewest = estimates[estimates.size / 20]
+  most = estimates[estimates.size - 1 - estimates.size / 20]
+  Window {
+    opens: latest.at + max(fewest - margin(fewest), 1),
+    likeliest: latest.at + estimates[estimates.size / 2],
+    closes: latest.at + most + margin(most),
+  }
+}
