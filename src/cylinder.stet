@@ -2,6 +2,8 @@
 //
 // This is the textbook series solution of the heat equation. A cylinder is where a rod of endless
 // length meets a slab of endless width, and its solution is the product of theirs.
+//
+// Time and diffusivity only matter as their product, which is called the exposure here, in m².
 
 import math { pi }
 import ./libm { Libm }
@@ -12,6 +14,9 @@ const first_fourier = 0.01
 
 // From `first_fourier` on, the terms after these add less than a billionth.
 const term_count = 16
+
+// Even the largest roast has no gap left after this.
+const endless_exposure = 1000.0
 
 // Heat travels inward along the rod's radius, and along half of the slab's thickness.
 type Shape = rod | slab
@@ -24,49 +29,73 @@ type Series { depth: F64, terms: List<Term> }
 
 pub type Cylinder { rod: Series, slab: Series }
 
-// Is zero at each root of the series. The Biot number says how readily heat enters the surface,
-// compared with how readily it crosses the depth.
-fn Shape.boundary(self, biot: F64, x: F64) -> F64 {
-  match self {
-    :rod => x * Libm.j1(x) - biot * Libm.j0(x)
-    :slab => x * x.sin() - biot * x.cos()
-  }
-}
-
-// For either shape, there's exactly one root between each multiple of pi and the next.
-fn Shape.root(self, biot: F64, index: Int) -> F64 {
-  var low = F64(index) * pi, high = F64(index + 1) * pi
-  starts_negative = @boundary(biot, low) < 0.0
-  for _ in 0..44 {
-    middle = (low + high) / 2.0
-    if (@boundary(biot, middle) < 0.0) == starts_negative { low = middle } else { high = middle }
+// Finds where each of `count` tests turns true, within `bounds`. The searches go in step, so that
+// each round is one trip to the C library.
+fn bisect(
+  count: Size,
+  bounds: fn(Int) -> (F64, F64),
+  are_past: fn([F64]) -> List<Bool>,
+) -> List<F64> {
+  var ranges = List.filled_by(count, index => bounds(index))
+  for _ in 0..48 {
+    middles = ranges.map(((low, high)) => (low + high) / 2.0)
+    for index, is_past in are_past(middles) {
+      if is_past { ranges[index].1 = middles[index] } else { ranges[index].0 = middles[index] }
+    }
   }
 
-  (low + high) / 2.0
+  ranges.map(((_, high)) => high)
 }
 
-fn Shape.weight(self, root: F64) -> F64 {
+// The profile of temperature across the depth, and how steeply it falls, at each of `xs`.
+fn Shape.profiles(self, xs: [F64]) -> List<(F64, F64)> {
   match self {
     :rod => {
-      j0 = Libm.j0(root)
-      j1 = Libm.j1(root)
-      2.0 * j1 / (root * (j0 * j0 + j1 * j1))
+      j0 = Libm.j0(xs)
+      j1 = Libm.j1(xs)
+      List.filled_by(xs.size, at => (F64(j0[at]), F64(j1[at])))
     }
-    :slab => 4.0 * root.sin() / (2.0 * root + (2.0 * root).sin())
+    :slab => xs.map(x => (x.cos(), x.sin()))
+  }
+}
+
+// Solves x * fall(x) = biot * profile(x), which balances the heat at the surface. For either shape,
+// the left side crosses the right once between each multiple of pi and the next, upward at first
+// and then in alternate directions.
+fn Shape.roots(self, biot: F64) -> List<F64> {
+  bisect(
+    term_count,
+    index => (F64(index) * pi, F64(index + 1) * pi),
+    xs => {
+      profiles = @profiles(xs)
+      List.filled_by(xs.size, index => {
+        (profile, fall) = profiles[index]
+        (xs[index] * fall > biot * profile) == (index % 2 == 0)
+      })
+    },
+  )
+}
+
+fn Shape.weight(self, root: F64, profile: F64, fall: F64) -> F64 {
+  match self {
+    :rod => 2.0 * fall / (root * (profile * profile + fall * fall))
+    :slab => 2.0 * fall / (root + profile * fall)
   }
 }
 
 fn Series.new(shape: Shape, depth: F64, surface_transfer: F64) -> Series {
-  terms = List.filled_by(term_count, index => {
-    root = shape.root(surface_transfer * depth, index)
-    Term { root, weight: shape.weight(root) }
+  roots = shape.roots(biot: surface_transfer * depth)
+  profiles = shape.profiles(roots)
+  terms = List.filled_by(roots.size, index => {
+    (profile, fall) = profiles[index]
+    Term { root: roots[index], weight: shape.weight(roots[index], profile, fall) }
   })
 
   Series { depth, terms }
 }
 
-fn Series.gaps_left(self, diffusivity: F64, seconds: [F64]) -> List<F64> {
-  fouriers = seconds.map(elapsed => diffusivity * elapsed / (@depth * @depth))
+fn Series.gaps_left(self, exposures: [F64]) -> List<F64> {
+  fouriers = exposures.map(exposure => exposure / (@depth * @depth))
   var powers = List<F64>()
   for fourier in fouriers {
     for term in @terms { powers.push(-term.root * term.root * fourier) }
@@ -91,9 +120,21 @@ pub fn Cylinder.new(diameter: F64, length: F64, surface_transfer: F64) -> Cylind
 }
 
 // Returns the share of the first gap between the center's temperature and the oven's that's left
-// after each of these times. It falls from 1 toward 0. `diffusivity` is in m² a second.
-pub fn Cylinder.gaps_left(self, diffusivity: F64, seconds: [F64]) -> List<F64> {
-  rod = @rod.gaps_left(diffusivity, seconds)
-  slab = @slab.gaps_left(diffusivity, seconds)
-  List.filled_by(seconds.size, at => rod[at] * slab[at])
+// after each exposure. It falls from 1 toward 0.
+pub fn Cylinder.gaps_left(self, exposures: [F64]) -> List<F64> {
+  rod = @rod.gaps_left(exposures)
+  slab = @slab.gaps_left(exposures)
+  List.filled_by(exposures.size, at => rod[at] * slab[at])
+}
+
+// The inverse of `gaps_left`.
+pub fn Cylinder.exposures_until(self, gaps: [F64]) -> List<F64> {
+  bisect(
+    gaps.size,
+    _ => (0.0, endless_exposure),
+    exposures => {
+      left = @gaps_left(exposures)
+      List.filled_by(gaps.size, at => left[at] <= gaps[at])
+    },
+  )
 }

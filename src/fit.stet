@@ -42,7 +42,7 @@ pub data Window { opens: Int, likeliest: Int, closes: Int } where opens <= likel
 fn seconds_in(roast: Roast, time: Int) -> F64 { F64(time - roast.start.at) * 60.0 }
 
 fn gaps_at_readings(roast: Roast, cylinder: Cylinder, diffusivity: F64) -> List<F64> {
-  cylinder.gaps_left(diffusivity, roast.readings.map(reading => seconds_in(roast, reading.at)))
+  cylinder.gaps_left(roast.readings.map(reading => diffusivity * seconds_in(roast, reading.at)))
 }
 
 fn misses_of(roast: Roast, gaps: [F64], felt_oven: F64) -> List<F64> {
@@ -102,34 +102,22 @@ pub fn Fit.diffusivity(self) -> F64 { @best.diffusivity }
 // The root mean square of the misses.
 pub fn Fit.typical_miss(self) -> F64 { (@best.squared_misses / F64(@misses.size)).sqrt() }
 
-fn Fit.gap_left(self, curve: Curve, time: Int) -> F64 {
-  @cylinders[curve.surface].gaps_left(curve.diffusivity, [seconds_in(@roast, time)])[0]
-}
+// Returns the minutes left by each plausible curve that has this surface. A curve is scaled to pass
+// through `latest`, so that it can't finish before a reading that was still below the target.
+fn Fit.minutes_left(self, surface: Size, latest: Reading) -> List<Int> {
+  curves = @plausible.filter(curve => curve.surface == surface)
+  elapsed = seconds_in(@roast, latest.at)
+  gaps = @cylinders[surface].gaps_left(curves.map(curve => curve.diffusivity * elapsed))
+  final_gaps = List.filled_by(curves.size, at => {
+    oven = curves[at].felt_oven
+    gaps[at] * (oven - @roast.target.celsius()) / (oven - latest.temperature.celsius())
+  })
 
-// The curve is scaled to pass through `latest`, so that it can't finish before a reading that was
-// still below the target.
-fn Fit.minutes_left(self, curve: Curve, latest: Reading) -> Int {
-  share =
-    (curve.felt_oven - @roast.target.celsius()) / (curve.felt_oven - latest.temperature.celsius())
-  final_gap = share * @gap_left(curve, latest.at)
-
-  // The gap decays exponentially, so the doubling soon ends.
-  var too_few = 0, enough = 1
-  while @gap_left(curve, latest.at + enough) > final_gap {
-    too_few = enough
-    enough *= 2
-  }
-
-  while enough - too_few > 1 {
-    middle = (too_few + enough) / 2
-    if @gap_left(curve, latest.at + middle) > final_gap {
-      too_few = middle
-    } else {
-      enough = middle
-    }
-  }
-
-  enough
+  exposures = @cylinders[surface].exposures_until(final_gaps)
+  List.filled_by(curves.size, at => {
+    minutes = (exposures[at] / curves[at].diffusivity - elapsed) / 60.0
+    max(minutes.ceil().to_int() else panic("an exposure is finite"), 1)
+  })
 }
 
 // The model leaves out fat, bone and an opened door, so each end of the window moves out by this.
@@ -138,8 +126,11 @@ fn margin(minutes_left: Int) -> Int { minutes_left.ceil_div(10) }
 pub fn Fit.window(self, latest: Reading) -> Window {
   require not latest.temperature.is_at_least(@roast.target)
 
+  var estimates = List<Int>()
+  for surface in 0..@cylinders.size { estimates.append(@minutes_left(surface, latest)) }
+  estimates.sort()
+
   // The window covers the middle nine tenths of the plausible curves.
-  estimates = @plausible.map(curve => @minutes_left(curve, latest)).sorted()
   fewest = estimates[estimates.size / 20]
   most = estimates[estimates.size - 1 - estimates.size / 20]
   Window {

@@ -4,12 +4,14 @@
 #include <math.h>
 #include "stet.h"
 
-static double libm_j0(double x) { return j0(x); }
-
-static double libm_j1(double x) { return j1(x); }
-
-static F64List libm_exp(F64Slice powers) {
+static F64List map(double function(double), F64Slice xs) {
   F64List results = {0};
-  for (size_t i = 0; i < powers.size; i++) stet_push(&results, exp(powers.data[i]));
+  for (size_t i = 0; i < xs.size; i++) stet_push(&results, function(xs.data[i]));
   return results;
 }
+
+static F64List libm_j0(F64Slice xs) { return map(j0, xs); }
+
+static F64List libm_j1(F64Slice xs) { return map(j1, xs); }
+
+static F64List libm_exp(F64Slice xs) { return map(exp, xs); }

@@ -3,11 +3,14 @@
 // No Bessel function of the first kind leaves this range, so a NaN can't get past it.
 pub type Bessel = F64 where -1.0 <= it <= 1.0
 
+// Each function answers for a whole list, since a call into the sandbox costs far more than a sum.
 pub port Libm {
-  j0(x: F64) readonly -> Bessel
-  j1(x: F64) readonly -> Bessel
+  j0(xs: [F64]) readonly -> List<Bessel>
+    guarded claim result.size == xs.size
 
-  // A fit needs about a million of these, so they cross to the sandbox a list at a time.
-  exp(powers: [F64]) readonly -> List<F64>
-    guarded claim result.size == powers.size
+  j1(xs: [F64]) readonly -> List<Bessel>
+    guarded claim result.size == xs.size
+
+  exp(xs: [F64]) readonly -> List<F64>
+    guarded claim result.size == xs.size
 }
