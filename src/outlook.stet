@@ -1,0 +1,84 @@
+// Decides what may be said about the roast: that it's ready, when it will be, or that we can't
+// tell.
+
+import ./dinner { Reading, Roast, speaks_for }
+import ./fit { Fit, Window }
+import ./measures { exact_fahrenheit }
+
+// These are in degrees Celsius.
+const max_typical_miss = 1.5
+const max_latest_miss = 3.0
+const min_rise = 3.0
+
+pub data Forecast { window: Window, diffusivity: F64, typical_miss: F64 }
+
+pub type Doubt = too_few_readings | barely_warming | poor_fit(furthest: Reading, miss: F64)
+
+pub type Outlook =
+  | reached(reading: Reading, fits_model: Bool)
+  | forecast(Forecast)
+  | withheld(Doubt)
+
+// The latest reading is judged by itself too, or a long run of good ones could hide a change.
+fn fits_well(fit: Fit, latest_at: Size) -> Bool {
+  fit.typical_miss() <= max_typical_miss and fit.misses[latest_at].abs() <= max_latest_miss
+}
+
+fn poor_fit(roast: Roast, fit: Fit) -> Doubt {
+  at = fit.misses.find_max_by(miss => miss.abs()) else panic("there's a miss for each reading")
+  :poor_fit(roast.readings[at], fit.misses[at])
+}
+
+fn judge(roast: Roast, latest_at: Size, fit: Fit) -> Outlook {
+  claim (result is :reached(..)) == roast.readings[latest_at].temperature.is_at_least(roast.target)
+  claim if result is :reached(reading, _) { reading == roast.readings[latest_at] }
+
+  // There's no forecast from a poor fit.
+  claim if result is :forecast(_) {
+    fit.typical_miss() <= 1.5 and fit.misses[latest_at].abs() <= 3.0
+  }
+
+  latest = roast.readings[latest_at]
+  is_good_fit = fits_well(fit, latest_at)
+  if latest.temperature.is_at_least(roast.target) { return :reached(latest, is_good_fit) }
+
+  // Some curve passes through nearly any one point, so a lone reading tests nothing.
+  if roast.readings.all(reading => reading.at == latest.at) { return :withheld(:too_few_readings) }
+  if not is_good_fit { return :withheld(poor_fit(roast, fit)) }
+  if latest.temperature.celsius() < roast.start.temperature.celsius() + min_rise {
+    return :withheld(:barely_warming)
+  }
+
+  :forecast(Forecast {
+    window: fit.window(latest),
+    diffusivity: fit.diffusivity(),
+    typical_miss: fit.typical_miss(),
+  })
+}
+
+pub fn assess(roast: Roast) -> Outlook {
+  // Only a reading from the probe marks the target as reached, and the latest one always does.
+  claim if result is :reached(reading, _) {
+    roast.readings.has(reading)
+      and exact_fahrenheit(reading.temperature) >= exact_fahrenheit(roast.target)
+  }
+
+  claim every reading in roast.readings {
+    if speaks_for(reading, roast.readings)
+        and exact_fahrenheit(reading.temperature) >= exact_fahrenheit(roast.target) {
+      result is :reached(..)
+    }
+  }
+
+  // A roast is never called ready while the last word from the probe is that it's underdone.
+  claim every cold in roast.readings {
+    if result is :reached(reading, _)
+        and exact_fahrenheit(cold.temperature) < exact_fahrenheit(roast.target) {
+      cold.at < reading.at
+    }
+  }
+
+  latest = roast.latest() else return :withheld(:too_few_readings)
+  latest_at = roast.readings.find(latest) else panic("the latest is one of the readings")
+  judge(roast, latest_at, Fit(roast))
+}

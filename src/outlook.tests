@@ -1,0 +1,52 @@
+import ./simulated_roast { SimulatedRoast }
+
+fn outlook(readings: [(Int, F64)]) -> Outlook { assess(SimulatedRoast {}.with_readings(readings)) }
+
+test "readings that follow the model get a forecast" {
+  expect outlook([(30, 7.0), (50, 17.0), (70, 31.0)]) is :forecast(_)
+}
+
+test "a forecast takes readings at two different times" {
+  expect outlook([]) == :withheld(:too_few_readings)
+  expect outlook([(50, 17.0)]) == :withheld(:too_few_readings)
+  expect outlook([(50, 17.0), (50, 17.5)]) == :withheld(:too_few_readings)
+}
+
+test "there's no forecast until the heat reaches the center" {
+  expect outlook([(10, 5.0), (20, 5.5)]) == :withheld(:barely_warming)
+}
+
+test "a stray reading withholds the forecast, and is named" {
+  expect outlook([(30, 7.0), (50, 17.0), (60, 36.0), (70, 31.0), (80, 38.0)])
+    is :withheld(:poor_fit(Reading { at: 60, .. }, _))
+}
+
+test "a roast that stalls, cools, stays cold or warms impossibly fast gets no forecast" {
+  expect outlook([(50, 17.0), (70, 31.0), (90, 32.0), (110, 32.0)]) is :withheld(:poor_fit(..))
+  expect outlook([(50, 25.0), (70, 18.0)]) is :withheld(:poor_fit(..))
+  expect outlook([(120, 5.0), (240, 5.0)]) is :withheld(:poor_fit(..))
+  expect outlook([(5, 20.0), (10, 40.0)]) is :withheld(:poor_fit(..))
+  expect outlook([(50, 17.0), (14_399, 31.0)]) is :withheld(:poor_fit(..))
+}
+
+test "a long run of good readings doesn't hide a bad latest one" {
+  centers = SimulatedRoast {}.centers(80)
+  good = List.filled_by(79, minute => (minute + 1, centers[minute + 1]))
+  expect outlook(good + [(80, centers[80] - 6.0)])
+    is :withheld(:poor_fit(Reading { at: 80, .. }, _))
+}
+
+test "the target is reached at the target, and not a hundredth before" {
+  expect outlook([(50, 17.0), (70, 31.0), (110, 57.0)]) is :reached(Reading { at: 110, .. }, true)
+  expect outlook([(50, 17.0), (70, 31.0), (110, 56.99)]) is :forecast(_)
+}
+
+test "a hot reading counts even if the model can't explain it, but it's flagged" {
+  expect outlook([(30, 7.0), (50, 17.0), (55, 75.0)]) is :reached(_, false)
+}
+
+test "a colder reading, later or in the same minute, overrules a hot one" {
+  expect outlook([(105, 54.0), (50, 17.0), (100, 58.0)]) is not :reached(..)
+  expect outlook([(50, 17.0), (110, 56.0), (110, 58.0)]) is not :reached(..)
+  expect outlook([(50, 17.0), (110, 58.0), (110, 56.0)]) is not :reached(..)
+}
