@@ -1,12 +1,51 @@
 // roast [FILE]
+//
+// Exits with 1 for a mistake in the dinner, with 2 for a wrong option or a file that can't be read,
+// and with 3 if output was lost. Withholding a forecast is an answer, and exits with 0.
 import cli
+import io
+import system
+import ./advice
+import ./dinner_file
+import ./report
 
-// Forecasts when a roast will be ready, and works out when to start the side dishes.
+// Forecasts when a roast will be ready, and when to start the side dishes. FILE, or else standard
+// input, has lines like these. Add a probe line for each reading, and run this again.
+//
+//   diameter 12 cm
+//   length 25 cm
+//   oven 160 C
+//   target 57 C
+//   rest 20 min
+//   shelves 2
+//   side 50 min Roast potatoes
+//   start 13:00 5 C
+//   probe 13:30 7 C
 data Options { file: cli.File? }
 
 Options is cli.Cli { file as "FILE" }
 
+fn complain(exit_code: u8, message: Str) -> u8 {
+  io.report(exit_code, "roast: {system.unquoted_line(message)}")
+}
+
+fn read_input(file: cli.File?) -> List<u8> {
+  reader = io.reader_or_stdin(file?.path())
+  reader.read_all()
+}
+
 fn main() -> u8 {
-  _ = cli.read<Options>("roast") catch e { return cli.report(e) }
+  options = cli.read<Options>("roast") catch e { return cli.report(e) }
+  input = read_input(options.file) catch e { return complain(2, "{e}") }
+  text = input.utf8() else return complain(1, "the dinner isn't UTF-8 text")
+  dinner = dinner_file.parse(text) catch mistake {
+    place = if mistake.line is some(number) { "line {number}: " } else { "" }
+    return complain(1, "{place}{mistake.problem}")
+  }
+
+  io.write_stdout(report.text(dinner, advice.advise(dinner))) catch e {
+    return complain(3, "the output is incomplete: {e}")
+  }
+
   0
 }

@@ -14,14 +14,22 @@ pub data Forecast { window: Window, diffusivity: F64, typical_miss: F64 }
 
 pub type Doubt = too_few_readings | barely_warming | poor_fit(furthest: Reading, miss: F64)
 
+// A reading at the target is believed if the model explains it, or if a second one agrees.
 pub type Outlook =
-  | reached(reading: Reading, fits_model: Bool)
+  | reached(reading: Reading, is_believed: Bool)
   | forecast(Forecast)
   | withheld(Doubt)
 
 // The latest reading is judged by itself too, or a long run of good ones could hide a change.
 fn fits_well(fit: Fit, latest_at: Size) -> Bool {
   fit.typical_miss() <= max_typical_miss and fit.misses[latest_at].abs() <= max_latest_miss
+}
+
+// Whether the probe has shown the target twice since it last fell short.
+fn is_confirmed(roast: Roast) -> Bool {
+  cold = roast.readings.filter(reading => not reading.temperature.is_at_least(roast.target))
+  last_cold = cold.map(reading => reading.at).max() else roast.start.at
+  roast.readings.count(reading => reading.at > last_cold) >= 2
 }
 
 fn poor_fit(roast: Roast, fit: Fit) -> Doubt {
@@ -40,7 +48,9 @@ fn judge(roast: Roast, latest_at: Size, fit: Fit) -> Outlook {
 
   latest = roast.readings[latest_at]
   is_good_fit = fits_well(fit, latest_at)
-  if latest.temperature.is_at_least(roast.target) { return :reached(latest, is_good_fit) }
+  if latest.temperature.is_at_least(roast.target) {
+    return :reached(latest, is_good_fit or is_confirmed(roast))
+  }
 
   // Some curve passes through nearly any one point, so a lone reading tests nothing.
   if roast.readings.all(reading => reading.at == latest.at) { return :withheld(:too_few_readings) }

@@ -41,8 +41,10 @@ test "the target is reached at the target, and not a hundredth before" {
   expect outlook([(50, 17.0), (70, 31.0), (110, 56.99)]) is :forecast(_)
 }
 
-test "a hot reading counts even if the model can't explain it, but it's flagged" {
+test "a hot reading that the model can't explain is believed once a second one agrees" {
   expect outlook([(30, 7.0), (50, 17.0), (55, 75.0)]) is :reached(_, false)
+  expect outlook([(30, 7.0), (50, 17.0), (55, 75.0), (56, 74.0)]) is :reached(_, true)
+  expect outlook([(30, 70.0), (50, 17.0), (55, 75.0)]) is :reached(_, false)
 }
 
 test "a colder reading, later or in the same minute, overrules a hot one" {

@@ -1,0 +1,120 @@
+// These tests run the real main, and the real C library, on a simulated machine.
+import server/scenarios { CommandResult, run_command }
+
+const christmas: [u8] = embed "../examples/christmas.txt"
+
+fn with_tool(scene: fn()) {
+  scenarios.run(main, autostart: false, files: [("dinner", christmas), ("binary", [0xff])], scene)
+}
+
+// What the example dinner prints once these lines are added to it.
+fn after(lines: Str) -> Text {
+  result = run_command("", input: christmas.utf8_lossy() + lines)
+  expect result.exit_code == 0 and result.stderr == ""
+  result.stdout
+}
+
+test "a forecast comes with a timetable" with scenarios {
+  with_tool(() => {
+    expect run_command("dinner") == CommandResult {
+      stdout: """
+        Not ready: the probe read 31 C at 14:10.
+        Likely to reach 57 C between 14:40 and 15:03, with 14:49 the best guess.
+        The model fits 3 readings to about 0.1 C, with heat spreading at 0.13 mm²/s.
+
+        Timetable as of 14:10
+          14:33  Put in Roast potatoes (50 min)
+          14:33  Put in Parsnips (30 min)
+          14:40  Probe the roast, and take it out to rest only once it reads 57 C
+          15:03  Take out Parsnips
+          15:03  Put in Yorkshire puddings (20 min)
+          15:23  Take out Roast potatoes
+          15:23  Take out Yorkshire puddings
+          15:23  Serve
+
+        """,
+    }
+  })
+}
+
+test "a poor fit gets no forecast and no timetable, and another reading is requested"
+    with scenarios {
+  with_tool(() => {
+    expect after("probe 14:20 20 C") == """
+      Not ready: the probe read 20 C at 14:20.
+      No forecast: the readings fit the model poorly.
+      The furthest off is 20 C at 14:20, which is 7.6 C below the model.
+      Please take another reading in the center of the thickest part.
+      Delete any reading that was a slip, and check the roast's size and the oven's 160 C.
+
+      """
+  })
+}
+
+test "the probe takes the roast out, on either scale" with scenarios {
+  with_tool(() => {
+    printed = after("probe 14:52 134.6 F")
+    expect printed.starts_with(
+      "Target reached: the probe read 134.6 F at 14:52, for a target of 57 C.\n"
+    )
+    expect printed.contains("  14:52  Take the roast out to rest\n")
+    expect after("probe 14:52 134.5 F").starts_with("Not ready")
+  })
+}
+
+test "a suspiciously hot reading starts no dishes until it's confirmed" with scenarios {
+  with_tool(() => {
+    expect after("probe 14:15 70 C") == """
+      Target reached: the probe read 70 C at 14:15, for a target of 57 C.
+      The readings fit the model poorly, though, and the probe may have missed the center.
+      Please take another reading in the thickest part before you take the roast out.
+
+      """
+    expect after("probe 14:15 70 C\nprobe 14:16 69 C").contains("14:16  Take the roast out to rest")
+  })
+}
+
+test "a dinner can run past midnight, in inches and Fahrenheit" with scenarios {
+  input = """
+    diameter 4.75 in
+    length 10 in
+    oven 320 F
+    target 135 F
+    shelves 0
+    start 22:30 41 F
+    """
+
+  with_tool(() => {
+    expect run_command("", input: input).stdout == """
+      No forecast yet: it takes probe readings at two different times.
+      Please take another reading in about 20 minutes.
+
+      """
+
+    expect run_command("", input: input + "\nprobe 00:00+1 111 F\nprobe 23:20 63 F").stdout == """
+      Not ready: the probe read 111 F at 00:00+1.
+      Likely to reach 135 F between 00:18+1 and 00:30+1, with 00:23+1 the best guess.
+      The model fits 2 readings to about 0.1 F, with heat spreading at 0.16 mm²/s.
+
+      Timetable as of 00:00+1
+        00:18+1  Probe the roast, and take it out to rest only once it reads 135 F
+        00:45+1  Serve
+
+      """
+  })
+}
+
+test "each kind of failure has its exit code" with scenarios {
+  with_tool(() => {
+    expect run_command("", input: "diameter wide").stderr
+      .starts_with("roast: line 1: expected a line like ")
+    expect run_command("", input: "")
+      == CommandResult { exit_code: 1, stderr: "roast: add a line like \"diameter 12 cm\"\n" }
+    expect run_command("binary")
+      == CommandResult { exit_code: 1, stderr: "roast: the dinner isn't UTF-8 text\n" }
+    expect run_command("x")
+      == CommandResult { exit_code: 2, stderr: "roast: \"x\": no such file or folder\n" }
+    expect run_command("--gravy").exit_code == 2
+    expect run_command("--help").stdout.contains("probe 13:30 7 C")
+  })
+}
