@@ -19,8 +19,29 @@ pub data Roast {
 
 pub data Side { name: Text, minutes: CookingTime }
 
-// `shelves` leaves out the one that the roast is on.
-pub data Dinner { roast: Roast, rest: Minutes, shelves: Shelves, sides: List<Side> }
+// A dish is in the oven from the minute `from`, and its shelf is empty again at `until()`.
+pub data Slot { side: Side, from: Int }
+
+pub fn Slot.until(self) -> Int { @from + @side.minutes }
+
+pub data Dinner {
+  roast: Roast,
+  rest: Minutes,
+  shelves: Shelves,     // not counting the one that the roast is on
+  started: List<Slot>,  // the side dishes that have gone in
+  waiting: List<Side>,  // and those that haven't
+}
+
+// The latest time that the host has written down. The program doesn't read the clock.
+pub fn Dinner.now(self) -> Int {
+  claim every reading in @roast.readings { reading.at <= result }
+  claim every slot in @started { slot.from <= result }
+
+  var now = Int(@roast.start.at)
+  for reading in @roast.readings { now = max(now, reading.at) }
+  for slot in @started { now = max(now, slot.from) }
+  now
+}
 
 // The reading that speaks for the roast now. Of several in the same minute, that's the coldest.
 pub fn Roast.latest(self) -> Reading? {

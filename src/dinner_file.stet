@@ -1,7 +1,7 @@
 // Reads the file in which the host describes her dinner. Its lines can come in any order.
 
 import printf
-import ./dinner { CookingTime, Dinner, Reading, Roast, Shelves, Side }
+import ./dinner { CookingTime, Dinner, Reading, Roast, Shelves, Side, Slot }
 import ./measures { Minutes, Temperature, parse_clock, parse_size }
 
 const default_rest = 15
@@ -18,6 +18,7 @@ table Keyword | example: Str            | limits: Str {
   rest        | "20 min"                | "0 to 9999 minutes"
   shelves     | "2"                     | "0 to 99"
   side        | "50 min Roast potatoes" | "1 to 9999 minutes, and a name"
+  put         | "14:30 Roast potatoes"  | "a 24-hour time, and a side dish's name"
 }
 
 // `words` are those after the keyword.
@@ -135,16 +136,33 @@ fn read_sides(lines: [Line]) -> List<Side> {
   sides
 }
 
+// Takes each dish that has gone in out of `waiting`. Two trays of one dish have a line each.
+fn read_started(lines: [Line], edit waiting: List<Side>) -> List<Slot> {
+  var started = List<Slot>()
+  for line in lines.filter(line => line.keyword == :put) {
+    [time, _, ..] = line.words else fail line.malformed()
+    from = parse_clock(time) else fail line.malformed()
+    name = line.words[1..].join(" ")
+    at = waiting.find_where(side => side.name.equals_no_case_ascii(name))
+      else fail line.mistake("no side dish named \"{name}\" is waiting to go in")
+
+    started.push(Slot { side: waiting.remove(at), from })
+  }
+
+  started
+}
+
 pub fn parse(text: Str) -> Dinner {
   lines = split_lines(text)
   roast = read_roast(lines)
   rest = if optional_line(lines, :rest) is some(line) { line.rest() } else { default_rest }
-  sides = read_sides(lines)
+  var waiting = read_sides(lines)
   shelves_line = required_line(lines, :shelves)
   shelves = shelves_line.shelves()
-  if shelves == 0 and not sides.is_empty() {
+  if shelves == 0 and not waiting.is_empty() {
     fail shelves_line.mistake("side dishes need at least one free shelf")
   }
 
-  Dinner { roast, rest, shelves, sides }
+  started = read_started(lines, edit waiting)
+  Dinner { roast, rest, shelves, started, waiting }
 }

@@ -29,7 +29,8 @@ test "a whole dinner is read" {
     },
     rest: 20,
     shelves: 2,
-    sides: [Side { name: "Roast potatoes", minutes: 50 }],
+    started: [],
+    waiting: [Side { name: "Roast potatoes", minutes: 50 }],
   }
 }
 
@@ -69,12 +70,20 @@ test "a reading from before the roast went in isn't guessed to be the next day's
     .starts_with("7: a reading has to come after")
 }
 
+test "each put line starts one dish" {
+  trays = sample + "put 23:30 roast  POTATOES\n" + "side 50 min Roast potatoes\n".repeat(2)
+  potatoes = Side { name: "Roast potatoes", minutes: 50 }
+  expect parse(trays).started == [Slot { side: potatoes, from: 1410 }]
+  expect parse(trays).waiting == [potatoes]
+  expect complaint(trays + "put 23:40 Peas") == `10: no side dish named "Peas" is waiting to go in`
+}
+
 test "a name can't send codes to the terminal" {
-  expect not parse(sample + "side 5 min \u{1b}[2JPeas").sides[0].name.has(0x1b)
+  expect not parse(sample + "side 5 min \u{1b}[2JPeas").waiting[0].name.has(0x1b)
 }
 
 test "damaged input is read or refused, with no panic" (position: u16, inserted: Text) {
-  text = sample + "probe 23:30 9 C\nrest 20 min\nside 50 min Potatoes\n"
+  text = sample + "probe 23:30 9 C\nrest 20 min\nside 50 min Potatoes\nput 23:40 Potatoes\n"
   at = Int(position) % text.size
   _ = complaint(text[..at] + inserted + text[at + 1..])
 }

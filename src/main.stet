@@ -10,7 +10,8 @@ import ./dinner_file
 import ./report
 
 // Forecasts when a roast will be ready, and when to start the side dishes. FILE, or else standard
-// input, has lines like these. Add a probe line for each reading, and run this again.
+// input, has lines like these. Add a probe line for each reading and a put line for each dish that
+// goes in, and run this again.
 //
 //   diameter 12 cm
 //   length 25 cm
@@ -21,6 +22,7 @@ import ./report
 //   side 50 min Roast potatoes
 //   start 13:00 5 C
 //   probe 13:30 7 C
+//   put 14:30 Roast potatoes
 data Options { file: cli.File? }
 
 Options is cli.Cli { file as "FILE" }
@@ -43,7 +45,8 @@ fn main() -> u8 {
     return complain(1, "{place}{mistake.problem}")
   }
 
-  io.write_stdout(report.text(dinner, advice.advise(dinner))) catch e {
+  advice = advice.advise(dinner) catch e { return complain(1, report.overfull_text(e.slot)) }
+  io.write_stdout(report.text(dinner, advice)) catch e {
     return complain(3, "the output is incomplete: {e}")
   }
 

@@ -74,6 +74,50 @@ test "a suspiciously hot reading starts no dishes until it's confirmed" with sce
   })
 }
 
+test "a revision plans around the dishes that are in" with scenarios {
+  with_tool(() => {
+    expect after("probe 14:30 44 C\nput 14:25 Roast potatoes\nput 14:25 Parsnips") == """
+      Not ready: the probe read 44 C at 14:30.
+      Likely to reach 57 C between 14:48 and 14:56, with 14:51 the best guess.
+      The model fits 4 readings to about 0.2 C, with heat spreading at 0.13 mm²/s.
+
+      Timetable as of 14:30
+        14:25  Roast potatoes (50 min) went in
+        14:25  Parsnips (30 min) went in
+        14:48  Probe the roast, and take it out to rest only once it reads 57 C
+        14:55  Take out Parsnips
+        14:56  Put in Yorkshire puddings (20 min)
+        15:15  Take out Roast potatoes
+        15:16  Take out Yorkshire puddings
+        15:16  Serve
+
+      """
+  })
+}
+
+test "a window that has passed doesn't make the roast ready" with scenarios {
+  with_tool(() => {
+    printed = after("put 17:00 Parsnips")
+    expect printed.starts_with("Not ready") and printed.contains("  17:00  Probe the roast")
+  })
+}
+
+test "the dishes that are in still have their times when there's no forecast" with scenarios {
+  with_tool(() => {
+    expect after("put 14:15 Parsnips\nprobe 14:20 20 C")
+      .ends_with("Already in the oven\n  14:45  Take out Parsnips\n")
+  })
+}
+
+test "more dishes than shelves is a mistake" with scenarios {
+  with_tool(() => {
+    puts = "put 14:30 Roast potatoes\nput 14:30 Parsnips\nput 14:59 Yorkshire puddings"
+    result = run_command("", input: christmas.utf8_lossy() + puts)
+    expect result.exit_code == 1 and result.stdout == ""
+    expect result.stderr.starts_with("roast: no shelf was free for Yorkshire puddings at 14:59.")
+  })
+}
+
 test "a dinner can run past midnight, in inches and Fahrenheit" with scenarios {
   input = """
     diameter 4.75 in

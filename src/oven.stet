@@ -1,11 +1,6 @@
 // The oven's free shelves. A dish can only be booked onto a shelf that's empty by then.
 
-import ./dinner { Shelves, Side }
-
-// A dish is in the oven from the minute `from`, and its shelf is empty again at `until()`.
-pub data Slot { side: Side, from: Int }
-
-pub fn Slot.until(self) -> Int { @from + @side.minutes }
+import ./dinner { Shelves, Slot }
 
 pub spec fn dishes_in(slots: [Slot], minute: Int) -> Int {
   slots.count(slot => slot.from <= minute < slot.from + slot.side.minutes)
@@ -17,8 +12,18 @@ pub type Oven { pub readonly empty_from: List<Int>, pub readonly slots: List<Slo
     dishes_in(@slots, minute) <= @empty_from.count(time => time > minute)
   }
 
-pub fn Oven.new(shelves: Shelves) -> Oven {
-  Oven { empty_from: List.filled(shelves, 0), slots: [] }
+// The host says that this dish went in when every shelf was taken.
+pub data Overfull { slot: Slot }
+
+// Returns the oven with the dishes that have already gone in.
+pub fn Oven.new(shelves: Shelves, started: [Slot]) -> Oven {
+  var oven = Oven { empty_from: List.filled(shelves, 0), slots: [] }
+  for slot in started.sorted_by(slot => slot.from) {
+    shelf = oven.empty_from.find_where(time => time <= slot.from) else fail Overfull { slot }
+    oven.book(shelf, slot)
+  }
+
+  oven
 }
 
 pub fn Oven.book(edit self, shelf: Size, slot: Slot) {

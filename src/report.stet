@@ -1,7 +1,7 @@
 // Puts the advice into words.
 
 import ./advice { Advice }
-import ./dinner { Dinner, Reading, Roast }
+import ./dinner { Dinner, Reading, Roast, Slot }
 import ./measures { Scale, clock_text }
 import ./outlook { Doubt, Forecast }
 import ./timetable { Timetable }
@@ -81,7 +81,7 @@ fn roast_step(dinner: Dinner, advice: Advice) -> Step? {
   (at, text): (Int, Text) = match advice.outlook {
     :reached(reading, true) => (reading.at, "Take the roast out to rest")
     :forecast(forecast) => (
-      forecast.window.opens,
+      max(forecast.window.opens, dinner.now()),
       "Probe the roast, and take it out to rest only once it reads {dinner.roast.target}",
     )
     :reached(_, false) | :withheld(_) => return none
@@ -90,24 +90,27 @@ fn roast_step(dinner: Dinner, advice: Advice) -> Step? {
   Step { at, action: :roast, text }
 }
 
-fn timetable_lines(dinner: Dinner, advice: Advice, timetable: Timetable) -> List<Text> {
+fn take_out_step(slot: Slot) -> Step {
+  Step { at: slot.until(), action: :take_out, text: "Take out {slot.side.name}" }
+}
+
+fn timetable_steps(dinner: Dinner, advice: Advice, timetable: Timetable) -> List<Step> {
   var steps: List<Step> = [Step { at: timetable.serve, action: :serve, text: "Serve" }]
   if roast_step(dinner, advice) is some(step) { steps.push(step) }
-  for slot in timetable.slots {
-    side = slot.side
-    steps.push(Step {
-      at: slot.from,
-      action: :put_in,
-      text: "Put in {side.name} ({side.minutes} min)",
-    })
-
-    steps.push(Step { at: slot.until(), action: :take_out, text: "Take out {side.name}" })
+  for index, slot in timetable.slots {
+    dish = "{slot.side.name} ({slot.side.minutes} min)"
+    text = if index < dinner.started.size { "{dish} went in" } else { "Put in {dish}" }
+    steps.push(Step { at: slot.from, action: :put_in, text })
+    steps.push(take_out_step(slot))
   }
 
-  steps.sort_by(step => (step.at, Int(step.action)))
-  var lines: List<Text> = ["", "Timetable as of {clock_text(advice.now)}"]
-  width = clock_text(timetable.serve).size
-  for step in steps {
+  steps
+}
+
+fn step_lines(heading: Str, steps: [Step]) -> List<Text> {
+  width = steps.map(step => clock_text(step.at).size).max() else return []
+  var lines: List<Text> = ["", heading]
+  for step in steps.sorted_by(step => (step.at, Int(step.action))) {
     lines.push("  {clock_text(step.at).pad_end(width)}  {step.text}")
   }
 
@@ -115,10 +118,18 @@ fn timetable_lines(dinner: Dinner, advice: Advice, timetable: Timetable) -> List
 }
 
 pub fn text(dinner: Dinner, advice: Advice) -> Text {
-  var lines = outlook_lines(dinner.roast, advice)
-  if advice.timetable is some(timetable) {
-    lines.append(timetable_lines(dinner, advice, timetable))
+  now = dinner.now()
+  steps = if advice.timetable is some(timetable) {
+    step_lines("Timetable as of {clock_text(now)}", timetable_steps(dinner, advice, timetable))
+  } else {
+    // Whatever is unknown about the roast, these mustn't burn.
+    cooking = dinner.started.filter(slot => slot.until() >= now)
+    step_lines("Already in the oven", cooking.map(slot => take_out_step(slot)))
   }
 
-  lines.join("\n") + "\n"
+  (outlook_lines(dinner.roast, advice) + steps).join("\n") + "\n"
+}
+
+pub fn overfull_text(slot: Slot) -> Text {
+  "no shelf was free for {slot.side.name} at {clock_text(slot.from)}. Correct the time or the shelves, or shorten a dish that came out early"
 }

@@ -1,8 +1,9 @@
 // Works out when each side dish goes in, backward from serving.
 
-import ./dinner { Shelves, Side }
-import ./oven { Oven, Slot, dishes_in }
+import ./dinner { Side, Slot }
+import ./oven { Oven, dishes_in }
 
+// `slots` begins with the dishes that were already in.
 pub data Timetable { slots: List<Slot>, serve: Int }
 
 // The dishes that will follow each other on one shelf, which can take the first at `opens`.
@@ -34,13 +35,13 @@ fn book_queue(edit oven: Oven, shelf: Size, queue: Queue, serve: Int) {
 }
 
 // `ready` is when the roast will have rested. Serving is later only if the dishes need longer.
-pub fn plan(sides: [Side], shelves: Shelves, now: Int, ready: Int) -> Timetable {
-  require shelves > 0 or sides.is_empty()
+pub fn plan(take oven: Oven, sides: [Side], now: Int, ready: Int) -> Timetable {
+  claim every minute: Int {
+    dishes_in(result.slots, minute) <= (old oven).empty_from.size
+  }
 
-  claim every minute: Int { dishes_in(result.slots, minute) <= shelves }
   claim result.serve >= ready
 
-  var oven = Oven(shelves)
   var queues = oven.empty_from.map(time => Queue { opens: max(time, now), sides: [] })
   share_out(edit queues, sides, ready)
   var serve = ready

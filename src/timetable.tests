@@ -9,43 +9,75 @@ fn summary(timetable: Timetable) -> Text {
 }
 
 test "with a shelf each, every dish comes out at serving" {
-  expect summary(plan(sides([20, 50]), 2, now: 0, ready: 100)) == "50 at 50, 20 at 80, serve at 100"
+  expect summary(plan(Oven(2, []), sides([20, 50]), now: 0, ready: 100))
+    == "50 at 50, 20 at 80, serve at 100"
 }
 
 test "dishes that share a shelf follow each other, with the quickest last" {
-  expect summary(plan(sides([20, 50, 25]), 2, now: 0, ready: 100))
+  expect summary(plan(Oven(2, []), sides([20, 50, 25]), now: 0, ready: 100))
     == "50 at 50, 25 at 55, 20 at 80, serve at 100"
 }
 
 test "serving waits for dishes that can't be done in time" {
-  expect summary(plan(sides([20, 50]), 1, now: 90, ready: 100))
+  expect summary(plan(Oven(1, []), sides([20, 50]), now: 90, ready: 100))
     == "50 at 90, 20 at 140, serve at 160"
 }
 
 test "with no dishes, serving follows the roast" {
-  expect summary(plan([], each(0, 2), now: 90, ready: 100)) == "serve at 100"
+  expect summary(plan(Oven(each(0, 2), []), [], now: 90, ready: 100)) == "serve at 100"
+}
+
+fn started(minutes: dinner.CookingTime, from: Int) -> Slot {
+  Slot { side: Side { name: "started", minutes }, from }
+}
+
+test "a dish that's in stays where it is, and keeps its shelf" {
+  expect summary(plan(Oven(1, [started(50, 40)]), sides([20]), now: 60, ready: 100))
+    == "50 at 40, 20 at 90, serve at 110"
+  expect summary(plan(Oven(2, [started(50, 25)]), sides([20, 10]), now: 60, ready: 100))
+    == "50 at 25, 20 at 80, 10 at 90, serve at 100"
+}
+
+test "a dish can go in as another comes out, and not a minute before" {
+  expect Oven(1, [started(10, 30), started(30, 0)]).slots.size == 2
+  expect Oven(1, [started(10, 29), started(30, 0)]) fails oven.Overfull {
+    slot: Slot { from: 29, .. },
+  }
 }
 
 type FewShelves = Int where 1 <= it <= 4
 type Short = Int where 1 <= it <= 90
 
-test "a walk through the minutes finds each dish cooked once, and the oven never overfull" (
-  minutes: List<Short>,
-  shelves: FewShelves,
-  now: Short,
-  wait: Short,
-) {
-  dishes = sides(minutes.map(each_one => each_one))
-  timetable = plan(dishes, shelves, now, ready: now + wait)
+fn expect_sound(timetable: Timetable, dishes: [Side], shelves: Int) {
   var cooked = Map<Text, Int>()
-  for minute in now..timetable.serve {
+  for minute in 0..timetable.serve {
     inside = timetable.slots.filter(slot => slot.from <= minute < slot.until())
     expect inside.size <= shelves
     for slot in inside { cooked.increment(slot.side.name) }
   }
 
   expect cooked == Map.of(dishes, dish => (dish.name, Int(dish.minutes)))
+}
 
-  // Dinner is only ever held up by an oven that's in use from now on.
-  expect timetable.serve == now + wait or timetable.slots.any(slot => slot.from == now)
+test "a host who follows each revision cooks every dish once, in an oven that's never overfull" (
+  minutes: List<Short>,
+  shelves: FewShelves,
+  revisions: List<(Short, Short)>,
+) {
+  dishes = sides(minutes.map(each_one => each_one))
+  var now = 0, gone_in = List<Slot>()
+  for (wait, pause) in revisions {
+    waiting = dishes.filter(dish => not gone_in.any(slot => slot.side == dish))
+    timetable = plan(Oven(shelves, gone_in), waiting, now, ready: now + wait)
+    expect_sound(timetable, dishes, shelves)
+    expect gone_in.all(slot => timetable.slots.has(slot))
+    expect timetable.slots.all(slot => slot.from >= now or gone_in.has(slot))
+
+    // Dinner is only ever held up by an oven that's in use now.
+    expect timetable.serve == now + wait
+      or timetable.slots.any(slot => slot.from <= now < slot.until())
+
+    now += pause
+    gone_in = timetable.slots.filter(slot => slot.from < now)
+  }
 }
