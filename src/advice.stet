@@ -1,9 +1,9 @@
 // Joins the roast's outlook to the timetable.
 
-import ./dinner { Dinner }
+import ./dinner { Dinner, Side }
 import ./outlook { Outlook }
 import ./oven { Oven, dishes_in }
-import ./timetable { Timetable }
+import ./timetable { Timetable, bookings }
 
 pub data Advice { outlook: Outlook, timetable: Timetable? }
 
@@ -16,13 +16,48 @@ fn out_of_oven(outlook: Outlook, now: Int) -> Int? {
   }
 }
 
+spec fn fits_oven(planned: Timetable, dinner: Dinner) -> Bool {
+  every minute: Int { dishes_in(planned.slots, minute) <= dinner.shelves }
+}
+
+spec fn cooks_every_dish(planned: Timetable, dinner: Dinner) -> Bool {
+  (every slot in planned.slots { slot.from + slot.side.minutes <= planned.serve })
+    and every dish: Side {
+      bookings(planned.slots, dish)
+        == bookings(dinner.started, dish) + dinner.waiting.count(side => side == dish)
+    }
+}
+
+spec fn keeps_the_past(planned: Timetable, dinner: Dinner) -> Bool {
+  (every slot in dinner.started { planned.slots.has(slot) }) and every slot in planned.slots {
+    dinner.started.has(slot)
+      or ((every reading in dinner.roast.readings { reading.at <= slot.from })
+        and every other in dinner.started { other.from <= slot.from })
+  }
+}
+
+spec fn lets_roast_rest(planned: Timetable, dinner: Dinner, outlook: Outlook) -> Bool {
+  match outlook {
+    :reached(reading, _) => planned.serve >= reading.at + dinner.rest
+    :forecast(forecast) => planned.serve >= forecast.window.closes + dinner.rest
+    :withheld(_) => false
+  }
+}
+
 pub fn advise(dinner: Dinner) -> Advice {
   claim if succeeds {
     (result.timetable is none) == (result.outlook is :withheld(_) | :reached(_, false))
   }
 
+  claim if succeeds and result.outlook is :reached(reading, _) {
+    dinner.roast.readings.has(reading) and reading.temperature.is_at_least(dinner.roast.target)
+  }
+
   claim if succeeds and result.timetable is some(planned) {
-    every minute: Int { dishes_in(planned.slots, minute) <= dinner.shelves }
+    fits_oven(planned, dinner)
+      and cooks_every_dish(planned, dinner)
+      and keeps_the_past(planned, dinner)
+      and lets_roast_rest(planned, dinner, result.outlook)
   }
 
   oven = Oven(dinner.shelves, dinner.started)

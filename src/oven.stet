@@ -11,12 +11,19 @@ pub type Oven { pub readonly empty_from: List<Int>, pub readonly slots: List<Slo
   claim every minute: Int {
     dishes_in(@slots, minute) <= @empty_from.count(time => time > minute)
   }
+  claim every slot in @slots {
+    any time in @empty_from { slot.from + slot.side.minutes <= time }
+  }
 
 // The host says that this dish went in when every shelf was taken.
 pub data Overfull { slot: Slot }
 
 // Returns the oven with the dishes that have already gone in.
 pub fn Oven.new(shelves: Shelves, started: [Slot]) -> Oven {
+  claim if succeeds {
+    result.empty_from.size == shelves and is_permutation(result.slots, started)
+  }
+
   var oven = Oven { empty_from: List.filled(shelves, 0), slots: [] }
   for slot in started.sorted_by(slot => slot.from) {
     shelf = oven.empty_from.find_where(time => time <= slot.from) else fail Overfull { slot }
