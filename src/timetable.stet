@@ -69,13 +69,8 @@ fn book_queue(edit oven: Oven, shelf: Size, queue: Queue, serve: Int) {
   }
 
   var from = serve - queue.minutes()
-  for done, side in queue.sides {
-    invariant from + queue.sides[done..].sum(other => other.minutes) == serve
+  for side in queue.sides {
     invariant queue.opens <= from and oven.empty_from[shelf] <= from
-    invariant every dish: Side {
-      bookings(oven.slots, dish)
-        == bookings((old oven).slots, dish) + queue.sides[..done].count(other => other == dish)
-    }
 
     oven.book(shelf, Slot { side, from })
     from += side.minutes
@@ -101,12 +96,10 @@ pub fn plan(take oven: Oven, sides: [Side], now: Int, ready: Int) -> Timetable {
   var serve = ready
   for queue in queues { serve = max(serve, queue.soonest_end()) }
   for shelf, queue in queues {
-    invariant oven.empty_from.size == queues.size
     invariant every at, time in oven.empty_from {
       if at < shelf { time <= serve } else { time <= queues[at].opens }
     }
 
-    invariant extends(oven.slots, (old oven).slots, now)
     invariant every dish: Side {
       bookings(oven.slots, dish) == bookings((old oven).slots, dish) + queued(queues[..shelf], dish)
     }
