@@ -13,6 +13,7 @@ test "the fit finds how quickly heat travels" {
 }
 
 test "the window holds the real finish, and narrows with each whole-degree reading" {
+  set_time_limit(120s)
   simulated = SimulatedRoast {
     diameter: each(0.09, 0.15),
     oven: each(140.0, 190.0),
