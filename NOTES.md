@@ -16,3 +16,21 @@
 4. Every side dish is on the timetable once, gets its full cooking time, and is done by serving.
 5. A revised timetable never moves a dish that's already in, or starts one in the past.
 6. Dinner is never planned for before the roast should have finished and rested.
+
+## Other rules
+- "Now" is the latest time in the file. The computer's clock isn't read, and clock changes are ignored.
+- A forecast takes readings at two different times, and a center that has risen by 3 C.
+- The `start` temperature isn't a probe reading, and every reading has to be later than it.
+- A stray reading is named but never dropped. It counts against the fit until its line is deleted.
+- A reading at the target that the model can't explain is reported, but gets no timetable until a
+  second reading agrees.
+- The rest is counted from the latest reading, so probing a resting roast moves serving back.
+- If the window has passed by "now", the roast is to be probed now, and the rest is counted from then.
+- Serving waits for side dishes that can't be done sooner. On a shared shelf, the quickest cooks last.
+- Side dishes cook at the roast's oven temperature.
+- With no timetable, the dishes that are still cooking are listed with the times to take them out.
+- A `put` starts the first waiting dish of that name, ignoring ASCII case. One that overfills the
+  oven is a mistake in the file.
+- The target has to be above the starting temperature and below the oven's.
+- Numbers outside these ranges are refused as slips: 1 to 200 cm, -100 to 1000 degrees, 9999 minutes,
+  99 shelves, and times up to `+9`.
