@@ -53,7 +53,7 @@ It assumes thawed, boneless meat and a steady oven. It has been compared with si
 not real ones, and a very wet roast tends to finish later than it predicts.
 
 ## What's proved
-These hold for the advice that's worked out from any dinner:
+These hold of the code that judges the roast and plans the timetable, for any dinner:
 - The target is only marked as reached by one of your probe readings that's at or above it, and
   never if a reading in that minute or later is below it. If the latest readings show the target, it
   is marked. Comparing Celsius with Fahrenheit is exact.
@@ -62,14 +62,15 @@ These hold for the advice that's worked out from any dinner:
 - A dish that has gone in isn't moved, and no other starts before your latest reading or `put`.
 - Serving is no earlier than the rest after the window's end, or after the reading at the target.
 - There's no forecast if the fit's typical miss is above 1.5 C, or its miss of the latest reading is
-  above 3 C, and a withheld forecast has no timetable. Measuring those misses is only tested.
+  above 3 C, and a withheld forecast has no timetable. Measuring those misses, and picking out the
+  latest reading's, is only tested.
 
 ## What's only tested
 The series is tested against textbook values and a separate simulation, and the window against
-simulated roasts. Reading the file and wording the output, including the request for another
-reading, are tested too. So is that good readings do get a forecast, and that `put` lines are only
-refused when the oven was full. The timetable packs shelves by a rule of thumb, so when time is
-short, a perfect packing might serve a little sooner.
+simulated roasts. Reading the file and turning the verdict into the printed words, including the
+request for another reading, are tested too. So is that good readings do get a forecast, and that a
+`put` is only called overfull when the oven was full. The timetable packs shelves by a rule of thumb,
+so when time is short, a perfect packing might serve sooner.
 
 Nothing is proved about the C code. Each call is checked for one answer for each number, and for
 Bessel values from -1 to 1.

@@ -67,7 +67,7 @@ fn judge(roast: Roast, latest_at: Size, fit: Fit) -> Outlook {
 }
 
 pub fn assess(roast: Roast) -> Outlook {
-  // Only a reading from the probe marks the target as reached, and the latest one always does.
+  // Only a reading from the probe marks the target as reached, and a hot latest one is enough.
   claim if result is :reached(reading, _) {
     roast.readings.has(reading)
       and exact_fahrenheit(reading.temperature) >= exact_fahrenheit(roast.target)
