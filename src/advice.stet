@@ -1,7 +1,7 @@
 // Joins the roast's outlook to the timetable.
 
 import ./dinner { Dinner, Side }
-import ./outlook { Outlook }
+import ./outlook { Outlook, model_explains }
 import ./oven { Oven, dishes_in }
 import ./timetable { Timetable, bookings }
 
@@ -52,6 +52,8 @@ pub fn advise(dinner: Dinner) -> Advice {
   claim if succeeds and result.outlook is :reached(reading, _) {
     dinner.roast.readings.has(reading) and reading.temperature.is_at_least(dinner.roast.target)
   }
+
+  claim if succeeds and result.outlook is :forecast(_) { model_explains(dinner.roast) }
 
   claim if succeeds and result.timetable is some(planned) {
     fits_oven(planned, dinner)

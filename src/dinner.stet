@@ -47,6 +47,7 @@ pub fn Dinner.now(self) -> Int {
 pub fn Roast.latest(self) -> Reading? {
   claim (result is none) == @readings.is_empty()
   claim if result is some(latest) { @readings.has(latest) and speaks_for(latest, @readings) }
+  claim if result is some(latest) { @readings.find(latest) == latest_position(@readings) }
 
   var latest = try @readings.first()
   for reading in @readings {
@@ -63,4 +64,8 @@ pub spec fn speaks_for(latest: Reading, readings: [Reading]) -> Bool {
       or (other.at == latest.at
         and exact_fahrenheit(other.temperature) >= exact_fahrenheit(latest.temperature))
   }
+}
+
+pub spec fn latest_position(readings: [Reading]) -> Int? {
+  readings.find_where(reading => speaks_for(reading, readings))
 }

@@ -27,13 +27,30 @@ const probe_error = 0.5
 type Curve { surface: Size, diffusivity: F64, felt_oven: F64, squared_misses: F64 }
 
 pub type Fit {
-  roast: Roast,
+  pub readonly roast: Roast,
   cylinders: List<Cylinder>,
   best: Curve,
   plausible: List<Curve>,
 
-  // How far each reading is above the best curve, in degrees Celsius.
-  pub readonly misses: List<F64>,
+  // The best curve's temperature at the time of each reading, in degrees Celsius.
+  pub readonly modeled: List<F64>,
+}
+  claim @modeled.size == @roast.readings.size
+
+// How far a reading is above the model, in degrees Celsius.
+pub spec fn miss_at(readings: [Reading], modeled: [F64], at: Int) -> F64 {
+  if 0 <= at < min(readings.size, modeled.size) {
+    readings[at].temperature.celsius() - modeled[at]
+  } else {
+    0.0
+  }
+}
+
+// The sum of the squares of the first `count` misses.
+pub spec fn total_square(readings: [Reading], modeled: [F64], count: Int) -> F64 {
+  if count <= 0 { return 0.0 }
+  miss = miss_at(readings, modeled, count - 1)
+  total_square(readings, modeled, count - 1) + miss * miss
 }
 
 // The times are counted like a ClockTime.
@@ -45,16 +62,24 @@ fn gaps_at_readings(roast: Roast, cylinder: Cylinder, diffusivity: F64) -> List<
   cylinder.gaps_left(roast.readings.map(reading => diffusivity * seconds_in(roast, reading.at)))
 }
 
-fn misses_of(roast: Roast, gaps: [F64], felt_oven: F64) -> List<F64> {
+fn temperatures(roast: Roast, gaps: [F64], felt_oven: F64) -> List<F64> {
   first_gap = felt_oven - roast.start.temperature.celsius()
-  List.filled_by(gaps.size, at => {
-    roast.readings[at].temperature.celsius() - (felt_oven - gaps[at] * first_gap)
-  })
+  gaps.map(gap => felt_oven - gap * first_gap)
 }
 
-fn sum_of_squares(misses: [F64]) -> F64 {
+fn sum_of_squared_misses(readings: [Reading], modeled: [F64]) -> F64 {
+  require modeled.size == readings.size
+
+  claim identical(result, total_square(readings, modeled, readings.size))
+
   var total = 0.0
-  for miss in misses { total += miss * miss }
+  for at, reading in readings {
+    invariant identical(total, total_square(readings, modeled, at))
+
+    miss = reading.temperature.celsius() - modeled[at]
+    total += miss * miss
+  }
+
   total
 }
 
@@ -73,6 +98,8 @@ fn felt_ovens(roast: Roast) -> List<F64> {
 pub fn Fit.new(roast: Roast) -> Fit {
   require not roast.readings.is_empty()
 
+  claim identical(result.roast, roast)
+
   cylinders = surface_transfers.map(transfer => Cylinder(roast.diameter, roast.length, transfer))
   ovens = felt_ovens(roast)
   var curves = List<Curve>()
@@ -81,7 +108,7 @@ pub fn Fit.new(roast: Roast) -> Fit {
       diffusivity = lowest_diffusivity * diffusivity_step.pow(F64(step))
       gaps = gaps_at_readings(roast, cylinder, diffusivity)
       for felt_oven in ovens {
-        squared_misses = sum_of_squares(misses_of(roast, gaps, felt_oven))
+        squared_misses = sum_of_squared_misses(roast.readings, temperatures(roast, gaps, felt_oven))
         curves.push(Curve { surface, diffusivity, felt_oven, squared_misses })
       }
     }
@@ -93,14 +120,19 @@ pub fn Fit.new(roast: Roast) -> Fit {
   // This admits the curves within two standard errors of the best.
   variance = max(best.squared_misses / F64(roast.readings.size), probe_error * probe_error)
   plausible = curves.filter(curve => curve.squared_misses <= best.squared_misses + 4.0 * variance)
-  Fit { roast, cylinders, best, plausible, misses: misses_of(roast, best_gaps, best.felt_oven) }
+  Fit { roast, cylinders, best, plausible, modeled: temperatures(roast, best_gaps, best.felt_oven) }
 }
 
 // In m² a second.
 pub fn Fit.diffusivity(self) -> F64 { @best.diffusivity }
 
+// How far the reading at this position is above the best curve, in degrees Celsius.
+pub fn Fit.miss(self, at: Size) -> F64 { @roast.readings[at].temperature.celsius() - @modeled[at] }
+
 // The root mean square of the misses.
-pub fn Fit.typical_miss(self) -> F64 { (@best.squared_misses / F64(@misses.size)).sqrt() }
+pub fn Fit.typical_miss(self) -> F64 {
+  (sum_of_squared_misses(@roast.readings, @modeled) / F64(@modeled.size)).sqrt()
+}
 
 // Returns the minutes left by each plausible curve that has this surface. A curve is scaled to pass
 // through `latest`, so that it can't finish before a reading that was still below the target.

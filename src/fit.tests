@@ -45,3 +45,11 @@ test "a reading just short of the target still has time to go" {
   window = window_of(SimulatedRoast {}.with_readings([(50, 17.0), (70, 31.0), (115, 56.99)]))
   expect window == Window { opens: 116, likeliest: 116, closes: 117 }
 }
+
+// The claims take the model's temperatures as given, so this checks that each is for its reading.
+test "each reading is compared with the model at its own time, in whatever order they came" {
+  centers = SimulatedRoast {}.centers(90)
+  times = [75, 20, 90, 45, 45, 30, 60]
+  fit = Fit(SimulatedRoast {}.with_readings(times.map(at => (at, centers[at]))))
+  for position, at in times { expect (fit.modeled[position] - centers[at]).abs() < 0.3 }
+}

@@ -1,8 +1,8 @@
 // Decides what may be said about the roast: that it's ready, when it will be, or that we can't
 // tell.
 
-import ./dinner { Reading, Roast, speaks_for }
-import ./fit { Fit, Window }
+import ./dinner { Reading, Roast, latest_position, speaks_for }
+import ./fit { Fit, Window, miss_at, total_square }
 import ./measures { exact_fahrenheit }
 
 // These are in degrees Celsius.
@@ -20,9 +20,24 @@ pub type Outlook =
   | forecast(Forecast)
   | withheld(Doubt)
 
+// The root mean square of the misses is within 1.5 C, and the latest reading's is within 3 C.
+spec fn is_close(readings: [Reading], modeled: [F64]) -> Bool {
+  modeled.size == readings.size
+    and (total_square(readings, modeled, readings.size) / F64(readings.size)).sqrt() <= 1.5
+    and latest_position(readings) is some(at)
+    and miss_at(readings, modeled, at).abs() <= 3.0
+}
+
+// The model was fitted to this very roast, and came close to its readings.
+pub spec fn model_explains(roast: Roast) -> Bool {
+  last Fit.new(fitted) returned fit
+    and identical(fitted, roast)
+    and is_close(roast.readings, fit.modeled)
+}
+
 // The latest reading is judged by itself too, or a long run of good ones could hide a change.
 fn fits_well(fit: Fit, latest_at: Size) -> Bool {
-  fit.typical_miss() <= max_typical_miss and fit.misses[latest_at].abs() <= max_latest_miss
+  fit.typical_miss() <= max_typical_miss and fit.miss(latest_at).abs() <= max_latest_miss
 }
 
 // Whether the probe has shown the target twice since it last fell short.
@@ -33,18 +48,19 @@ fn is_confirmed(roast: Roast) -> Bool {
 }
 
 fn poor_fit(roast: Roast, fit: Fit) -> Doubt {
-  at = fit.misses.find_max_by(miss => miss.abs()) else panic("there's a miss for each reading")
-  :poor_fit(roast.readings[at], fit.misses[at])
+  misses = List.filled_by(roast.readings.size, at => fit.miss(at))
+  at = misses.find_max_by(miss => miss.abs()) else panic("there's a miss for each reading")
+  :poor_fit(roast.readings[at], misses[at])
 }
 
 fn judge(roast: Roast, latest_at: Size, fit: Fit) -> Outlook {
+  proved require identical(fit.roast, roast) and latest_position(roast.readings) == latest_at
+
   claim (result is :reached(..)) == roast.readings[latest_at].temperature.is_at_least(roast.target)
   claim if result is :reached(reading, _) { reading == roast.readings[latest_at] }
 
   // There's no forecast from a poor fit.
-  claim if result is :forecast(_) {
-    fit.typical_miss() <= 1.5 and fit.misses[latest_at].abs() <= 3.0
-  }
+  claim if result is :forecast(_) { is_close(roast.readings, fit.modeled) }
 
   latest = roast.readings[latest_at]
   is_good_fit = fits_well(fit, latest_at)
@@ -87,6 +103,9 @@ pub fn assess(roast: Roast) -> Outlook {
       cold.at < reading.at
     }
   }
+
+  // There's no forecast from a poor fit.
+  claim if result is :forecast(_) { model_explains(roast) }
 
   latest = roast.latest() else return :withheld(:too_few_readings)
   latest_at = roast.readings.find(latest) else panic("the latest is one of the readings")

@@ -52,3 +52,10 @@ test "a colder reading, later or in the same minute, overrules a hot one" {
   expect outlook([(50, 17.0), (110, 56.0), (110, 58.0)]) is not :reached(..)
   expect outlook([(50, 17.0), (110, 58.0), (110, 56.0)]) is not :reached(..)
 }
+
+test "scatter is put up with to 1.5 C, and no further" {
+  centers = SimulatedRoast {}.centers(80)
+  scatter = each(1.4, 1.6)
+  readings = [40, 60, 80].flat_map(at => [(at, centers[at] + scatter), (at, centers[at] - scatter)])
+  expect (outlook(readings) is :forecast(_)) == (scatter < 1.5)
+}
