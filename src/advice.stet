@@ -1,7 +1,7 @@
 // Joins the roast's outlook to the timetable.
 
 import ./dinner { Dinner, Side }
-import ./outlook { Outlook, model_explains }
+import ./outlook { Outlook, earns_forecast }
 import ./oven { Oven, dishes_in }
 import ./timetable { Timetable, bookings }
 
@@ -53,7 +53,9 @@ pub fn advise(dinner: Dinner) -> Advice {
     dinner.roast.readings.has(reading) and reading.temperature.is_at_least(dinner.roast.target)
   }
 
-  claim if succeeds and result.outlook is :forecast(_) { model_explains(dinner.roast) }
+  claim if succeeds {
+    (result.outlook is :forecast(_)) == earns_forecast(dinner.roast)
+  }
 
   claim if succeeds and result.timetable is some(planned) {
     fits_oven(planned, dinner)

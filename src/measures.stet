@@ -44,6 +44,12 @@ pub fn Temperature.is_at_least(self, other: Temperature) -> Bool {
   @ticks() >= other.ticks()
 }
 
+pub fn Temperature.is_warmer_by(self, celsius: u8, than: Temperature) -> Bool {
+  claim result == (exact_fahrenheit(self) >= exact_fahrenheit(than) + 1800 * Int(celsius))
+
+  @ticks() >= than.ticks() + 900 * Int(celsius)
+}
+
 // F = 1.8 C + 32, in thousandths of a degree.
 pub spec fn exact_fahrenheit(temperature: Temperature) -> Int {
   match temperature.scale {

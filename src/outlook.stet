@@ -8,7 +8,7 @@ import ./measures { exact_fahrenheit }
 // These are in degrees Celsius.
 const max_typical_miss = 1.5
 const max_latest_miss = 3.0
-const min_rise = 3.0
+const min_rise = 3
 
 pub data Forecast { window: Window, diffusivity: F64, typical_miss: F64 }
 
@@ -35,6 +35,24 @@ pub spec fn model_explains(roast: Roast) -> Bool {
     and is_close(roast.readings, fit.modeled)
 }
 
+spec fn has_two_times(readings: [Reading]) -> Bool {
+  any first in readings {
+    any second in readings { first.at != second.at }
+  }
+}
+
+// The latest reading is below the target, and 3 C, which is 5.4 F, above the start.
+spec fn is_on_its_way(roast: Roast) -> Bool {
+  latest_position(roast.readings) is some(at)
+    and exact_fahrenheit(roast.start.temperature) + 5400
+      <= exact_fahrenheit(roast.readings[at].temperature)
+      < exact_fahrenheit(roast.target)
+}
+
+pub spec fn earns_forecast(roast: Roast) -> Bool {
+  model_explains(roast) and has_two_times(roast.readings) and is_on_its_way(roast)
+}
+
 // The latest reading is judged by itself too, or a long run of good ones could hide a change.
 fn fits_well(fit: Fit, latest_at: Size) -> Bool {
   fit.typical_miss() <= max_typical_miss and fit.miss(latest_at).abs() <= max_latest_miss
@@ -59,8 +77,10 @@ fn judge(roast: Roast, latest_at: Size, fit: Fit) -> Outlook {
   claim (result is :reached(..)) == roast.readings[latest_at].temperature.is_at_least(roast.target)
   claim if result is :reached(reading, _) { reading == roast.readings[latest_at] }
 
-  // There's no forecast from a poor fit.
-  claim if result is :forecast(_) { is_close(roast.readings, fit.modeled) }
+  claim (result is :forecast(_))
+    == (is_close(roast.readings, fit.modeled)
+      and has_two_times(roast.readings)
+      and is_on_its_way(roast))
 
   latest = roast.readings[latest_at]
   is_good_fit = fits_well(fit, latest_at)
@@ -71,7 +91,7 @@ fn judge(roast: Roast, latest_at: Size, fit: Fit) -> Outlook {
   // Some curve passes through nearly any one point, so a lone reading tests nothing.
   if roast.readings.all(reading => reading.at == latest.at) { return :withheld(:too_few_readings) }
   if not is_good_fit { return :withheld(poor_fit(roast, fit)) }
-  if latest.temperature.celsius() < roast.start.temperature.celsius() + min_rise {
+  if not latest.temperature.is_warmer_by(min_rise, than: roast.start.temperature) {
     return :withheld(:barely_warming)
   }
 
@@ -104,8 +124,8 @@ pub fn assess(roast: Roast) -> Outlook {
     }
   }
 
-  // There's no forecast from a poor fit.
-  claim if result is :forecast(_) { model_explains(roast) }
+  // There's no forecast from a poor fit, and none is withheld without one of the other reasons.
+  claim (result is :forecast(_)) == earns_forecast(roast)
 
   latest = roast.latest() else return :withheld(:too_few_readings)
   latest_at = roast.readings.find(latest) else panic("the latest is one of the readings")

@@ -59,3 +59,16 @@ test "scatter is put up with to 1.5 C, and no further" {
   readings = [40, 60, 80].flat_map(at => [(at, centers[at] + scatter), (at, centers[at] - scatter)])
   expect (outlook(readings) is :forecast(_)) == (scatter < 1.5)
 }
+
+// In floats, 38 F plus 3 C comes to a little more than 43.4 F.
+test "a rise of exactly 3 C is enough, on either scale" {
+  (start, warmer, scale) = each(("38", "43.4", "F"), ("44", "49.4", "F"), ("5", "8", "C"))
+  var roast = SimulatedRoast {}.with_readings([])
+  roast.start.temperature = measures.Temperature.parse(start, scale) else panic("it's in range")
+  temperature = measures.Temperature.parse(warmer, scale) else panic("it's in range")
+  roast.readings = [Reading { ..roast.start, at: 10 }, Reading { at: 33, temperature }]
+  expect assess(roast) is :forecast(_)
+
+  roast.readings[1].temperature.degrees -= 0.01
+  expect assess(roast) == :withheld(:barely_warming)
+}
