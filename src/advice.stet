@@ -1,7 +1,7 @@
 // Joins the roast's outlook to the timetable.
 
 import ./dinner { Dinner, Side }
-import ./outlook { Outlook, earns_forecast }
+import ./outlook { Outlook, earns_forecast, follows_readings, model_explains, two_readings_agree }
 import ./oven { Oven, dishes_in }
 import ./timetable { Timetable, bookings }
 
@@ -55,6 +55,14 @@ pub fn advise(dinner: Dinner) -> Advice {
 
   claim if succeeds {
     (result.outlook is :forecast(_)) == earns_forecast(dinner.roast)
+  }
+
+  claim if succeeds and result.outlook is :forecast(forecast) {
+    follows_readings(forecast.window, dinner.roast)
+  }
+
+  claim if succeeds and result.outlook is :reached(_, is_believed) {
+    is_believed == (model_explains(dinner.roast) or two_readings_agree(dinner.roast))
   }
 
   claim if succeeds and result.timetable is some(planned) {

@@ -67,5 +67,6 @@ pub spec fn speaks_for(latest: Reading, readings: [Reading]) -> Bool {
 }
 
 pub spec fn latest_position(readings: [Reading]) -> Int? {
+  opaque
   readings.find_where(reading => speaks_for(reading, readings))
 }

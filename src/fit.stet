@@ -158,6 +158,8 @@ fn margin(minutes_left: Int) -> Int { minutes_left.ceil_div(10) }
 pub fn Fit.window(self, latest: Reading) -> Window {
   require not latest.temperature.is_at_least(@roast.target)
 
+  claim result.opens > latest.at
+
   var estimates = List<Int>()
   for surface in 0..@cylinders.size { estimates.append(@minutes_left(surface, latest)) }
   estimates.sort()

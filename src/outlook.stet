@@ -53,6 +53,25 @@ pub spec fn earns_forecast(roast: Roast) -> Bool {
   model_explains(roast) and has_two_times(roast.readings) and is_on_its_way(roast)
 }
 
+// It shows the target, and every reading that doesn't is from an earlier minute.
+spec fn stands_at_target(reading: Reading, roast: Roast) -> Bool {
+  exact_fahrenheit(reading.temperature) >= exact_fahrenheit(roast.target)
+    and every other in roast.readings {
+      exact_fahrenheit(other.temperature) >= exact_fahrenheit(roast.target) or other.at < reading.at
+    }
+}
+
+pub spec fn two_readings_agree(roast: Roast) -> Bool {
+  opaque
+  roast.readings.count(reading => stands_at_target(reading, roast)) >= 2
+}
+
+pub spec fn follows_readings(window: Window, roast: Roast) -> Bool {
+  every reading in roast.readings {
+    reading.at < window.opens <= window.likeliest <= window.closes
+  }
+}
+
 // The latest reading is judged by itself too, or a long run of good ones could hide a change.
 fn fits_well(fit: Fit, latest_at: Size) -> Bool {
   fit.typical_miss() <= max_typical_miss and fit.miss(latest_at).abs() <= max_latest_miss
@@ -60,8 +79,10 @@ fn fits_well(fit: Fit, latest_at: Size) -> Bool {
 
 // Whether the probe has shown the target twice since it last fell short.
 fn is_confirmed(roast: Roast) -> Bool {
+  claim result == two_readings_agree(roast)
+
   cold = roast.readings.filter(reading => not reading.temperature.is_at_least(roast.target))
-  last_cold = cold.map(reading => reading.at).max() else roast.start.at
+  last_cold = cold.map(reading => reading.at).max() else return roast.readings.size >= 2
   roast.readings.count(reading => reading.at > last_cold) >= 2
 }
 
@@ -76,6 +97,11 @@ fn judge(roast: Roast, latest_at: Size, fit: Fit) -> Outlook {
 
   claim (result is :reached(..)) == roast.readings[latest_at].temperature.is_at_least(roast.target)
   claim if result is :reached(reading, _) { reading == roast.readings[latest_at] }
+  claim if result is :reached(_, is_believed) {
+    is_believed == (is_close(roast.readings, fit.modeled) or two_readings_agree(roast))
+  }
+
+  claim if result is :forecast(forecast) { forecast.window.opens > roast.readings[latest_at].at }
 
   claim (result is :forecast(_))
     == (is_close(roast.readings, fit.modeled)
@@ -106,6 +132,7 @@ pub fn assess(roast: Roast) -> Outlook {
   // Only a reading from the probe marks the target as reached, and a hot latest one is enough.
   claim if result is :reached(reading, _) {
     roast.readings.has(reading)
+      and speaks_for(reading, roast.readings)
       and exact_fahrenheit(reading.temperature) >= exact_fahrenheit(roast.target)
   }
 
@@ -126,6 +153,12 @@ pub fn assess(roast: Roast) -> Outlook {
 
   // There's no forecast from a poor fit, and none is withheld without one of the other reasons.
   claim (result is :forecast(_)) == earns_forecast(roast)
+
+  claim if result is :reached(_, is_believed) {
+    is_believed == (model_explains(roast) or two_readings_agree(roast))
+  }
+
+  claim if result is :forecast(forecast) { follows_readings(forecast.window, roast) }
 
   latest = roast.latest() else return :withheld(:too_few_readings)
   latest_at = roast.readings.find(latest) else panic("the latest is one of the readings")

@@ -47,6 +47,16 @@ test "a hot reading that the model can't explain is believed once a second one a
   expect outlook([(30, 70.0), (50, 17.0), (55, 75.0)]) is :reached(_, false)
 }
 
+test "a lone hot reading is believed only if meat could have warmed that fast" {
+  expect outlook([(110, 57.0)]) is :reached(_, true)
+  expect outlook([(10, 57.0)]) is :reached(_, false)
+}
+
+test "a second reading can be from the same minute, but not from a minute with a cold one" {
+  expect outlook([(10, 57.0), (10, 58.0)]) is :reached(_, true)
+  expect outlook([(11, 57.0), (10, 58.0), (10, 20.0)]) is :reached(_, false)
+}
+
 test "a colder reading, later or in the same minute, overrules a hot one" {
   expect outlook([(105, 54.0), (50, 17.0), (100, 58.0)]) is not :reached(..)
   expect outlook([(50, 17.0), (110, 56.0), (110, 58.0)]) is not :reached(..)
