@@ -2,7 +2,7 @@
 
 import ./dinner { Dinner, Side }
 import ./outlook { Outlook, earns_forecast, follows_readings, model_explains, two_readings_agree }
-import ./oven { Oven, dishes_in }
+import ./oven { Oven, Overfull, dishes_in }
 import ./timetable { Timetable, bookings }
 
 pub data Advice { outlook: Outlook, timetable: Timetable? }
@@ -45,6 +45,17 @@ spec fn lets_roast_rest(planned: Timetable, dinner: Dinner, outlook: Outlook) ->
 }
 
 pub fn advise(dinner: Dinner) -> Advice {
+  // A dinner is refused only if the host's own dishes overfill the oven. No file has a time
+  // below 0.
+  claim if fails Overfull { slot } {
+    dinner.started.has(slot)
+      and (slot.from < 0 or dishes_in(dinner.started, slot.from) > dinner.shelves)
+  }
+
+  claim if succeeds {
+    every minute: Int { dishes_in(dinner.started, minute) <= dinner.shelves }
+  }
+
   claim if succeeds {
     (result.timetable is none) == (result.outlook is :withheld(_) | :reached(_, false))
   }

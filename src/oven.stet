@@ -11,6 +11,12 @@ pub type Oven { pub readonly empty_from: List<Int>, pub readonly slots: List<Slo
   claim every minute: Int {
     dishes_in(@slots, minute) <= @empty_from.count(time => time > minute)
   }
+  // Once the last dish has gone in, a shelf that looks taken really has a dish on it.
+  claim every minute: Int {
+    if minute >= 0 and every slot in @slots { slot.from <= minute } {
+      dishes_in(@slots, minute) == @empty_from.count(time => time > minute)
+    }
+  }
   claim every slot in @slots {
     any time in @empty_from { slot.from + slot.side.minutes <= time }
   }
@@ -24,8 +30,15 @@ pub fn Oven.new(shelves: Shelves, started: [Slot]) -> Oven {
     result.empty_from.size == shelves and is_permutation(result.slots, started)
   }
 
+  claim if fails Overfull { slot } {
+    started.has(slot) and (slot.from < 0 or dishes_in(started, slot.from) > shelves)
+  }
+
   var oven = Oven { empty_from: List.filled(shelves, 0), slots: [] }
-  for slot in started.sorted_by(slot => slot.from) {
+  in_order = started.sorted_by(slot => slot.from)
+  for done, slot in in_order {
+    invariant oven.slots == in_order[..done]
+
     shelf = oven.empty_from.find_where(time => time <= slot.from) else fail Overfull { slot }
     oven.book(shelf, slot)
   }
