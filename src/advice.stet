@@ -3,7 +3,7 @@
 import ./dinner { Dinner, Side }
 import ./outlook { Outlook, earns_forecast, follows_readings, model_explains, two_readings_agree }
 import ./oven { Oven, Overfull, dishes_in }
-import ./timetable { Timetable, bookings }
+import ./timetable { Timetable, bookings, dishes_need, runs_up_to }
 
 pub data Advice { outlook: Outlook, timetable: Timetable? }
 
@@ -36,12 +36,25 @@ spec fn keeps_the_past(planned: Timetable, dinner: Dinner) -> Bool {
   }
 }
 
-spec fn lets_roast_rest(planned: Timetable, dinner: Dinner, outlook: Outlook) -> Bool {
+spec fn rested_at(dinner: Dinner, outlook: Outlook) -> Int? {
   match outlook {
-    :reached(reading, _) => planned.serve >= reading.at + dinner.rest
-    :forecast(forecast) => planned.serve >= forecast.window.closes + dinner.rest
-    :withheld(_) => false
+    :reached(reading, _) => reading.at + dinner.rest
+    :forecast(forecast) => max(forecast.window.closes, dinner.now()) + dinner.rest
+    :withheld(_) => none
   }
+}
+
+spec fn lets_roast_rest(planned: Timetable, dinner: Dinner, outlook: Outlook) -> Bool {
+  rested_at(dinner, outlook) is some(rested) and planned.serve >= rested
+}
+
+// No dish starts sooner than it has to, and the roast is kept waiting only for the dishes' sake.
+spec fn works_backward(planned: Timetable, dinner: Dinner, outlook: Outlook) -> Bool {
+  now = dinner.now()
+  runs_up_to(planned.slots, dinner.started.size, planned.serve)
+    and rested_at(dinner, outlook) is some(rested)
+    and (planned.serve <= max(rested, now)
+      or dishes_need(planned.serve, now, dinner.shelves, dinner.started, dinner.waiting))
 }
 
 pub fn advise(dinner: Dinner) -> Advice {
@@ -81,6 +94,10 @@ pub fn advise(dinner: Dinner) -> Advice {
       and cooks_every_dish(planned, dinner)
       and keeps_the_past(planned, dinner)
       and lets_roast_rest(planned, dinner, result.outlook)
+  }
+
+  claim if succeeds and result.timetable is some(planned) {
+    works_backward(planned, dinner, result.outlook)
   }
 
   oven = Oven(dinner.shelves, dinner.started)

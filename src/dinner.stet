@@ -34,8 +34,13 @@ pub data Dinner {
 
 // The latest time that the host has written down. The program doesn't read the clock.
 pub fn Dinner.now(self) -> Int {
+  claim never panics
+  claim result >= @roast.start.at
   claim every reading in @roast.readings { reading.at <= result }
   claim every slot in @started { slot.from <= result }
+  claim result == @roast.start.at
+    or (any reading in @roast.readings { reading.at == result })
+    or any slot in @started { slot.from == result }
 
   var now = Int(@roast.start.at)
   for reading in @roast.readings { now = max(now, reading.at) }

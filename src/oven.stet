@@ -6,6 +6,11 @@ pub spec fn dishes_in(slots: [Slot], minute: Int) -> Int {
   slots.count(slot => slot.from <= minute < slot.from + slot.side.minutes)
 }
 
+// The shelf time that these dishes still need, from this minute on.
+pub spec fn minutes_to_go(slots: [Slot], minute: Int) -> Int {
+  slots.sum(slot => max(slot.from + slot.side.minutes - minute, 0))
+}
+
 // `empty_from` has, for each shelf, the time when its last dish comes out.
 pub type Oven { pub readonly empty_from: List<Int>, pub readonly slots: List<Slot> }
   claim every minute: Int {
@@ -19,6 +24,14 @@ pub type Oven { pub readonly empty_from: List<Int>, pub readonly slots: List<Slo
   }
   claim every slot in @slots {
     any time in @empty_from { slot.from + slot.side.minutes <= time }
+  }
+  claim every time in @empty_from {
+    time == 0 or any slot in @slots { slot.from + slot.side.minutes == time }
+  }
+  claim every minute: Int {
+    if minute >= 0 {
+      @empty_from.sum(time => max(time - minute, 0)) <= minutes_to_go(@slots, minute)
+    }
   }
 
 // The host says that this dish went in when every shelf was taken.

@@ -1,7 +1,7 @@
 // Works out when each side dish goes in, backward from serving.
 
 import ./dinner { Side, Slot }
-import ./oven { Oven, dishes_in }
+import ./oven { Oven, dishes_in, minutes_to_go }
 
 // `slots` begins with the dishes that were already in.
 pub data Timetable { slots: List<Slot>, serve: Int }
@@ -15,6 +15,33 @@ pub spec fn extends(slots: [Slot], before: [Slot], now: Int) -> Bool {
     and every at in before.size..slots.size { slots[at].from >= now }
 }
 
+// From position `first` on, each dish comes out at serving, or else just as the next goes in, and
+// that one is no slower.
+pub spec fn runs_up_to(slots: [Slot], first: Int, serve: Int) -> Bool {
+  every at in max(first, 0)..slots.size {
+    out = slots[at].from + slots[at].side.minutes
+    out == serve
+      or (at + 1 < slots.size
+        and slots[at + 1].from == out
+        and slots[at + 1].side.minutes <= slots[at].side.minutes)
+  }
+}
+
+// The dishes need this long. Either one that's in comes out at `serve`, or the rest of the cooking
+// is enough to fill every shelf from now until some waiting dish has to go in.
+pub spec fn dishes_need(
+  serve: Int,
+  now: Int,
+  shelves: Int,
+  started: [Slot],
+  sides: [Side],
+) -> Bool {
+  cooking = minutes_to_go(started, now) + sides.sum(side => side.minutes)
+  (any slot in started { slot.from + slot.side.minutes == serve }) or any side in sides {
+    shelves * (serve - side.minutes - now) <= cooking - side.minutes
+  }
+}
+
 // The dishes that will follow each other on one shelf, which can take the first at `opens`.
 type Queue { opens: Int, sides: List<Side> }
 
@@ -26,10 +53,34 @@ spec fn queued(queues: [Queue], dish: Side) -> Int {
   queues.sum(queue => queue.sides.count(side => side == dish))
 }
 
+spec fn end_of(queue: Queue) -> Int { queue.opens + queue.sides.sum(side => side.minutes) }
+
+spec fn total_end(queues: [Queue]) -> Int { queues.sum(queue => end_of(queue)) }
+
+spec fn is_longest_first(sides: [Side]) -> Bool {
+  every at in 1..sides.size { sides[at - 1].minutes >= sides[at].minutes }
+}
+
+// A queue runs past `ready` only if its last dish starts no later than the average queue would end
+// without that dish.
+spec fn is_fair(queue: Queue, shelves: Int, total: Int, ready: Int) -> Bool {
+  final = queue.sides.last() else return true
+  end_of(queue) <= ready or shelves * (end_of(queue) - final.minutes) <= total - final.minutes
+}
+
 // Deals out the longest dish first, so that the quick ones cook last and nothing waits for long.
 // Each goes where it delays serving least, and then to the shortest queue. That's a rule of thumb,
 // and a perfect packing could sometimes serve sooner.
 fn share_out(edit queues: List<Queue>, sides: [Side], ready: Int) {
+  proved require every queue in queues { queue.sides.is_empty() }
+
+  claim total_end(queues) == total_end(old queues) + sides.sum(side => side.minutes)
+  claim every queue in queues {
+    is_longest_first(queue.sides)
+      and is_fair(queue, queues.size, total_end(queues), ready)
+      and every side in queue.sides { sides.has(side) }
+  }
+
   claim queues.size == (old queues).size
   claim every at, queue in queues { queue.opens == (old queues)[at].opens }
   claim every dish: Side {
@@ -43,9 +94,23 @@ fn share_out(edit queues: List<Queue>, sides: [Side], ready: Int) {
         == queued(old queues, dish) + longest_first[..done].count(other => other == dish)
     }
 
+    invariant total_end(queues)
+      == total_end(old queues) + longest_first[..done].sum(other => other.minutes)
+    invariant every queue in queues { is_longest_first(queue.sides) }
+    invariant every queue in queues {
+      every other in queue.sides { longest_first[..done].has(other) }
+    }
+
+    invariant every queue in queues { is_fair(queue, queues.size, total_end(queues), ready) }
+
     shelf = queues.find_min_by(
       queue => (max(queue.soonest_end() + side.minutes, ready), queue.minutes())
     ) else panic("a dinner with side dishes has a shelf")
+    spec end = end_of(queues[shelf])
+    prove if end + side.minutes > ready { queues.size * end <= total_end(queues) } by {
+      prove every queue in queues { end <= end_of(queue) }
+    }
+
     queues[shelf].sides.push(side)
   }
 }
@@ -55,7 +120,9 @@ fn book_queue(edit oven: Oven, shelf: Size, queue: Queue, serve: Int) {
   proved require shelf < oven.empty_from.size
   proved require oven.empty_from[shelf] <= queue.opens
   proved require queue.opens + queue.sides.sum(side => side.minutes) <= serve
+  proved require is_longest_first(queue.sides)
 
+  claim runs_up_to(oven.slots, (old oven).slots.size, serve)
   claim oven.empty_from.size == (old oven).empty_from.size
   claim every other, time in oven.empty_from {
     other == shelf or time == (old oven).empty_from[other]
@@ -69,7 +136,16 @@ fn book_queue(edit oven: Oven, shelf: Size, queue: Queue, serve: Int) {
   }
 
   var from = serve - queue.minutes()
-  for side in queue.sides {
+  for done, side in queue.sides {
+    invariant from == serve - queue.sides[done..].sum(other => other.minutes)
+    invariant oven.slots.size == (old oven).slots.size + done
+    invariant every at in 0..done {
+      slot = oven.slots[(old oven).slots.size + at]
+      slot.side == queue.sides[at]
+        and slot.from + slot.side.minutes
+          == if at + 1 == done { from } else { oven.slots[(old oven).slots.size + at + 1].from }
+    }
+
     invariant queue.opens <= from and oven.empty_from[shelf] <= from
 
     oven.book(shelf, Slot { side, from })
@@ -84,6 +160,11 @@ pub fn plan(take oven: Oven, sides: [Side], now: Int, ready: Int) -> Timetable {
   }
 
   claim result.serve >= ready
+  claim runs_up_to(result.slots, (old oven).slots.size, result.serve)
+  claim if now >= 0 and result.serve > max(ready, now) {
+    dishes_need(result.serve, now, (old oven).empty_from.size, (old oven).slots, sides)
+  }
+
   claim every slot in result.slots { slot.until() <= result.serve }
   claim extends(result.slots, (old oven).slots, now)
   claim every dish: Side {
@@ -95,7 +176,17 @@ pub fn plan(take oven: Oven, sides: [Side], now: Int, ready: Int) -> Timetable {
   share_out(edit queues, sides, ready)
   var serve = ready
   for queue in queues { serve = max(serve, queue.soonest_end()) }
+  prove serve == ready or any queue in queues { end_of(queue) == serve }
+  prove total_end(queues)
+    == oven.empty_from.sum(time => max(time, now)) + sides.sum(side => side.minutes)
+  prove oven.empty_from.sum(time => max(time, now))
+    == oven.empty_from.sum(time => max(time - now, 0)) + queues.size * now
+  prove if now >= 0 and serve > max(ready, now) {
+    dishes_need(serve, now, oven.empty_from.size, oven.slots, sides)
+  }
+
   for shelf, queue in queues {
+    invariant runs_up_to(oven.slots, (old oven).slots.size, serve)
     invariant every at, time in oven.empty_from {
       if at < shelf { time <= serve } else { time <= queues[at].opens }
     }

@@ -81,3 +81,51 @@ test "a host who follows each revision cooks every dish once, in an oven that's 
     gone_in = timetable.slots.filter(slot => slot.from < now)
   }
 }
+
+// Tries every way to share the dishes out among shelves that are free from these times.
+fn soonest_possible(free_from: [Int], minutes: [Short]) -> Int {
+  first = minutes.first() else return free_from.max() else panic("there's a shelf")
+  var soonest = Int.max_value()
+  for shelf in 0..free_from.size {
+    var tried = copy free_from
+    tried[shelf] += first
+    soonest = min(soonest, soonest_possible(tried, minutes[1..]))
+  }
+
+  soonest
+}
+
+// For each shelf, how long the dish on it still needs, if it has one.
+type Cooking = List<Short?> where 1 <= it.size <= 4
+type FewDishes = List<Short> where it.size <= 6
+
+test "the wait for dinner is at most half as long again as a perfect packing's" (
+  cooking: Cooking,
+  minutes: FewDishes,
+  ready: Short,
+) {
+  oven = Oven(cooking.size, cooking.filter_map(left => left.map(length => started(length, 0))))
+  timetable = plan(oven, sides(minutes.map(length => length)), now: 0, ready)
+  best = max(soonest_possible(cooking.map(left => Int(left else 0)), minutes), ready)
+  expect best <= timetable.serve and 2 * timetable.serve <= 3 * best
+  if cooking.size == 1 or minutes.size <= cooking.count(left => left is none) {
+    expect timetable.serve == best
+  }
+}
+
+test "the rule of thumb can miss a perfect packing" {
+  expect soonest_possible([0, 0], [30, 30, 20, 20, 20]) == 60
+  expect plan(Oven(2, []), sides([30, 30, 20, 20, 20]), now: 0, ready: 60).serve == 70
+}
+
+test "in an empty oven, a dish comes out before serving only if every shelf is wanted" (
+  minutes: List<Short>,
+  shelves: FewShelves,
+  ready: Short,
+) {
+  timetable =
+    plan(Oven(shelves, []), sides(minutes.map(length => length)), now: 0, ready: 3 * ready)
+  for early in timetable.slots.filter(slot => slot.until() < timetable.serve) {
+    expect timetable.slots.count(slot => slot.from <= early.until() < slot.until()) == shelves
+  }
+}
