@@ -3,7 +3,7 @@
 import ./dinner { Dinner, Side }
 import ./outlook { Outlook, earns_forecast, follows_readings, model_explains, two_readings_agree }
 import ./oven { Oven, Overfull, dishes_in }
-import ./timetable { Timetable, bookings, dishes_need, runs_up_to }
+import ./timetable { Timetable, bookings, dishes_need, finish_together, runs_up_to }
 
 pub data Advice { outlook: Outlook, timetable: Timetable? }
 
@@ -57,6 +57,13 @@ spec fn works_backward(planned: Timetable, dinner: Dinner, outlook: Outlook) -> 
       or dishes_need(planned.serve, now, dinner.shelves, dinner.started, dinner.waiting))
 }
 
+spec fn uses_spare_shelves(planned: Timetable, dinner: Dinner, outlook: Outlook) -> Bool {
+  now = dinner.now()
+  if dishes_in(dinner.started, now) + dinner.waiting.size > dinner.shelves { return true }
+  rested_at(dinner, outlook) is some(rested)
+    and finish_together(planned, dinner.started.size, now, rested)
+}
+
 pub fn advise(dinner: Dinner) -> Advice {
   // A dinner is refused only if the host's own dishes overfill the oven. No file has a time
   // below 0.
@@ -98,6 +105,7 @@ pub fn advise(dinner: Dinner) -> Advice {
 
   claim if succeeds and result.timetable is some(planned) {
     works_backward(planned, dinner, result.outlook)
+      and uses_spare_shelves(planned, dinner, result.outlook)
   }
 
   oven = Oven(dinner.shelves, dinner.started)

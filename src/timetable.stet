@@ -42,6 +42,16 @@ pub spec fn dishes_need(
   }
 }
 
+// From position `first` on, every dish comes out at serving, and that's as soon as it could be.
+pub spec fn finish_together(planned: Timetable, first: Int, now: Int, ready: Int) -> Bool {
+  (every at in max(first, 0)..planned.slots.size {
+    planned.slots[at].from + planned.slots[at].side.minutes == planned.serve
+  })
+    and (planned.serve <= max(ready, now) or any slot in planned.slots {
+      slot.from <= now and slot.from + slot.side.minutes == planned.serve
+    })
+}
+
 // The dishes that will follow each other on one shelf, which can take the first at `opens`.
 type Queue { opens: Int, sides: List<Side> }
 
@@ -68,6 +78,17 @@ spec fn is_fair(queue: Queue, shelves: Int, total: Int, ready: Int) -> Bool {
   end_of(queue) <= ready or shelves * (end_of(queue) - final.minutes) <= total - final.minutes
 }
 
+spec fn spare(queues: [Queue], now: Int) -> Int {
+  queues.count(queue => queue.opens == now and queue.sides.is_empty())
+}
+
+spec fn one_each(queues: [Queue], now: Int, ready: Int) -> Bool {
+  every queue in queues {
+    queue.sides.is_empty()
+      or (queue.sides.size == 1 and (queue.opens == now or end_of(queue) <= ready))
+  }
+}
+
 // Deals out the longest dish first, so that the quick ones cook last and nothing waits for long.
 // Each goes where it delays serving least, and then to the shortest queue. That's a rule of thumb,
 // and a perfect packing could sometimes serve sooner.
@@ -79,6 +100,12 @@ fn share_out(edit queues: List<Queue>, sides: [Side], ready: Int) {
     is_longest_first(queue.sides)
       and is_fair(queue, queues.size, total_end(queues), ready)
       and every side in queue.sides { sides.has(side) }
+  }
+
+  claim every now: Int {
+    if (every queue in old queues { queue.opens >= now }) and spare(old queues, now) >= sides.size {
+      one_each(queues, now, ready)
+    }
   }
 
   claim queues.size == (old queues).size
@@ -103,12 +130,34 @@ fn share_out(edit queues: List<Queue>, sides: [Side], ready: Int) {
 
     invariant every queue in queues { is_fair(queue, queues.size, total_end(queues), ready) }
 
+    invariant queues.size == (old queues).size
+    invariant every at, queue in queues { queue.opens == (old queues)[at].opens }
+    invariant every now: Int { spare(queues, now) >= spare(old queues, now) - done }
+    invariant every now: Int {
+      if (every queue in old queues { queue.opens >= now })
+          and spare(old queues, now) >= sides.size {
+        one_each(queues, now, ready)
+      }
+    }
+
     shelf = queues.find_min_by(
       queue => (max(queue.soonest_end() + side.minutes, ready), queue.minutes())
     ) else panic("a dinner with side dishes has a shelf")
     spec end = end_of(queues[shelf])
     prove if end + side.minutes > ready { queues.size * end <= total_end(queues) } by {
       prove every queue in queues { end <= end_of(queue) }
+    }
+
+    prove every now: Int {
+      if (every queue in old queues { queue.opens >= now })
+          and spare(old queues, now) >= sides.size {
+        queues[shelf].sides.is_empty()
+          and (queues[shelf].opens == now or end + side.minutes <= ready)
+      }
+    } by {
+      prove any queue in queues { queue.opens == now and queue.sides.is_empty() }
+      prove queues[shelf].opens >= now
+      prove queues[shelf].sides.sum(other => other.minutes) == 0
     }
 
     queues[shelf].sides.push(side)
@@ -123,6 +172,11 @@ fn book_queue(edit oven: Oven, shelf: Size, queue: Queue, serve: Int) {
   proved require is_longest_first(queue.sides)
 
   claim runs_up_to(oven.slots, (old oven).slots.size, serve)
+  claim if queue.sides.is_empty() { oven.slots == (old oven).slots }
+  claim if queue.sides is [side] {
+    oven.slots.size == (old oven).slots.size + 1 and oven.slots[oven.slots.size - 1].side == side
+  }
+
   claim oven.empty_from.size == (old oven).empty_from.size
   claim every other, time in oven.empty_from {
     other == shelf or time == (old oven).empty_from[other]
@@ -165,6 +219,12 @@ pub fn plan(take oven: Oven, sides: [Side], now: Int, ready: Int) -> Timetable {
     dishes_need(result.serve, now, (old oven).empty_from.size, (old oven).slots, sides)
   }
 
+  claim if now >= 0
+      and (every slot in (old oven).slots { slot.from <= now })
+      and dishes_in((old oven).slots, now) + sides.size <= (old oven).empty_from.size {
+    finish_together(result, (old oven).slots.size, now, ready)
+  }
+
   claim every slot in result.slots { slot.until() <= result.serve }
   claim extends(result.slots, (old oven).slots, now)
   claim every dish: Side {
@@ -173,7 +233,13 @@ pub fn plan(take oven: Oven, sides: [Side], now: Int, ready: Int) -> Timetable {
   }
 
   var queues = oven.empty_from.map(time => Queue { opens: max(time, now), sides: [] })
+  spec has_room = now >= 0
+    and (every slot in oven.slots { slot.from <= now })
+    and dishes_in(oven.slots, now) + sides.size <= oven.empty_from.size
+  prove spare(queues, now) == oven.empty_from.count(time => time <= now)
+  prove if has_room { spare(queues, now) >= sides.size }
   share_out(edit queues, sides, ready)
+  prove if has_room { one_each(queues, now, ready) }
   var serve = ready
   for queue in queues { serve = max(serve, queue.soonest_end()) }
   prove serve == ready or any queue in queues { end_of(queue) == serve }
@@ -187,6 +253,19 @@ pub fn plan(take oven: Oven, sides: [Side], now: Int, ready: Int) -> Timetable {
 
   for shelf, queue in queues {
     invariant runs_up_to(oven.slots, (old oven).slots.size, serve)
+    invariant if has_room {
+      every at in (old oven).slots.size..oven.slots.size {
+        oven.slots[at].from + oven.slots[at].side.minutes == serve
+      }
+    }
+
+    invariant if has_room and serve > max(ready, now) {
+      (any slot in oven.slots { slot.from <= now and slot.from + slot.side.minutes == serve })
+        or any at in shelf..queues.size {
+          queues[at].sides.size == 1 and queues[at].opens == now and end_of(queues[at]) == serve
+        }
+    }
+
     invariant every at, time in oven.empty_from {
       if at < shelf { time <= serve } else { time <= queues[at].opens }
     }
