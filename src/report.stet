@@ -1,14 +1,10 @@
 // Puts the advice into words.
 
 import ./advice { Advice }
-import ./dinner { Dinner, Reading, Roast, Slot }
-import ./measures { Scale, clock_text }
+import ./dinner { Dinner, Reading, Roast, Side, Slot }
+import ./measures { Scale, Temperature, clock_text }
 import ./outlook { Doubt, Forecast }
-import ./timetable { Timetable }
-
-// Steps in the same minute are listed in this order, so a shelf is emptied before it's filled.
-type Action = take_out | roast | put_in | serve
-type Step { at: Int, action: Action, text: Text }
+import ./steps { Action, Step }
 
 fn difference_text(celsius: F64, scale: Scale) -> Text {
   "{(celsius.abs() * scale.degrees_per_celsius).to_fixed(1)} {scale.symbol}"
@@ -76,58 +72,41 @@ fn outlook_lines(roast: Roast, advice: Advice) -> List<Text> {
   }
 }
 
-// The forecast only ever says when to probe. It's the probe that takes the roast out.
-fn roast_step(dinner: Dinner, advice: Advice) -> Step? {
-  (at, text): (Int, Text) = match advice.outlook {
-    :reached(reading, true) => (reading.at, "Take the roast out to rest")
-    :forecast(forecast) => (
-      max(forecast.window.opens, dinner.now()),
-      "Probe the roast, and take it out to rest only once it reads {dinner.roast.target}",
-    )
-    :reached(_, false) | :withheld(_) => return none
+fn dish_text(side: Side) -> Text { "{side.name} ({side.minutes} min)" }
+
+fn action_text(action: Action, target: Temperature) -> Text {
+  match action {
+    :take_out(side) => "Take out {side.name}"
+    :probe_roast => "Probe the roast, and take it out to rest only once it reads {target}"
+    :rest_roast => "Take the roast out to rest"
+    :went_in(side) => "{dish_text(side)} went in"
+    :put_in(side) => "Put in {dish_text(side)}"
+    :serve => "Serve"
   }
-
-  Step { at, action: :roast, text }
 }
 
-fn take_out_step(slot: Slot) -> Step {
-  Step { at: slot.until(), action: :take_out, text: "Take out {slot.side.name}" }
-}
-
-fn timetable_steps(dinner: Dinner, advice: Advice, timetable: Timetable) -> List<Step> {
-  var steps: List<Step> = [Step { at: timetable.serve, action: :serve, text: "Serve" }]
-  if roast_step(dinner, advice) is some(step) { steps.push(step) }
-  for index, slot in timetable.slots {
-    dish = "{slot.side.name} ({slot.side.minutes} min)"
-    text = if index < dinner.started.size { "{dish} went in" } else { "Put in {dish}" }
-    steps.push(Step { at: slot.from, action: :put_in, text })
-    steps.push(take_out_step(slot))
-  }
-
-  steps
-}
-
-fn step_lines(heading: Str, steps: [Step]) -> List<Text> {
+fn step_lines(heading: Str, steps: [Step], target: Temperature) -> List<Text> {
   width = steps.map(step => clock_text(step.at).size).max() else return []
   var lines: List<Text> = ["", heading]
-  for step in steps.sorted_by(step => (step.at, Int(step.action))) {
-    lines.push("  {clock_text(step.at).pad_end(width)}  {step.text}")
+  for step in steps {
+    lines.push("  {clock_text(step.at).pad_end(width)}  {action_text(step.action, target)}")
   }
 
   lines
 }
 
 pub fn text(dinner: Dinner, advice: Advice) -> Text {
-  now = dinner.now()
-  steps = if advice.timetable is some(timetable) {
-    step_lines("Timetable as of {clock_text(now)}", timetable_steps(dinner, advice, timetable))
+  (heading, listed): (Text, List<Step>) = if advice.timetable is some(timetable) {
+    (
+      "Timetable as of {clock_text(dinner.now())}",
+      steps.of_timetable(dinner, advice.outlook, timetable),
+    )
   } else {
-    // Whatever is unknown about the roast, these mustn't burn.
-    cooking = dinner.started.filter(slot => slot.until() >= now)
-    step_lines("Already in the oven", cooking.map(slot => take_out_step(slot)))
+    ("Already in the oven", steps.without_timetable(dinner))
   }
 
-  (outlook_lines(dinner.roast, advice) + steps).join("\n") + "\n"
+  lines = outlook_lines(dinner.roast, advice) + step_lines(heading, listed, dinner.roast.target)
+  lines.join("\n") + "\n"
 }
 
 pub fn overfull_text(slot: Slot) -> Text {
