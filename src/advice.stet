@@ -29,6 +29,7 @@ spec fn cooks_every_dish(planned: Timetable, dinner: Dinner) -> Bool {
 }
 
 spec fn keeps_the_past(planned: Timetable, dinner: Dinner) -> Bool {
+  opaque
   (every slot in dinner.started { planned.slots.has(slot) }) and every slot in planned.slots {
     dinner.started.has(slot)
       or ((every reading in dinner.roast.readings { reading.at <= slot.from })
@@ -46,6 +47,22 @@ spec fn rested_at(dinner: Dinner, outlook: Outlook) -> Int? {
 
 spec fn lets_roast_rest(planned: Timetable, dinner: Dinner, outlook: Outlook) -> Bool {
   rested_at(dinner, outlook) is some(rested) and planned.serve >= rested
+}
+
+// The dishes that have gone in are listed first, and the others are still to come.
+spec fn lists_started_first(planned: Timetable, dinner: Dinner) -> Bool {
+  count = dinner.started.size
+  count <= planned.slots.size
+    and is_permutation(planned.slots[..count], dinner.started)
+    and every at in count..planned.slots.size { planned.slots[at].from >= dinner.now() }
+}
+
+pub spec fn is_sound(planned: Timetable, dinner: Dinner, outlook: Outlook) -> Bool {
+  fits_oven(planned, dinner)
+    and cooks_every_dish(planned, dinner)
+    and keeps_the_past(planned, dinner)
+    and lists_started_first(planned, dinner)
+    and lets_roast_rest(planned, dinner, outlook)
 }
 
 // No dish starts sooner than it has to, and the roast is kept waiting only for the dishes' sake.
@@ -97,10 +114,7 @@ pub fn advise(dinner: Dinner) -> Advice {
   }
 
   claim if succeeds and result.timetable is some(planned) {
-    fits_oven(planned, dinner)
-      and cooks_every_dish(planned, dinner)
-      and keeps_the_past(planned, dinner)
-      and lets_roast_rest(planned, dinner, result.outlook)
+    is_sound(planned, dinner, result.outlook)
   }
 
   claim if succeeds and result.timetable is some(planned) {

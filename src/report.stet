@@ -1,6 +1,6 @@
 // Puts the advice into words.
 
-import ./advice { Advice }
+import ./advice { Advice, is_sound }
 import ./dinner { Dinner, Reading, Roast, Side, Slot }
 import ./measures { Scale, Temperature, clock_text }
 import ./outlook { Doubt, Forecast }
@@ -96,6 +96,8 @@ fn step_lines(heading: Str, steps: [Step], target: Temperature) -> List<Text> {
 }
 
 pub fn text(dinner: Dinner, advice: Advice) -> Text {
+  proved require if advice.timetable is some(planned) { is_sound(planned, dinner, advice.outlook) }
+
   (heading, listed): (Text, List<Step>) = if advice.timetable is some(timetable) {
     (
       "Timetable as of {clock_text(dinner.now())}",

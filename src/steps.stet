@@ -1,8 +1,10 @@
 // Turns the advice into the steps that the host follows, in the order that they're printed.
 
+import ./advice { is_sound }
 import ./dinner { Dinner, Side, Slot }
 import ./outlook { Outlook }
-import ./timetable { Timetable }
+import ./oven { dishes_in }
+import ./timetable { Timetable, bookings }
 
 pub type Action = take_out(Side) | probe_roast | rest_roast | went_in(Side) | put_in(Side) | serve
 pub data Step { at: Int, action: Action }
@@ -15,7 +17,98 @@ table rank(action: Action) -> Int {
   :serve                      => 3
 }
 
-fn in_order(steps: [Step]) -> List<Step> { steps.sorted_by(step => (step.at, rank(step.action))) }
+spec fn is_in_order(steps: [Step]) -> Bool {
+  every later, second in steps {
+    every earlier in 0..later {
+      first = steps[earlier]
+      first.at < second.at or (first.at == second.at and rank(first.action) <= rank(second.action))
+    }
+  }
+}
+
+spec fn times(steps: [Step], at: Int, action: Action) -> Int {
+  steps.count(step => step.at == at and step.action == action)
+}
+
+// How many shelves a host is using once she has taken these steps.
+spec fn shelves_used(steps: [Step]) -> Int {
+  steps.count(step => step.action is :went_in(_) | :put_in(_))
+    - steps.count(step => step.action is :take_out(_))
+}
+
+spec fn shelves_used_at(steps: [Step], minute: Int) -> Int {
+  steps.count(step => step.at <= minute and step.action is :went_in(_) | :put_in(_))
+    - steps.count(step => step.at <= minute and step.action is :take_out(_))
+}
+
+// Each dish that goes in comes out when its time is up, and nothing else comes out.
+spec fn cooks_in_full(steps: [Step]) -> Bool {
+  every slot: Slot {
+    times(steps, slot.from + slot.side.minutes, :take_out(slot.side))
+      == times(steps, slot.from, :went_in(slot.side)) + times(steps, slot.from, :put_in(slot.side))
+  }
+}
+
+// "Went in" is said of just the dishes that did, and "put in" of just those that haven't.
+spec fn has_every_dish(steps: [Step], dinner: Dinner) -> Bool {
+  (every slot: Slot {
+    times(steps, slot.from, :went_in(slot.side)) == dinner.started.count(other => other == slot)
+  })
+    and every dish: Side {
+      steps.count(step => step.action == :put_in(dish))
+        == dinner.waiting.count(side => side == dish)
+    }
+}
+
+proof fn never_overfull(steps: [Step], shelves: Int, done: Int) {
+  require is_in_order(steps), 0 <= done <= steps.size, shelves >= 0
+  require every minute: Int { shelves_used_at(steps, minute) <= shelves }
+
+  claim shelves_used(steps[..done]) <= shelves
+
+  if done == 0 { return }
+  never_overfull(steps, shelves, done - 1)
+  step = steps[done - 1]
+  if step.action is :went_in(_) | :put_in(_) {
+    prove every other in steps[..done] { other.at <= step.at }
+    prove every other in steps[done..] { other.at > step.at or other.action is not :take_out(_) }
+    prove shelves_used_at(steps[..done], step.at) == shelves_used(steps[..done])
+    prove shelves_used_at(steps[done..], step.at) >= 0
+    prove shelves_used_at(steps, step.at)
+      == shelves_used_at(steps[..done], step.at) + shelves_used_at(steps[done..], step.at)
+  }
+}
+
+proof fn split_at_started(slots: [Slot], dinner: Dinner) {
+  require dinner.started.size <= slots.size
+  require is_permutation(slots[..dinner.started.size], dinner.started)
+  require every dish: Side {
+    bookings(slots, dish)
+      == bookings(dinner.started, dish) + dinner.waiting.count(side => side == dish)
+  }
+
+  claim every slot: Slot {
+    slots[..dinner.started.size].count(other => other == slot)
+      == dinner.started.count(other => other == slot)
+  }
+
+  claim every dish: Side {
+    bookings(slots[dinner.started.size..], dish) == dinner.waiting.count(side => side == dish)
+  }
+}
+
+proof fn order_is_ignored(ordered: [Step], steps: [Step], dinner: Dinner) {
+  require is_permutation(ordered, steps), cooks_in_full(steps), has_every_dish(steps, dinner)
+
+  claim cooks_in_full(ordered)
+  claim has_every_dish(ordered, dinner)
+}
+
+fn in_order(steps: [Step]) -> List<Step> {
+  claim is_in_order(result) and is_permutation(result, steps)
+
+  steps.sorted_by(step => (step.at, rank(step.action)))
+}
 
 // The forecast only ever says when to probe. It's the probe that takes the roast out.
 fn roast_step(outlook: Outlook, now: Int) -> Step? {
@@ -28,10 +121,52 @@ fn roast_step(outlook: Outlook, now: Int) -> Step? {
 
 fn take_out_step(slot: Slot) -> Step { Step { at: slot.until(), action: :take_out(slot.side) } }
 
+spec fn is_step_of(step: Step, slots: [Slot], started: Int) -> Bool {
+  any at, slot in slots {
+    match step.action {
+      :went_in(_) => step.at == slot.from
+      :put_in(_) => step.at == slot.from and at >= started
+      :take_out(_) => step.at == slot.from + slot.side.minutes
+      :probe_roast | :rest_roast | :serve => false
+    }
+  }
+}
+
 // The first `started` of these slots have gone in.
 fn dish_steps(slots: [Slot], started: Size) -> List<Step> {
+  proved require started <= slots.size
+
+  claim every minute: Int { shelves_used_at(result, minute) == dishes_in(slots, minute) }
+  claim cooks_in_full(result)
+  claim every slot: Slot {
+    times(result, slot.from, :went_in(slot.side)) == slots[..started].count(other => other == slot)
+  }
+
+  claim every dish: Side {
+    result.count(step => step.action == :put_in(dish)) == bookings(slots[started..], dish)
+  }
+
+  claim every step in result { is_step_of(step, slots, started) }
+
   var steps = List<Step>()
   for index, slot in slots {
+    invariant every minute: Int {
+      shelves_used_at(steps, minute) == dishes_in(slots[..index], minute)
+    }
+
+    invariant cooks_in_full(steps)
+    invariant every gone: Slot {
+      times(steps, gone.from, :went_in(gone.side))
+        == slots[..min(index, started)].count(other => other == gone)
+    }
+
+    invariant every dish: Side {
+      steps.count(step => step.action == :put_in(dish))
+        == bookings(slots[started..max(index, started)], dish)
+    }
+
+    invariant every step in steps { is_step_of(step, slots, started) }
+
     action: Action = if index < started { :went_in(slot.side) } else { :put_in(slot.side) }
     steps.push(Step { at: slot.from, action })
     steps.push(take_out_step(slot))
@@ -41,14 +176,57 @@ fn dish_steps(slots: [Slot], started: Size) -> List<Step> {
 }
 
 pub fn of_timetable(dinner: Dinner, outlook: Outlook, timetable: Timetable) -> List<Step> {
+  proved require is_sound(timetable, dinner, outlook)
+
+  claim is_in_order(result)
+  claim cooks_in_full(result)
+  claim has_every_dish(result, dinner)
+
+  // A host who follows the steps from the top always has a shelf for the next dish.
+  claim every done in 0..=result.size { shelves_used(result[..done]) <= dinner.shelves }
+
+  claim every step in result {
+    match step.action {
+      :put_in(_) | :probe_roast => dinner.now() <= step.at <= timetable.serve
+      :went_in(_) | :take_out(_) => step.at <= timetable.serve
+      :rest_roast => outlook is :reached(reading, true) and step.at == reading.at
+      :serve => step.at == timetable.serve
+    }
+  }
+
+  claim result.last() == Step { at: timetable.serve, action: :serve }
+
   var steps = dish_steps(timetable.slots, dinner.started.size)
+  spec dishes = steps
+  proof split_at_started(timetable.slots, dinner)
+  prove has_every_dish(dishes, dinner)
+  prove every minute: Int { shelves_used_at(dishes, minute) <= dinner.shelves }
   if roast_step(outlook, dinner.now()) is some(step) { steps.push(step) }
   steps.push(Step { at: timetable.serve, action: :serve })
-  in_order(steps)
+  prove cooks_in_full(steps)
+  prove has_every_dish(steps, dinner)
+  ordered = in_order(steps)
+  proof order_is_ignored(ordered, steps, dinner)
+  prove every minute: Int { shelves_used_at(steps, minute) <= dinner.shelves }
+  prove every minute: Int { shelves_used_at(ordered, minute) <= dinner.shelves }
+  prove every done in 0..=ordered.size { shelves_used(ordered[..done]) <= dinner.shelves } by {
+    never_overfull(ordered, dinner.shelves, done)
+  }
+
+  prove every step in steps { step.at <= timetable.serve }
+  prove ordered.has(Step { at: timetable.serve, action: :serve })
+  ordered
 }
 
 // Whatever is unknown about the roast, these dishes mustn't burn.
 pub fn without_timetable(dinner: Dinner) -> List<Step> {
+  claim is_in_order(result) and every step in result { step.action is :take_out(_) }
+  claim every slot in dinner.started {
+    out = slot.from + slot.side.minutes
+    (out >= dinner.now())
+      == any step in result { step.at == out and step.action == :take_out(slot.side) }
+  }
+
   now = dinner.now()
   in_order(dinner.started.filter(slot => slot.until() >= now).map(slot => take_out_step(slot)))
 }
