@@ -27,6 +27,21 @@ data Options { file: cli.File? }
 
 Options is cli.Cli { file as "FILE" }
 
+// What's printed is the report of the advice on the dinner in the host's file, and nothing else.
+claim before io.write_stdout(printed) {
+  last read_input returned input
+    and last dinner_file.parse(text) returned dinner
+    and text.bytes == input
+    and last advice.advise(advised) returned given
+    and identical(advised, dinner)
+    and last report.text(described, reported) returned words
+    and identical(described, dinner)
+    and identical(reported, given)
+    and printed == words.bytes
+}
+
+claim never uses Stdout except [io.write_stdout, cli.read, cli.report]
+
 fn complain(exit_code: u8, message: Str) -> u8 {
   io.report(exit_code, "roast: {system.unquoted_line(message)}")
 }
@@ -37,6 +52,11 @@ fn read_input(file: cli.File?) -> List<u8> {
 }
 
 fn main() -> u8 {
+  claim io.write_stdout.calls.size <= 1
+  claim if result == 0 {
+    after dinner_file.parse(_) returned _ { io.write_stdout returned _ }
+  }
+
   options = cli.read<Options>("roast") catch e { return cli.report(e) }
   input = read_input(options.file) catch e { return complain(2, "{e}") }
   text = input.utf8() else return complain(1, "the dinner isn't UTF-8 text")

@@ -3,8 +3,20 @@
 import ./advice { Advice, is_sound }
 import ./dinner { Dinner, Reading, Roast, Side, Slot }
 import ./measures { Scale, Temperature, clock_text }
-import ./outlook { Doubt, Forecast }
+import ./outlook { Doubt, Forecast, Outlook }
 import ./steps { Action, Step }
+
+spec fn says(lines: [Text], opening: Str) -> Bool {
+  any line in lines { line.starts_with(opening) }
+}
+
+// These lines give the verdict on the roast, and no other verdict.
+spec fn tells(lines: [Text], outlook: Outlook) -> Bool {
+  says(lines, "Target reached") == (outlook is :reached(..))
+    and says(lines, "Likely to reach") == (outlook is :forecast(_))
+    and says(lines, "No forecast") == (outlook is :withheld(_))
+    and says(lines, "Please take another reading") == (outlook is :withheld(_) | :reached(_, false))
+}
 
 fn difference_text(celsius: F64, scale: Scale) -> Text {
   "{(celsius.abs() * scale.degrees_per_celsius).to_fixed(1)} {scale.symbol}"
@@ -13,6 +25,8 @@ fn difference_text(celsius: F64, scale: Scale) -> Text {
 fn reading_text(reading: Reading) -> Text { "{reading.temperature} at {clock_text(reading.at)}" }
 
 fn reached_lines(roast: Roast, reading: Reading, is_believed: Bool) -> List<Text> {
+  claim tells(result, :reached(reading, is_believed))
+
   var lines: List<Text> = [
     "Target reached: the probe read {reading_text(reading)}, for a target of {roast.target}.",
   ]
@@ -27,6 +41,8 @@ fn reached_lines(roast: Roast, reading: Reading, is_believed: Bool) -> List<Text
 }
 
 fn forecast_lines(roast: Roast, forecast: Forecast) -> List<Text> {
+  claim tells(result, :forecast(forecast))
+
   window = forecast.window
   miss = difference_text(forecast.typical_miss, roast.target.scale)
   diffusivity = (forecast.diffusivity * 1e6).to_fixed(2)
@@ -37,6 +53,8 @@ fn forecast_lines(roast: Roast, forecast: Forecast) -> List<Text> {
 }
 
 fn withheld_lines(roast: Roast, doubt: Doubt) -> List<Text> {
+  claim tells(result, :withheld(doubt))
+
   match doubt {
     :too_few_readings => [
       "No forecast yet: it takes probe readings at two different times.",
@@ -60,6 +78,8 @@ fn withheld_lines(roast: Roast, doubt: Doubt) -> List<Text> {
 }
 
 fn outlook_lines(roast: Roast, advice: Advice) -> List<Text> {
+  claim tells(result, advice.outlook)
+
   var lines = List<Text>()
   if advice.outlook is not :reached(..) and roast.latest() is some(latest) {
     lines.push("Not ready: the probe read {reading_text(latest)}.")
@@ -75,6 +95,15 @@ fn outlook_lines(roast: Roast, advice: Advice) -> List<Text> {
 fn dish_text(side: Side) -> Text { "{side.name} ({side.minutes} min)" }
 
 fn action_text(action: Action, target: Temperature) -> Text {
+  claim match action {
+    :take_out(side) => result == "Take out " + side.name
+    :probe_roast => result.starts_with("Probe the roast")
+    :rest_roast => result.starts_with("Take the roast out")
+    :went_in(side) => result.starts_with(side.name) and result.ends_with(" min) went in")
+    :put_in(side) => result.starts_with("Put in " + side.name) and result.ends_with(" min)")
+    :serve => result == "Serve"
+  }
+
   match action {
     :take_out(side) => "Take out {side.name}"
     :probe_roast => "Probe the roast, and take it out to rest only once it reads {target}"
@@ -85,18 +114,45 @@ fn action_text(action: Action, target: Temperature) -> Text {
   }
 }
 
+fn step_line(step: Step, width: Size, target: Temperature) -> Text {
+  claim result.starts_with("  " + clock_text(step.at))
+    and result.ends_with("  " + action_text(step.action, target))
+
+  "  {clock_text(step.at).pad_end(width)}  {action_text(step.action, target)}"
+}
+
 fn step_lines(heading: Str, steps: [Step], target: Temperature) -> List<Text> {
-  width = steps.map(step => clock_text(step.at).size).max() else return []
-  var lines: List<Text> = ["", heading]
-  for step in steps {
-    lines.push("  {clock_text(step.at).pad_end(width)}  {action_text(step.action, target)}")
+  claim if steps.is_empty() {
+    result.is_empty()
+  } else {
+    result.size == steps.size + 2
+      and result[0] == ""
+      and result[1] == heading
+      and every at, step in steps {
+        any width: Size { result[at + 2] == step_line(step, width, target) }
+      }
   }
 
+  width = steps.map(step => clock_text(step.at).size).max() else return []
+  var lines: List<Text> = ["", heading]
+  for step in steps { lines.push(step_line(step, width, target)) }
   lines
 }
 
 pub fn text(dinner: Dinner, advice: Advice) -> Text {
   proved require if advice.timetable is some(planned) { is_sound(planned, dinner, advice.outlook) }
+
+  // The report is the verdict and then a line for each step, with nothing added or left out.
+  claim any outlook_lines(_, told) returned verdict {
+    identical(told, advice) and any step_lines(_, listed, _) returned rest {
+      result == (verdict + rest).join("\n") + "\n"
+        and if advice.timetable is some(planned) {
+          listed == steps.of_timetable(dinner, advice.outlook, planned)
+        } else {
+          listed == steps.without_timetable(dinner)
+        }
+    }
+  }
 
   (heading, listed): (Text, List<Step>) = if advice.timetable is some(timetable) {
     (
