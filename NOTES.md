@@ -8,6 +8,9 @@
   roast: the late end of the finishing window, plus the rest.
 - **Is the roast's shelf free once the roast is out?** Here it never is, since nobody knows ahead of
   time when that will be.
+- **May two dishes share a name?** Only if they have the same cooking time, as two trays do.
+  Otherwise the file is refused, since a `put` or a "Take out" wouldn't say which is meant, and the
+  slower one could come out underdone.
 
 ## Rules that must always hold
 1. I'm never told that the roast has reached its target unless my probe said so.

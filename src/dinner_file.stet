@@ -130,9 +130,21 @@ fn read_roast(lines: [Line]) -> Roast {
   Roast { diameter, length, oven, target, start, readings: read_probes(lines, start) }
 }
 
+// A `put` and a "Take out" go by the name alone, so dishes that share one have to cook alike.
 fn read_sides(lines: [Line]) -> List<Side> {
-  var sides = List<Side>()
-  for line in lines.filter(line => line.keyword == :side) { sides.push(line.side()) }
+  var sides = List<Side>(), minutes_by_name = Map<Text, Int>()
+  for line in lines.filter(line => line.keyword == :side) {
+    side = line.side()
+    minutes = minutes_by_name.get_or_insert(side.name.lower_ascii(), side.minutes)
+    if minutes != side.minutes {
+      fail line.mistake(
+        "another \"{side.name}\" takes {minutes} min, so give this one its own name"
+      )
+    }
+
+    sides.push(side)
+  }
+
   sides
 }
 

@@ -78,6 +78,12 @@ test "each put line starts one dish" {
   expect complaint(trays + "put 23:40 Peas") == `10: no side dish named "Peas" is waiting to go in`
 }
 
+test "dishes with different cooking times can't share a name" {
+  expect complaint(sample + "side 20 min Potatoes\nside 50 min potatoes")
+    == `8: another "potatoes" takes 20 min, so give this one its own name`
+  expect parse(sample + "side 50 min Potatoes\nside 50 min potatoes").waiting.size == 2
+}
+
 test "a name can't send codes to the terminal" {
   expect not parse(sample + "side 5 min \u{1b}[2JPeas").waiting[0].name.has(0x1b)
 }
