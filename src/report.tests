@@ -1,0 +1,208 @@
+// A host cooks through an afternoon, knowing only the file that she writes and the words that come
+// back. This reads those words for itself, and shares no rule with the code.
+
+import ./dinner_file
+
+// Some of these names are meant to be mistaken for the report's own words.
+table Dish | title: Str               | minutes: Int {
+  potatoes | "Roast potatoes"         | 50
+  sprouts  | "Serve"                  | 20
+  peas     | "Peas (5 min) went in"   | 1
+  pudding  | "Target reached pudding" | 75
+  gratin   | "Gratin à l'ail"         | 20
+}
+
+type Probe = skipped | centered | in_a_cold_spot | on_the_tin
+type Pause = Int where 1 <= it <= 45
+type Shelves = Int where 1 <= it <= 3
+type Rest = Int where 0 <= it <= 30
+type Menu = List<Dish> where it.size <= 6
+
+// `is_prompt` is whether she put in the dishes that fell due during the pause.
+data Visit { pause: Pause, probe: Probe, is_prompt: Bool }
+type Visits = List<Visit> where it.size <= 5
+
+// The roast goes in at 22:30, so that the evening runs past midnight.
+const start = 22 * 60 + 30
+
+type Kitchen {
+  menu: List<Dish>,
+  shelves: Int,
+  rest: Int,
+  probes: List<(Int, Int)> = [(start + 30, 7), (start + 50, 17)],
+  puts: List<(Int, Dish)> = [],
+}
+
+fn written(time: Int) -> Text { "{time / 60 % 24}:{(time % 60).zero_pad(2)}+{time / 1440}" }
+
+fn read_time(word: Str) -> Int {
+  numbers = word.replace("+", ":").split(':').map(part => part.to_int() else panic("not a time"))
+  numbers[0] * 60 + numbers[1] + (numbers.get(2) else 0) * 1440
+}
+
+// The newest lines come first, since their order isn't supposed to matter.
+fn Kitchen.file(self) -> Text {
+  var file = ""
+  for (time, dish) in reverse @puts { file.add("put {written(time)} {dish.title}\n") }
+  for (time, degrees) in reverse @probes { file.add("probe {written(time)} {degrees} C\n") }
+  for dish in @menu { file.add("side {dish.minutes} min {dish.title}\n") }
+  file
+    + "diameter 12 cm\nlength 25 cm\noven 160 C\ntarget 134.6 F\nstart 22:30 5 C\n"
+    + "shelves {@shelves}\nrest {@rest} min\n"
+}
+
+fn Kitchen.now(self) -> Int {
+  (@probes.map(probe => probe.0) + @puts.map(put => put.0)).max() else start
+}
+
+// What's printed, sorted by what each line says.
+type Page { verdict: List<Text> = [], heading: Text = "", lines: List<(Int, Text)> = [] }
+
+fn Kitchen.ask(self) -> Page {
+  dinner = dinner_file.parse(@file())
+  (verdict, rest) = text(dinner, advice.advise(dinner)).cut_text("\n\n")
+  var page = Page { verdict: verdict.lines().map(line => "{line}") }
+  lines = (rest else "").lines()
+  page.heading = lines.first() else return page
+  for line in lines[1..] {
+    (time, words) = line.trim().cut(' ')
+    page.lines.push((read_time(time), (words else "").trim()))
+  }
+
+  page
+}
+
+fn Page.says(self, opening: Str) -> Bool { @verdict.any(line => line.starts_with(opening)) }
+
+// The lines that are worded like this, with NAME and TIME standing for a dish's.
+fn Page.dishes(self, wording: Str) -> List<(Int, Dish)> {
+  @lines.filter_map(((time, words)) => {
+    dish = try Dish.all.first_where(
+      dish => words == wording.replace("TIME", "{dish.minutes}").replace("NAME", dish.title)
+    )
+    (time, dish)
+  })
+}
+
+fn Page.to_put_in(self) -> List<(Int, Dish)> { @dishes("Put in NAME (TIME min)") }
+
+fn Page.went_in(self) -> List<(Int, Dish)> { @dishes("NAME (TIME min) went in") }
+
+fn Page.to_take_out(self) -> List<(Int, Dish)> { @dishes("Take out NAME") }
+
+fn tally(dishes: [(Int, Dish)]) -> List<(Int, Int)> {
+  dishes.map(((time, dish)) => (time, Int(dish))).sorted()
+}
+
+fn when_done(dishes: [(Int, Dish)]) -> List<(Int, Dish)> {
+  dishes.map(((time, dish)) => (time + dish.minutes, dish))
+}
+
+fn expect_true_verdict(kitchen: Kitchen, page: Page) {
+  (time, degrees) = kitchen.probes.last() else panic("she starts with two readings")
+  expect page.says("Target reached") == (degrees >= 57)
+  expect page.says("Not ready") == (degrees < 57)
+  expect page.verdict[0].contains("the probe read {degrees} C at {clock_text(time)}")
+  expect page.says("No forecast") == (degrees < 57 and not page.says("Likely"))
+  expect page.says("Please take another reading") == not page.heading.starts_with("Timetable")
+  expect not (page.says("No forecast") and page.heading.starts_with("Timetable"))
+}
+
+fn expect_workable_timetable(kitchen: Kitchen, page: Page) {
+  (serve, last_words) = page.lines.last() else panic("a timetable has lines")
+  expect last_words == "Serve" and page.lines.map(line => line.0).is_sorted()
+  expect read_time(page.heading.trim_prefix("Timetable as of ")) == kitchen.now()
+
+  going_in = page.went_in() + page.to_put_in()
+  expect tally(page.went_in()) == tally(kitchen.puts)
+  expect page.to_put_in().all(((time, _)) => time >= kitchen.now())
+  expect going_in.map(each_one => Int(each_one.1)).sorted()
+    == kitchen.menu.map(dish => Int(dish)).sorted()
+  expect tally(page.to_take_out()) == tally(when_done(going_in))
+  expect page.lines.size == 2 * kitchen.menu.size + 2
+
+  var inside = 0
+  for (_, words) in page.lines {
+    if words.starts_with("Take out ") {
+      inside -= 1
+    } else if words.contains(" min)") {
+      inside += 1
+    }
+
+    expect 0 <= inside <= kitchen.shelves
+  }
+
+  // Dinner follows the roast, unless a dish is cooking or has to go in right now.
+  rested = expect_roast_step(kitchen, page) + kitchen.rest
+  expect serve >= rested
+  expect serve == rested
+    or going_in.any(((time, dish)) => time <= kitchen.now() < time + dish.minutes)
+}
+
+// Returns the time by which the roast should be out.
+fn expect_roast_step(kitchen: Kitchen, page: Page) -> Int {
+  (probed, _) = kitchen.probes.last() else panic("she starts with two readings")
+  if page.says("Target reached") {
+    expect page.lines.has((probed, "Take the roast out to rest"))
+    return probed
+  }
+
+  words = page.verdict[1].replace(",", "").words().map(word => "{word}")
+  (opens, closes, likeliest) = (read_time(words[6]), read_time(words[8]), read_time(words[10]))
+  expect probed < opens <= likeliest <= closes
+  probe = "Probe the roast, and take it out to rest only once it reads 134.6 F"
+  expect page.lines.has((max(opens, kitchen.now()), probe))
+  max(closes, kitchen.now())
+}
+
+// Returns the page that she saw last.
+fn cook(take kitchen: Kitchen, visits: [Visit]) -> Page {
+  var clock = kitchen.now(), page = kitchen.ask()
+  expect_workable_timetable(kitchen, page)
+  for visit in visits {
+    clock += visit.pause
+    if visit.is_prompt {
+      kitchen.puts.extend(page.to_put_in().filter(due => due.0 <= clock))
+    }
+
+    center = min(17 + (clock - start - 50) * 2 / 3, 120)
+    match visit.probe {
+      :skipped => {}
+      :centered => kitchen.probes.push((clock, center))
+      :in_a_cold_spot => kitchen.probes.push((clock, center - 15))
+      :on_the_tin => kitchen.probes.push((clock, center + 45))
+    }
+
+    page = kitchen.ask()
+    expect_true_verdict(kitchen, page)
+    if page.heading.starts_with("Timetable") {
+      expect_workable_timetable(kitchen, page)
+    } else {
+      cooking = when_done(kitchen.puts).filter(done => done.0 >= kitchen.now())
+      expect tally(page.to_take_out()) == tally(cooking) and page.lines.size == cooking.size
+    }
+  }
+
+  page
+}
+
+test "whatever the host does, the printed words keep the rules" (
+  menu: Menu,
+  shelves: Shelves,
+  rest: Rest,
+  visits: Visits,
+) {
+  set_time_limit(120s)
+  _ = cook(Kitchen { menu, shelves, rest }, visits)
+}
+
+test "a host who does as she's told is left with nothing to put in" {
+  kitchen = Kitchen {
+    menu: [:sprouts, :potatoes, :peas, :potatoes, :pudding],
+    shelves: 2,
+    rest: 15,
+  }
+
+  page = cook(kitchen, List.filled(5, Visit { pause: 30, probe: :centered, is_prompt: true }))
+  expect page.says("Target reached") and page.went_in().size == 5
+}
