@@ -93,3 +93,30 @@ test "damaged input is read or refused, with no panic" (position: u16, inserted:
   at = Int(position) % text.size
   _ = complaint(text[..at] + inserted + text[at + 1..])
 }
+
+// Every claim starts from the Dinner, so it has to be the one that the host wrote down.
+test "each probe line is one reading, wherever it stands, and nothing else is" (
+  probes: List<(Reading, u8)>,
+) {
+  var lines =
+    sample.lines().map(line => "{line}") + ["# probe 23:30 60 C", "side 5 min probe 23:30 60 C"]
+  for (reading, position) in probes {
+    line = "probe {measures.clock_text(reading.at)} {reading.temperature}"
+    lines.insert(Int(position) % (lines.size + 1), line)
+  }
+
+  text = lines.join("\n")
+  if probes.any(((reading, _)) => reading.at <= 23 * 60) {
+    expect complaint(text).contains("a reading has to come after the start")
+    lines.retain(line => not probes.any(((reading, _)) => {
+      reading.at <= 23 * 60 and line.starts_with("probe {measures.clock_text(reading.at)} ")
+    }))
+  }
+
+  roast = parse(lines.join("\n")).roast
+  expect Roast { ..roast, readings: [] } == parse(sample).roast
+
+  written = probes.map(probe => probe.0).filter(reading => reading.at > 23 * 60)
+  expect roast.readings.map(reading => "{reading}").sorted()
+    == written.map(reading => "{reading}").sorted()
+}

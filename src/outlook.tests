@@ -82,3 +82,108 @@ test "a rise of exactly 3 C is enough, on either scale" {
   roast.readings[1].temperature.degrees -= 0.01
   expect assess(roast) == :withheld(:barely_warming)
 }
+
+// Probes the `real` roast as it cooks, with a whole-degree probe that's off by `error` one way and
+// then the other. Returns when it's done, and what its cook, who takes it to be `described`, is
+// told from halfway on.
+fn afternoon(
+  real: SimulatedRoast,
+  described: SimulatedRoast,
+  error: F64 = 0.0,
+) -> (Int, List<Outlook>) {
+  centers = real.centers(420)
+  finish =
+    centers.find_where(center => center >= real.target) else panic("it's done in seven hours")
+  var readings = List<(Int, F64)>(), outlooks = List<Outlook>()
+  for index, percent in [20, 35, 50, 70, 85] {
+    at = finish * percent / 100
+    readings.push((at, (centers[at] + if index % 2 == 0 { error } else { -error }).round()))
+    if percent >= 50 { outlooks.push(assess(described.with_readings(readings))) }
+  }
+
+  (finish, outlooks)
+}
+
+fn window_in(told: Outlook) -> Window {
+  :forecast(forecast) = told else panic("there's no forecast")
+  forecast.window
+}
+
+// A window that spanned the whole afternoon would hold the finish too, so each has to be narrower
+// than the one before, and the last within a tenth of the cooking time.
+fn expect_windows_hold(real: SimulatedRoast, described: SimulatedRoast, error: F64 = 0.0) {
+  (finish, outlooks) = afternoon(real, described, error)
+  var width = finish
+  for window in outlooks.map(told => window_in(told)) {
+    expect window.opens <= finish <= window.closes
+    expect window.closes - window.opens < width
+    width = window.closes - window.opens
+  }
+
+  expect 10 * width <= finish
+}
+
+test "the window holds the finish for other cuts, ovens and targets" {
+  set_time_limit(120s)
+  roast = each(
+    SimulatedRoast { target: 48.0, start: 18.0, oven: 220.0, surface_transfer: 90.0 },
+    SimulatedRoast { target: 54.0, diameter: 0.07, length: 0.4, oven: 100.0 },
+    SimulatedRoast { target: 63.0, diameter: 0.16, length: 0.09, start: 1.0, evaporation: 40.0 },
+    SimulatedRoast { target: 71.0, diffusivity: 1.1e-7, surface_transfer: 22.0, oven: 180.0 },
+    SimulatedRoast { target: 75.0, diameter: 0.19, diffusivity: 1.5e-7, evaporation: 40.0 },
+    SimulatedRoast { target: 90.0, oven: 140.0, start: 12.0 },
+  )
+
+  expect_windows_hold(roast, roast)
+}
+
+test "the window holds the finish when the cook's figures are a little out" {
+  set_time_limit(120s)
+  real = SimulatedRoast { target: 63.0, evaporation: 40.0 }
+  expect_windows_hold(
+    real,
+    each(
+      SimulatedRoast { ..real, diameter: 0.108, length: 0.225 },
+      SimulatedRoast { ..real, diameter: 0.132, length: 0.275 },
+      SimulatedRoast { ..real, oven: 145.0 },
+      SimulatedRoast { ..real, oven: 175.0 },
+      SimulatedRoast { ..real, start: 4.0 },
+      SimulatedRoast { ..real, start: 6.0 },
+    ),
+  )
+}
+
+test "the window holds the finish with a probe that wavers by half a degree" {
+  expect_windows_hold(SimulatedRoast {}, SimulatedRoast {}, error: each(-0.5, 0.5))
+}
+
+// The first size was measured in inches and written as centimeters, and the second is the reverse.
+test "a size or a starting temperature that's far out gets no forecast" {
+  set_time_limit(120s)
+  described = each(
+    SimulatedRoast { diameter: 0.047, length: 0.098 },
+    SimulatedRoast { diameter: 0.305, length: 0.635 },
+    SimulatedRoast { diameter: 0.24 },
+    SimulatedRoast { start: 0.0 },
+    SimulatedRoast { start: 20.0 },
+  )
+
+  (_, outlooks) = afternoon(SimulatedRoast {}, described)
+  for told in outlooks { expect told is :withheld(:poor_fit(..)) }
+}
+
+// README.md warns of the next two. The tests keep them from getting worse.
+test "a radius given as the diameter passes for slow meat at halfway, and is found out after" {
+  (finish, outlooks) = afternoon(SimulatedRoast {}, SimulatedRoast { diameter: 0.06 })
+  expect outlooks is [:forecast(_), :withheld(:poor_fit(..)), :withheld(:poor_fit(..))]
+  expect window_in(outlooks[0]).opens > finish
+}
+
+test "a wet roast with a target of 90 C outlasts its windows, until the forecast is withheld" {
+  set_time_limit(120s)
+  roast = SimulatedRoast { target: 90.0, oven: 140.0, evaporation: 60.0 }
+  (finish, outlooks) = afternoon(roast, roast)
+  expect finish == 333
+  expect window_in(outlooks[0]).closes == 279 and window_in(outlooks[1]).closes == 291
+  expect outlooks[2] is :withheld(:poor_fit(..))
+}

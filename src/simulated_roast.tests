@@ -14,6 +14,7 @@ pub data SimulatedRoast {
   surface_transfer: F64 = 45.0,
   start: F64 = 5.0,
   oven: F64 = 160.0,
+  target: F64 = 57.0,
   evaporation: F64 = 0.0,  // the degrees of the oven's heat that a boiling surface would lose
 }
 
@@ -63,13 +64,13 @@ pub fn celsius(degrees: F64) -> Temperature {
   Temperature { degrees: Degrees.of(rounded) else panic("that's in range"), scale: :celsius }
 }
 
-// Returns the roast as its cook would describe it, if it went in at midnight with a target of 57 C.
+// Returns the roast as its cook would describe it, if it went in at midnight.
 pub fn SimulatedRoast.with_readings(self, readings: [(Int, F64)]) -> Roast {
   Roast {
     diameter: @diameter,
     length: @length,
     oven: celsius(@oven),
-    target: celsius(57.0),
+    target: celsius(@target),
     start: Reading { at: 0, temperature: celsius(@start) },
     readings: readings.map(((at, degrees)) => Reading { at, temperature: celsius(degrees) }),
   }
