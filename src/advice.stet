@@ -65,7 +65,7 @@ pub spec fn is_sound(planned: Timetable, dinner: Dinner, outlook: Outlook) -> Bo
     and lets_roast_rest(planned, dinner, outlook)
 }
 
-// No dish starts sooner than it has to, and the roast is kept waiting only for the dishes' sake.
+// The waiting dishes run up to serving with no gap, and the roast waits only for their sake.
 spec fn works_backward(planned: Timetable, dinner: Dinner, outlook: Outlook) -> Bool {
   now = dinner.now()
   runs_up_to(planned.slots, dinner.started.size, planned.serve)

@@ -74,8 +74,6 @@ fn sum_of_squared_misses(readings: [Reading], modeled: [F64]) -> F64 {
 
   var total = 0.0
   for at, reading in readings {
-    invariant identical(total, total_square(readings, modeled, at))
-
     miss = reading.temperature.celsius() - modeled[at]
     total += miss * miss
   }

@@ -52,6 +52,12 @@ pub fn Oven.new(shelves: Shelves, started: [Slot]) -> Oven {
   for done, slot in in_order {
     invariant oven.slots == in_order[..done]
 
+    // This dish counts against its own first minute, on top of those that are booked.
+    prove dishes_in(started, slot.from) > dishes_in(oven.slots, slot.from) by {
+      prove dishes_in(in_order[done..], slot.from) >= 1
+      prove dishes_in(in_order, slot.from) == dishes_in(started, slot.from)
+    }
+
     shelf = oven.empty_from.find_where(time => time <= slot.from) else fail Overfull { slot }
     oven.book(shelf, slot)
   }

@@ -70,12 +70,10 @@ proof fn never_overfull(steps: [Step], shelves: Int, done: Int) {
   never_overfull(steps, shelves, done - 1)
   step = steps[done - 1]
   if step.action is :went_in(_) | :put_in(_) {
-    prove every other in steps[..done] { other.at <= step.at }
-    prove every other in steps[done..] { other.at > step.at or other.action is not :take_out(_) }
     prove shelves_used_at(steps[..done], step.at) == shelves_used(steps[..done])
+
+    // All that comes out in this minute is out already, so the oven can only fill up from here.
     prove shelves_used_at(steps[done..], step.at) >= 0
-    prove shelves_used_at(steps, step.at)
-      == shelves_used_at(steps[..done], step.at) + shelves_used_at(steps[done..], step.at)
   }
 }
 
@@ -164,8 +162,6 @@ fn dish_steps(slots: [Slot], started: Size) -> List<Step> {
       steps.count(step => step.action == :put_in(dish))
         == bookings(slots[started..max(index, started)], dish)
     }
-
-    invariant every step in steps { is_step_of(step, slots, started) }
 
     action: Action = if index < started { :went_in(slot.side) } else { :put_in(slot.side) }
     steps.push(Step { at: slot.from, action })

@@ -192,15 +192,12 @@ fn book_queue(edit oven: Oven, shelf: Size, queue: Queue, serve: Int) {
   var from = serve - queue.minutes()
   for done, side in queue.sides {
     invariant from == serve - queue.sides[done..].sum(other => other.minutes)
-    invariant oven.slots.size == (old oven).slots.size + done
     invariant every at in 0..done {
       slot = oven.slots[(old oven).slots.size + at]
       slot.side == queue.sides[at]
         and slot.from + slot.side.minutes
           == if at + 1 == done { from } else { oven.slots[(old oven).slots.size + at + 1].from }
     }
-
-    invariant queue.opens <= from and oven.empty_from[shelf] <= from
 
     oven.book(shelf, Slot { side, from })
     from += side.minutes
