@@ -11,6 +11,9 @@
 - **May two dishes share a name?** Only if they have the same cooking time, as two trays do.
   Otherwise the file is refused, since a `put` or a "Take out" wouldn't say which is meant, and the
   slower one could come out underdone.
+- **Should a high target get a forecast?** It does here, but a wet roast that's cooked to 85 C or
+  more often finishes after its window. Mending that takes a better model of evaporation, or a
+  limit on the target.
 
 ## Rules that must always hold
 1. I'm never told that the roast has reached its target unless my probe said so.
@@ -19,6 +22,7 @@
 4. Every side dish is on the timetable once, gets its full cooking time, and is done by serving.
 5. A revised timetable never moves a dish that's already in, or starts one in the past.
 6. Dinner is never planned for before the roast should have finished and rested.
+7. The dishes are timed to finish at serving, and a rested roast only waits for their cooking.
 
 ## Other rules
 - "Now" is the latest time in the file. The computer's clock isn't read, and clock changes are ignored.
@@ -26,7 +30,7 @@
 - The `start` temperature isn't a probe reading, and every reading has to be later than it.
 - A stray reading is named but never dropped. It counts against the fit until its line is deleted.
 - A reading at the target that the model can't explain is reported, but gets no timetable until a
-  second reading agrees.
+  second reading agrees. That may be from the same minute, but has to be later than any cold one.
 - The rest is counted from the latest reading, so probing a resting roast moves serving back.
 - If the window has passed by "now", the roast is to be probed now, and the rest is counted from then.
 - Serving waits for side dishes that can't be done sooner. On a shared shelf, the quickest cooks last.

@@ -49,28 +49,65 @@ the C library's `j0`, `j1` and `exp`, which run in a sandbox. The fit tries seve
 combinations of how fast heat travels inward, how readily it enters, and how much evaporation cools
 the surface. The window is the spread of those that explain your readings, with a margin.
 
-It assumes thawed, boneless meat and a steady oven. It has been compared with simulated roasts and
-not real ones, and a very wet roast tends to finish later than it predicts.
+It assumes thawed, boneless meat and a steady oven, and has been compared with simulated roasts, not
+real ones. Those show three weak spots:
+- A wet roast tends to finish later than it predicts, and far later with a high target. One with a
+  target of 90 C took 333 minutes, though at halfway its window closed at 279.
+- The starting temperature matters. If it's 2 C out, an early window can miss, and if it's 5 C out,
+  there's usually no forecast. So measure it.
+- A badly wrong size can pass for unusual meat, and get a wrong window, until more readings come.
 
 ## What's proved
-These hold of the code that judges the roast and plans the timetable, for any dinner:
-- The target is only marked as reached by one of your probe readings that's at or above it, and
-  never if a reading in that minute or later is below it. If the latest readings show the target, it
-  is marked. Comparing Celsius with Fahrenheit is exact.
-- In no minute does a timetable have more side dishes in the oven than there are free shelves.
-- A timetable has every side dish once, for its full time, and done by serving.
+These hold for any dinner, once it has been read from the file. They're about runs that finish, and
+don't rule out a crash.
+
+**The roast**
+- The target is marked as reached just when your latest probe reading is at or above it, taking the
+  coldest of those in that minute. Comparing Celsius with Fahrenheit is exact.
+- The model *explains* your readings if their typical miss (the root mean square) is within 1.5 C,
+  and the latest one's is within 3 C. The model's own temperatures are only tested.
+- A reading at the target gets a timetable just when the model explains your readings, or two of
+  them have shown the target since the last one that fell short.
+- Short of the target, you get a forecast and a timetable just when the model explains your
+  readings, they're from two different times, and the latest is 3 C above the start.
+- The window opens after your latest reading. That the roast finishes inside it is only tested.
+
+**The timetable**
+- In no minute does it have more side dishes in the oven than there are free shelves. A `put` is
+  called overfull only if your own dishes do overfill the oven.
+- It has every side dish once, for its full time, and done by serving.
 - A dish that has gone in isn't moved, and no other starts before your latest reading or `put`.
 - Serving is no earlier than the rest after the window's end, or after the reading at the target.
-- There's no forecast if the fit's typical miss is above 1.5 C, or its miss of the latest reading is
-  above 3 C, and a withheld forecast has no timetable. Measuring those misses, and picking out the
-  latest reading's, is only tested.
+- Each waiting dish comes out at serving, or just as another goes in that takes no longer.
+- Serving is later than the roast only if a dish that's in needs that long, or the other cooking is
+  enough to fill every shelf from now until one of the waiting dishes has to go in. That's a bound,
+  and a perfect packing might serve sooner.
+- If each waiting dish has a shelf free now, they all come out at serving, which is as soon as the
+  roast and the slowest dish allow.
+
+**What's printed**
+- Standard output has the verdict and then one line for each step, all for the file that you gave.
+  Apart from `--help`, nothing else goes there.
+- The verdict says "Target reached", "Likely to reach" or "No forecast" in just those cases, and asks
+  for another reading just when there's no timetable.
+- The steps are in order of time, and end with "Serve". If you follow them from the top, there's
+  always a shelf for the next dish, and each is taken out when its time is up.
+- "Went in" is said of just the dishes that did, at their times, and "Put in" of just the others.
+- "Take the roast out" is a step only after a reading at the target.
+- With no timetable, every dish that's still cooking has its time to come out.
 
 ## What's only tested
-The series is tested against textbook values and a separate simulation, and the window against
-simulated roasts. Reading the file and turning the verdict into the printed words, including the
-request for another reading, are tested too. So is that good readings do get a forecast, and that a
-`put` is only called overfull when the oven was full. The timetable packs shelves by a rule of thumb,
-so when time is short, a perfect packing might serve sooner.
+- **Reading the file,** on examples, damaged copies, and generated probe lines in any order.
+- **The model.** The series is compared with textbook values and a separate simulation. The window is
+  tried on simulated roasts of 7 to 19 cm with targets from 48 to 90 C, and with the size 10% out,
+  the oven 15 C out, the start 1 C out or a probe that wavers. So it's only tested that an ordinary
+  roast's readings are explained, and that its window is a narrow one.
+- **The rest of the wording:** how times and temperatures are written, the figures in the verdict,
+  which stray reading is named, and that the roast has a step. A generated host cooks from the
+  printed words alone, and checks the rules above against them.
+- **The packing.** On up to six dishes, the wait for dinner is at most half as long again as a perfect
+  packing's.
 
+## What's checked as it runs
 Nothing is proved about the C code. Each call is checked for one answer for each number, and for
-Bessel values from -1 to 1.
+Bessel values from -1 to 1. Each window is checked to have its best guess between its ends.
