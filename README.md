@@ -104,7 +104,7 @@ don't rule out a crash.
   roast's readings are explained, and that its window is a narrow one.
 - **The rest of the wording:** how times and temperatures are written, the figures in the verdict,
   which stray reading is named, and that the roast has a step. A generated host cooks from the
-  printed words alone, and checks the rules above against them.
+  printed words alone, and checks their dishes, shelves and times, and the request for a reading.
 - **The packing.** On up to six dishes, the wait for dinner is at most half as long again as a perfect
   packing's.
 
