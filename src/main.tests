@@ -118,6 +118,14 @@ test "more dishes than shelves is a mistake" with scenarios {
   })
 }
 
+test "a put on the 12-hour clock isn't taken for a dish that's long done" with scenarios {
+  with_tool(() => {
+    result = run_command("", input: christmas.utf8_lossy() + "put 2:33 Roast potatoes")
+    expect result.exit_code == 1 and result.stdout == ""
+    expect result.stderr.starts_with("roast: line 16: ") and result.stderr.contains("24-hour")
+  })
+}
+
 test "a dinner can run past midnight, in inches and Fahrenheit" with scenarios {
   input = """
     diameter 4.75 in
