@@ -70,6 +70,30 @@ test "a reading from before the roast went in isn't guessed to be the next day's
     .starts_with("7: a reading has to come after")
 }
 
+type TimeOfDay = Int where 0 <= it < 24 * 60
+type WithinSixHours = Int where 1 <= it <= 6 * 60
+
+// Whichever kind of line it's on, a slip mustn't move what the host did into the past.
+test "a time that has lost its +1, or is on the 12-hour clock, is refused" (
+  start: TimeOfDay,
+  later: WithinSixHours,
+  minutes: WithinSixHours,
+) {
+  dinner = sample.replace("23:00", measures.clock_text(start)) + "side {minutes} min Peas\n"
+  line = each("probe TIME 20 C", "put TIME Peas")
+  time = start + later
+  expect parse(dinner + line.replace("TIME", measures.clock_text(time))).now() == time
+
+  slipped = time - each(12, 24) * 60
+  if slipped >= 0 {
+    expect complaint(dinner + line.replace("TIME", measures.clock_text(slipped))).starts_with("8: ")
+  }
+}
+
+test "a slow dish can go in before the roast" {
+  expect parse(sample + "side 180 min Red cabbage\nput 20:01 Red cabbage").started[0].from == 1201
+}
+
 test "each put line starts one dish" {
   trays = sample + "put 23:30 roast  POTATOES\n" + "side 50 min Roast potatoes\n".repeat(2)
   potatoes = Side { name: "Roast potatoes", minutes: 50 }
