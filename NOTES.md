@@ -37,7 +37,8 @@
 - Side dishes cook at the roast's oven temperature.
 - With no timetable, the dishes that are still cooking are listed with the times to take them out.
 - A `put` starts the first waiting dish of that name, ignoring ASCII case. One that overfills the
-  oven is a mistake in the file.
+  oven is a mistake in the file. So is one whose dish would be out before the roast went in, since
+  that's how a 12-hour time or a missing `+1` looks. A dish that was cooked ahead is left out.
 - The target has to be above the starting temperature and below the oven's.
 - Numbers outside these ranges are refused as slips: 1 to 200 cm, -100 to 1000 degrees, 9999 minutes,
   99 shelves, and times up to `+9`.

@@ -5,6 +5,7 @@ import ./dinner { CookingTime, Dinner, Reading, Roast, Shelves, Side, Slot }
 import ./measures { Minutes, Temperature, parse_clock, parse_size }
 
 const default_rest = 15
+const clock_hint = "use the 24-hour clock, and write the next day as 00:30+1"
 
 pub data Mistake { line: Int?, problem: Text }
 
@@ -103,7 +104,7 @@ fn read_probes(lines: [Line], start: Reading) -> List<Reading> {
   for line in lines.filter(line => line.keyword == :probe) {
     reading = line.reading()
     if reading.at <= start.at {
-      fail line.mistake("a reading has to come after the start (write the next day as 00:30+1)")
+      fail line.mistake("a reading has to come after the start ({clock_hint})")
     }
 
     readings.push(reading)
@@ -149,7 +150,7 @@ fn read_sides(lines: [Line]) -> List<Side> {
 }
 
 // Takes each dish that has gone in out of `waiting`. Two trays of one dish have a line each.
-fn read_started(lines: [Line], edit waiting: List<Side>) -> List<Slot> {
+fn read_started(lines: [Line], edit waiting: List<Side>, start: Reading) -> List<Slot> {
   var started = List<Slot>()
   for line in lines.filter(line => line.keyword == :put) {
     [time, _, ..] = line.words else fail line.malformed()
@@ -158,7 +159,15 @@ fn read_started(lines: [Line], edit waiting: List<Side>) -> List<Slot> {
     at = waiting.find_where(side => side.name.equals_no_case_ascii(name))
       else fail line.mistake("no side dish named \"{name}\" is waiting to go in")
 
-    started.push(Slot { side: waiting.remove(at), from })
+    // A slow dish may go in ahead of the roast, but one that's out by then has the wrong time.
+    slot = Slot { side: waiting.remove(at), from }
+    if slot.until() <= start.at {
+      fail line.mistake(
+        "\"{name}\" would be out before the roast went in ({clock_hint}). Leave out a dish that was cooked ahead"
+      )
+    }
+
+    started.push(slot)
   }
 
   started
@@ -175,6 +184,6 @@ pub fn parse(text: Str) -> Dinner {
     fail shelves_line.mistake("side dishes need at least one free shelf")
   }
 
-  started = read_started(lines, edit waiting)
+  started = read_started(lines, edit waiting, roast.start)
   Dinner { roast, rest, shelves, started, waiting }
 }
