@@ -51,6 +51,18 @@ test "a poor fit gets no forecast and no timetable, and another reading is reque
   })
 }
 
+test "a first reading that's nearly at the target is followed up at once" with scenarios {
+  with_tool(() => {
+    input = christmas.utf8_lossy().replace("probe", "# probe") + "probe 14:49 56 C"
+    expect run_command("", input: input).stdout == """
+      Not ready: the probe read 56 C at 14:49.
+      No forecast yet: it takes probe readings at two different times.
+      Please take another reading in about 1 minute.
+
+      """
+  })
+}
+
 test "the probe takes the roast out, on either scale" with scenarios {
   with_tool(() => {
     printed = after("probe 14:52 134.6 F")
