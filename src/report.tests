@@ -2,6 +2,7 @@
 // back. This reads those words for itself, and shares no rule with the code.
 
 import ./dinner_file
+import ./simulated_roast { SimulatedRoast }
 
 // Some of these names are meant to be mistaken for the report's own words.
 table Dish | title: Str               | minutes: Int {
@@ -58,8 +59,9 @@ fn Kitchen.now(self) -> Int {
 // What's printed, sorted by what each line says.
 type Page { verdict: List<Text> = [], heading: Text = "", lines: List<(Int, Text)> = [] }
 
-fn Kitchen.ask(self) -> Page {
-  dinner = dinner_file.parse(@file())
+fn Kitchen.ask(self) -> Page { page_for(dinner_file.parse(@file())) }
+
+fn page_for(dinner: Dinner) -> Page {
   (verdict, rest) = text(dinner, advice.advise(dinner)).cut_text("\n\n")
   var page = Page { verdict: verdict.lines().map(line => "{line}") }
   lines = (rest else "").lines()
@@ -205,4 +207,36 @@ test "a host who does as she's told is left with nothing to put in" {
 
   page = cook(kitchen, List.filled(5, Visit { pause: 30, probe: :centered, is_prompt: true }))
   expect page.says("Target reached") and page.went_in().size == 5
+}
+
+// When the verdict tells her to probe next, if the last time that she wrote down was `now`.
+fn Page.next_probe(self, now: Int) -> Int {
+  for line in @verdict {
+    if line.cut_text("another reading in about ").1 is some(wait) {
+      return now + (wait.cut(' ').0.to_int() else panic("not a wait"))
+    }
+  }
+
+  (time, _) = @lines.first_where(line => line.1.starts_with("Probe the roast")) else return now
+  time
+}
+
+type Centimeters = Int where 5 <= it <= 14
+type Percent = Int where 0 <= it < 100
+type FewReadings = List<Percent> where it.size <= 2
+
+// She has probed at these shares of the cooking time, and now waits for as long as she's told to.
+test "the roast doesn't overcook while the host waits to probe it" (
+  diameter: Centimeters,
+  shares: FewReadings,
+) {
+  set_time_limit(120s)
+  real = SimulatedRoast { diameter: F64(diameter) / 100.0, oven: 220.0, surface_transfer: 80.0 }
+  centers = real.centers(diameter * 9)
+  finish = centers.find_where(center => center >= real.target) else panic("it's done by then")
+  times = shares.map(share => max(finish * share / 100, 1))
+  roast = real.with_readings(times.map(at => (at, centers[at])))
+  page = page_for(Dinner { roast, rest: 15, shelves: 1, started: [], waiting: [] })
+  now = times.max() else 0
+  expect now < page.next_probe(now) <= finish
 }
