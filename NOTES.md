@@ -27,6 +27,8 @@
 ## Other rules
 - "Now" is the latest time in the file. The computer's clock isn't read, and clock changes are ignored.
 - A forecast takes readings at two different times, and a center that has risen by 3 C.
+- Until then, the next reading is asked for in 20 minutes, or sooner if the quickest meat of that
+  size could be done by then.
 - The `start` temperature isn't a probe reading, and every reading has to be later than it.
 - A stray reading is named but never dropped. It counts against the fit until its line is deleted.
 - A reading at the target that the model can't explain is reported, but gets no timetable until a

@@ -56,6 +56,8 @@ pub spec fn total_square(readings: [Reading], modeled: [F64], count: Int) -> F64
 // The times are counted like a ClockTime.
 pub data Window { opens: Int, likeliest: Int, closes: Int } where opens <= likeliest <= closes
 
+fn diffusivity_at(step: Int) -> F64 { lowest_diffusivity * diffusivity_step.pow(F64(step)) }
+
 fn seconds_in(roast: Roast, time: Int) -> F64 { F64(time - roast.start.at) * 60.0 }
 
 fn gaps_at_readings(roast: Roast, cylinder: Cylinder, diffusivity: F64) -> List<F64> {
@@ -103,7 +105,7 @@ pub fn Fit.new(roast: Roast) -> Fit {
   var curves = List<Curve>()
   for surface, cylinder in cylinders {
     for step in 0..diffusivity_count {
-      diffusivity = lowest_diffusivity * diffusivity_step.pow(F64(step))
+      diffusivity = diffusivity_at(step)
       gaps = gaps_at_readings(roast, cylinder, diffusivity)
       for felt_oven in ovens {
         squared_misses = sum_of_squared_misses(roast.readings, temperatures(roast, gaps, felt_oven))
@@ -148,6 +150,18 @@ fn Fit.minutes_left(self, surface: Size, latest: Reading) -> List<Int> {
     minutes = (exposures[at] / curves[at].diffusivity - elapsed) / 60.0
     max(minutes.ceil().to_int() else panic("an exposure is finite"), 1)
   })
+}
+
+// When the roast could first be at its target, going by this one reading. It needs no fit, since
+// it takes the quickest meat on the grid, in a strong fan and with nothing lost to evaporation.
+pub fn soonest_finish(roast: Roast, latest: Reading) -> Int {
+  cylinder = Cylinder(roast.diameter, roast.length, surface_transfers[surface_transfers.size - 1])
+  oven = roast.oven.celsius()
+  first_gap = oven - roast.start.temperature.celsius()
+  gaps = [latest.temperature, roast.target].map(center => (oven - center.celsius()) / first_gap)
+  exposures = cylinder.exposures_until(gaps)
+  minutes = (exposures[1] - exposures[0]) / diffusivity_at(diffusivity_count - 1) / 60.0
+  latest.at + (minutes.floor().to_int() else panic("an exposure is finite"))
 }
 
 // The model leaves out fat, bone and an opened door, so each end of the window moves out by this.

@@ -63,6 +63,15 @@ test "a first reading that's nearly at the target is followed up at once" with s
   })
 }
 
+test "the wait for a reading isn't started again by a later put" with scenarios {
+  with_tool(() => {
+    input = christmas.utf8_lossy().replace("probe", "# probe") + "probe 14:10 31 C\n"
+    expect run_command("", input: input).stdout.contains("in about 12 minutes.")
+    expect run_command("", input: input + "put 14:15 Parsnips").stdout.contains("about 7 minutes.")
+    expect run_command("", input: input + "put 14:45 Parsnips").stdout.contains("about 1 minute.")
+  })
+}
+
 test "the probe takes the roast out, on either scale" with scenarios {
   with_tool(() => {
     printed = after("probe 14:52 134.6 F")

@@ -2,7 +2,7 @@
 // tell.
 
 import ./dinner { Reading, Roast, latest_position, speaks_for }
-import ./fit { Fit, Window, miss_at, total_square }
+import ./fit { Fit, Window, miss_at, soonest_finish, total_square }
 import ./measures { exact_fahrenheit }
 
 // These are in degrees Celsius.
@@ -12,7 +12,11 @@ const min_rise = 3
 
 pub data Forecast { window: Window, diffusivity: F64, typical_miss: F64 }
 
-pub type Doubt = too_few_readings | barely_warming | poor_fit(furthest: Reading, miss: F64)
+// `probe_by` is the soonest that the roast could be done.
+pub type Doubt =
+  | too_few_readings(probe_by: Int)
+  | barely_warming(probe_by: Int)
+  | poor_fit(furthest: Reading, miss: F64)
 
 // A reading at the target is believed if the model explains it, or if a second one agrees.
 pub type Outlook =
@@ -115,10 +119,13 @@ fn judge(roast: Roast, latest_at: Size, fit: Fit) -> Outlook {
   }
 
   // Some curve passes through nearly any one point, so a lone reading tests nothing.
-  if roast.readings.all(reading => reading.at == latest.at) { return :withheld(:too_few_readings) }
+  if roast.readings.all(reading => reading.at == latest.at) {
+    return :withheld(:too_few_readings(soonest_finish(roast, latest)))
+  }
+
   if not is_good_fit { return :withheld(poor_fit(roast, fit)) }
   if not latest.temperature.is_warmer_by(min_rise, than: roast.start.temperature) {
-    return :withheld(:barely_warming)
+    return :withheld(:barely_warming(soonest_finish(roast, latest)))
   }
 
   :forecast(Forecast {
@@ -160,7 +167,8 @@ pub fn assess(roast: Roast) -> Outlook {
 
   claim if result is :forecast(forecast) { follows_readings(forecast.window, roast) }
 
-  latest = roast.latest() else return :withheld(:too_few_readings)
+  latest =
+    roast.latest() else return :withheld(:too_few_readings(soonest_finish(roast, roast.start)))
   latest_at = roast.readings.find(latest) else panic("the latest is one of the readings")
   judge(roast, latest_at, Fit(roast))
 }

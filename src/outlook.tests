@@ -7,13 +7,13 @@ test "readings that follow the model get a forecast" {
 }
 
 test "a forecast takes readings at two different times" {
-  expect outlook([]) == :withheld(:too_few_readings)
-  expect outlook([(50, 17.0)]) == :withheld(:too_few_readings)
-  expect outlook([(50, 17.0), (50, 17.5)]) == :withheld(:too_few_readings)
+  expect outlook([]) is :withheld(:too_few_readings(_))
+  expect outlook([(50, 17.0)]) is :withheld(:too_few_readings(_))
+  expect outlook([(50, 17.0), (50, 17.5)]) is :withheld(:too_few_readings(_))
 }
 
 test "there's no forecast until the heat reaches the center" {
-  expect outlook([(10, 5.0), (20, 5.5)]) == :withheld(:barely_warming)
+  expect outlook([(10, 5.0), (20, 5.5)]) is :withheld(:barely_warming(_))
 }
 
 test "a stray reading withholds the forecast, and is named" {
@@ -80,7 +80,7 @@ test "a rise of exactly 3 C is enough, on either scale" {
   expect assess(roast) is :forecast(_)
 
   roast.readings[1].temperature.degrees -= 0.01
-  expect assess(roast) == :withheld(:barely_warming)
+  expect assess(roast) is :withheld(:barely_warming(_))
 }
 
 // Probes the `real` roast as it cooks, with a whole-degree probe that's off by `error` one way and

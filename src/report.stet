@@ -6,6 +6,9 @@ import ./measures { Scale, Temperature, clock_text }
 import ./outlook { Doubt, Forecast, Outlook }
 import ./steps { Action, Step }
 
+// In minutes. Readings that are this far apart say enough about the curve.
+const longest_wait = 20
+
 spec fn says(lines: [Text], opening: Str) -> Bool {
   any line in lines { line.starts_with(opening) }
 }
@@ -52,17 +55,22 @@ fn forecast_lines(roast: Roast, forecast: Forecast) -> List<Text> {
   ]
 }
 
-fn withheld_lines(roast: Roast, doubt: Doubt) -> List<Text> {
+fn wait_line(probe_by: Int, now: Int) -> Text {
+  wait = (probe_by - now).clamp(1, longest_wait)
+  "Please take another reading in about {wait.with_noun("minute", "minutes")}."
+}
+
+fn withheld_lines(roast: Roast, doubt: Doubt, now: Int) -> List<Text> {
   claim tells(result, :withheld(doubt))
 
   match doubt {
-    :too_few_readings => [
+    :too_few_readings(probe_by) => [
       "No forecast yet: it takes probe readings at two different times.",
-      "Please take another reading in about 20 minutes.",
+      wait_line(probe_by, now),
     ]
-    :barely_warming => [
+    :barely_warming(probe_by) => [
       "No forecast yet: the heat has barely reached the center.",
-      "Please take another reading in about 20 minutes.",
+      wait_line(probe_by, now),
     ]
     :poor_fit(furthest, miss) => {
       distance = difference_text(miss, furthest.temperature.scale)
@@ -77,9 +85,10 @@ fn withheld_lines(roast: Roast, doubt: Doubt) -> List<Text> {
   }
 }
 
-fn outlook_lines(roast: Roast, advice: Advice) -> List<Text> {
+fn outlook_lines(dinner: Dinner, advice: Advice) -> List<Text> {
   claim tells(result, advice.outlook)
 
+  roast = dinner.roast
   var lines = List<Text>()
   if advice.outlook is not :reached(..) and roast.latest() is some(latest) {
     lines.push("Not ready: the probe read {reading_text(latest)}.")
@@ -88,7 +97,7 @@ fn outlook_lines(roast: Roast, advice: Advice) -> List<Text> {
   lines + match advice.outlook {
     :reached(reading, is_believed) => reached_lines(roast, reading, is_believed)
     :forecast(forecast) => forecast_lines(roast, forecast)
-    :withheld(doubt) => withheld_lines(roast, doubt)
+    :withheld(doubt) => withheld_lines(roast, doubt, dinner.now())
   }
 }
 
@@ -163,7 +172,7 @@ pub fn text(dinner: Dinner, advice: Advice) -> Text {
     ("Already in the oven", steps.without_timetable(dinner))
   }
 
-  lines = outlook_lines(dinner.roast, advice) + step_lines(heading, listed, dinner.roast.target)
+  lines = outlook_lines(dinner, advice) + step_lines(heading, listed, dinner.roast.target)
   lines.join("\n") + "\n"
 }
 
