@@ -38,6 +38,12 @@ test "a dish that's in stays where it is, and keeps its shelf" {
     == "50 at 25, 20 at 80, 10 at 90, serve at 100"
 }
 
+test "a dish isn't done early to make way for one that another shelf could take" {
+  oven = Oven(3, [started(60, 0), started(30, 0)])
+  expect summary(plan(oven, sides([25, 20]), now: 1, ready: 16))
+    == "60 at 0, 30 at 0, 25 at 35, 20 at 40, serve at 60"
+}
+
 test "a dish can go in as another comes out, and not a minute before" {
   expect Oven(1, [started(10, 30), started(30, 0)]).slots.size == 2
   expect Oven(1, [started(10, 29), started(30, 0)]) fails oven.Overfull {
