@@ -3,7 +3,7 @@
 import ./dinner { Dinner, Side }
 import ./outlook { Outlook, earns_forecast, follows_readings, model_explains, two_readings_agree }
 import ./oven { Oven, Overfull, dishes_in }
-import ./timetable { Timetable, bookings, dishes_need, finish_together, runs_up_to }
+import ./timetable { Timetable, bookings, dishes_need, finish_together, makes_way, runs_up_to }
 
 pub data Advice { outlook: Outlook, timetable: Timetable? }
 
@@ -69,6 +69,7 @@ pub spec fn is_sound(planned: Timetable, dinner: Dinner, outlook: Outlook) -> Bo
 spec fn works_backward(planned: Timetable, dinner: Dinner, outlook: Outlook) -> Bool {
   now = dinner.now()
   runs_up_to(planned.slots, dinner.started.size, planned.serve)
+    and makes_way(planned, dinner.started.size, dinner.shelves)
     and rested_at(dinner, outlook) is some(rested)
     and (planned.serve <= max(rested, now)
       or dishes_need(planned.serve, now, dinner.shelves, dinner.started, dinner.waiting))

@@ -27,6 +27,14 @@ pub spec fn runs_up_to(slots: [Slot], first: Int, serve: Int) -> Bool {
   }
 }
 
+// From position `first` on, a dish comes out before serving only if no shelf is left for it.
+pub spec fn makes_way(planned: Timetable, first: Int, shelves: Int) -> Bool {
+  every at in max(first, 0)..planned.slots.size {
+    out = planned.slots[at].from + planned.slots[at].side.minutes
+    out == planned.serve or dishes_in(planned.slots, out) >= shelves
+  }
+}
+
 // The dishes need this long. Either one that's in comes out at `serve`, or the rest of the cooking
 // is enough to fill every shelf from now until some waiting dish has to go in.
 pub spec fn dishes_need(
@@ -220,6 +228,10 @@ pub fn plan(take oven: Oven, sides: [Side], now: Int, ready: Int) -> Timetable {
       and (every slot in (old oven).slots { slot.from <= now })
       and dishes_in((old oven).slots, now) + sides.size <= (old oven).empty_from.size {
     finish_together(result, (old oven).slots.size, now, ready)
+  }
+
+  claim if now >= 0 and every slot in (old oven).slots { slot.from <= now } {
+    makes_way(result, (old oven).slots.size, (old oven).empty_from.size)
   }
 
   claim every slot in result.slots { slot.until() <= result.serve }

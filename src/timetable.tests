@@ -124,14 +124,14 @@ test "the rule of thumb can miss a perfect packing" {
   expect plan(Oven(2, []), sides([30, 30, 20, 20, 20]), now: 0, ready: 60).serve == 70
 }
 
-test "in an empty oven, a dish comes out before serving only if every shelf is wanted" (
+test "a dish comes out before serving only if every shelf is wanted" (
+  cooking: Cooking,
   minutes: List<Short>,
-  shelves: FewShelves,
   ready: Short,
 ) {
-  timetable =
-    plan(Oven(shelves, []), sides(minutes.map(length => length)), now: 0, ready: 3 * ready)
-  for early in timetable.slots.filter(slot => slot.until() < timetable.serve) {
-    expect timetable.slots.count(slot => slot.from <= early.until() < slot.until()) == shelves
+  oven = Oven(cooking.size, cooking.filter_map(left => left.map(length => started(length, 0))))
+  timetable = plan(oven, sides(minutes.map(length => length)), now: 0, ready: each(1, 3) * ready)
+  for early in timetable.slots[oven.slots.size..].filter(slot => slot.until() < timetable.serve) {
+    expect timetable.slots.count(slot => slot.from <= early.until() < slot.until()) == cooking.size
   }
 }
