@@ -172,6 +172,135 @@ fn share_out(edit queues: List<Queue>, sides: [Side], ready: Int) {
   }
 }
 
+spec fn all_end_by(queues: [Queue], serve: Int) -> Bool {
+  every queue in queues { end_of(queue) <= serve }
+}
+
+// The same shelves have the same dishes between them.
+spec fn has_same_dishes(queues: [Queue], before: [Queue]) -> Bool {
+  queues.size == before.size
+    and (every at, queue in queues { queue.opens == before[at].opens })
+    and every dish: Side { queued(queues, dish) == queued(before, dish) }
+}
+
+fn serving_time(queues: [Queue], ready: Int) -> Int {
+  claim result >= ready and all_end_by(queues, result)
+  claim result == ready or any queue in queues { end_of(queue) == result }
+
+  var serve = ready
+  for queue in queues { serve = max(serve, queue.soonest_end()) }
+  serve
+}
+
+// When the dish at this position goes in, if the queue ends at `serve`.
+spec fn start_of(queue: Queue, at: Int, serve: Int) -> Int {
+  require 0 <= at <= queue.sides.size
+
+  serve - queue.sides[at..].sum(side => side.minutes)
+}
+
+spec fn is_idle(queue: Queue, minute: Int, serve: Int) -> Bool {
+  queue.opens <= minute < serve - queue.sides.sum(side => side.minutes)
+}
+
+// No shelf is idle at a minute when one of these dishes makes way for the next.
+spec fn is_snug(queue: Queue, queues: [Queue], serve: Int) -> Bool {
+  every at in 1..queue.sides.size {
+    every other in queues { not is_idle(other, start_of(queue, at, serve), serve) }
+  }
+}
+
+// The shelf `idle` is empty when the dish at position `at` goes onto the shelf `busy`.
+data Swap { busy: Size, at: Size, idle: Size }
+
+fn find_swap(queues: [Queue], serve: Int) -> Swap? {
+  claim if result is some(Swap { busy, at, idle }) {
+    busy < queues.size
+      and idle < queues.size
+      and 1 <= at < queues[busy].sides.size
+      and is_idle(queues[idle], start_of(queues[busy], at, serve), serve)
+  } else {
+    every queue in queues { is_snug(queue, queues, serve) }
+  }
+
+  idle_times = queues.map(queue => (queue.opens, serve - queue.minutes()))
+  for busy, queue in queues {
+    invariant every earlier in queues[..busy] { is_snug(earlier, queues, serve) }
+
+    for at in 1..queue.sides.size {
+      invariant every earlier in 1..at {
+        every other in queues { not is_idle(other, start_of(queue, earlier, serve), serve) }
+      }
+
+      minute = serve - queue.sides[at..].sum(side => side.minutes)
+      idle = idle_times.find_where(((from, until)) => from <= minute < until) else continue
+      return Swap { busy, at, idle }
+    }
+  }
+
+  none
+}
+
+// The idle shelf takes the busy one's dishes from `at` on, and gives its own, which take less time.
+fn swap_ends(edit queues: List<Queue>, swap: Swap) {
+  proved require swap.busy < queues.size and swap.idle < queues.size and swap.busy != swap.idle
+  proved require swap.at < queues[swap.busy].sides.size
+  proved require every queue in queues { is_longest_first(queue.sides) }
+
+  claim has_same_dishes(queues, old queues)
+  claim every queue in queues { is_longest_first(queue.sides) }
+  claim every serve: Int {
+    if all_end_by(old queues, serve)
+        and is_idle(
+          (old queues)[swap.idle],
+          start_of((old queues)[swap.busy], swap.at, serve),
+          serve,
+        ) {
+      all_end_by(queues, serve)
+    }
+  }
+
+  ending = queues[swap.busy].sides.split_off(swap.at)
+  shorter = replace(edit queues[swap.idle].sides, ending)
+  queues[swap.busy].sides.append(shorter)
+  queues[swap.busy].sides.sort_by(side => -side.minutes)
+}
+
+// Moves dishes until none comes out early while a shelf stands empty, and returns the serving time.
+// Each swap brings two queues closer in length, so this ends, and none makes serving later.
+fn even_out(edit queues: List<Queue>, ready: Int) -> Int {
+  proved require every queue in queues { is_longest_first(queue.sides) }
+
+  claim has_same_dishes(queues, old queues)
+  claim every queue in queues {
+    is_longest_first(queue.sides) and is_snug(queue, queues, result)
+  }
+
+  claim result >= ready and all_end_by(queues, result)
+  claim every latest: Int {
+    if latest >= ready and all_end_by(old queues, latest) { result <= latest }
+  }
+
+  claim if every queue in old queues { queue.sides.size <= 1 } { queues == old queues }
+
+  loop {
+    invariant has_same_dishes(queues, old queues)
+    invariant every queue in queues { is_longest_first(queue.sides) }
+    invariant every latest: Int {
+      if latest >= ready and all_end_by(old queues, latest) { all_end_by(queues, latest) }
+    }
+
+    invariant if every queue in old queues { queue.sides.size <= 1 } { queues == old queues }
+
+    serve = serving_time(queues, ready)
+    swap_ends(edit queues, find_swap(queues, serve) else return serve)
+  }
+}
+
+spec fn cooking_in(queue: Queue, minute: Int, serve: Int) -> Int {
+  if serve - queue.sides.sum(side => side.minutes) <= minute < serve { 1 } else { 0 }
+}
+
 // Books the queue so that its last dish comes out at `serve`.
 fn book_queue(edit oven: Oven, shelf: Size, queue: Queue, serve: Int) {
   proved require shelf < oven.empty_from.size
@@ -180,6 +309,17 @@ fn book_queue(edit oven: Oven, shelf: Size, queue: Queue, serve: Int) {
   proved require is_longest_first(queue.sides)
 
   claim runs_up_to(oven.slots, (old oven).slots.size, serve)
+  claim every minute: Int {
+    dishes_in(oven.slots, minute)
+      == dishes_in((old oven).slots, minute) + cooking_in(queue, minute, serve)
+  }
+
+  claim oven.slots.size == (old oven).slots.size + queue.sides.size
+  claim every at in (old oven).slots.size..oven.slots.size {
+    oven.slots[at].from + oven.slots[at].side.minutes
+      == start_of(queue, at - (old oven).slots.size + 1, serve)
+  }
+
   claim if queue.sides.is_empty() { oven.slots == (old oven).slots }
   claim if queue.sides is [side] {
     oven.slots.size == (old oven).slots.size + 1 and oven.slots[oven.slots.size - 1].side == side
@@ -205,6 +345,17 @@ fn book_queue(edit oven: Oven, shelf: Size, queue: Queue, serve: Int) {
       slot.side == queue.sides[at]
         and slot.from + slot.side.minutes
           == if at + 1 == done { from } else { oven.slots[(old oven).slots.size + at + 1].from }
+    }
+
+    invariant every minute: Int {
+      dishes_in(oven.slots, minute)
+        == dishes_in((old oven).slots, minute)
+          + if serve - queue.sides.sum(other => other.minutes) <= minute < from { 1 } else { 0 }
+    }
+
+    invariant every at in 0..done {
+      slot = oven.slots[(old oven).slots.size + at]
+      slot.from + slot.side.minutes == start_of(queue, at + 1, serve)
     }
 
     oven.book(shelf, Slot { side, from })
@@ -249,13 +400,13 @@ pub fn plan(take oven: Oven, sides: [Side], now: Int, ready: Int) -> Timetable {
   prove if has_room { spare(queues, now) >= sides.size }
   share_out(edit queues, sides, ready)
   prove if has_room { one_each(queues, now, ready) }
-  var serve = ready
-  for queue in queues { serve = max(serve, queue.soonest_end()) }
-  prove serve == ready or any queue in queues { end_of(queue) == serve }
   prove total_end(queues)
     == oven.empty_from.sum(time => max(time, now)) + sides.sum(side => side.minutes)
   prove oven.empty_from.sum(time => max(time, now))
     == oven.empty_from.sum(time => max(time - now, 0)) + queues.size * now
+  spec dealt = queues
+  serve = even_out(edit queues, ready)
+  prove if serve > ready { not all_end_by(dealt, serve - 1) }
   prove if now >= 0 and serve > max(ready, now) {
     dishes_need(serve, now, oven.empty_from.size, oven.slots, sides)
   }
@@ -281,6 +432,18 @@ pub fn plan(take oven: Oven, sides: [Side], now: Int, ready: Int) -> Timetable {
 
     invariant every dish: Side {
       bookings(oven.slots, dish) == bookings((old oven).slots, dish) + queued(queues[..shelf], dish)
+    }
+
+    invariant every minute: Int {
+      dishes_in(oven.slots, minute)
+        == dishes_in((old oven).slots, minute)
+          + queues[..shelf].sum(other => cooking_in(other, minute, serve))
+    }
+
+    invariant every at in (old oven).slots.size..oven.slots.size {
+      out = oven.slots[at].from + oven.slots[at].side.minutes
+      out == serve
+        or (now <= out < serve and every other in queues { not is_idle(other, out, serve) })
     }
 
     book_queue(edit oven, shelf, queue, serve)
