@@ -88,6 +88,24 @@ test "a host who follows each revision cooks every dish once, in an oven that's 
   }
 }
 
+// The roast's time stays as it is, and the host asks again each time that she puts a dish in.
+fn expect_no_slip(take gone_in: List<Slot>, shelves: FewShelves, dishes: [Side], ready: Int) {
+  var waiting = copy dishes, now = 0, promised = Int.max_value()
+  loop {
+    timetable = plan(Oven(shelves, gone_in), waiting, now, ready)
+    expect timetable.serve <= promised
+    promised = timetable.serve
+    next = timetable.slots[gone_in.size..].min_by(slot => slot.from) else return
+    now = next.from
+    gone_in.push(next)
+    waiting.retain(dish => dish != next.side)
+  }
+}
+
+test "dinner doesn't slip when five slow dishes go in just as the timetable said" {
+  expect_no_slip([], shelves: 2, sides([60, 60, 60, 50, 50]), ready: 15)
+}
+
 // Tries every way to share the dishes out among shelves that are free from these times.
 fn soonest_possible(free_from: [Int], minutes: [Short]) -> Int {
   first = minutes.first() else return free_from.max() else panic("there's a shelf")
