@@ -123,23 +123,35 @@ fn soonest_possible(free_from: [Int], minutes: [Short]) -> Int {
 type Cooking = List<Short?> where 1 <= it.size <= 4
 type FewDishes = List<Short> where it.size <= 6
 
-test "the wait for dinner is at most half as long again as a perfect packing's" (
+fn on_the_shelves(cooking: Cooking) -> List<Slot> {
+  cooking.filter_map(left => left.map(length => started(length, 0)))
+}
+
+test "no way of sharing out the dishes would serve sooner" (
   cooking: Cooking,
   minutes: FewDishes,
   ready: Short,
 ) {
-  oven = Oven(cooking.size, cooking.filter_map(left => left.map(length => started(length, 0))))
+  oven = Oven(cooking.size, on_the_shelves(cooking))
   timetable = plan(oven, sides(minutes.map(length => length)), now: 0, ready)
   best = max(soonest_possible(cooking.map(left => Int(left else 0)), minutes), ready)
-  expect best <= timetable.serve and 2 * timetable.serve <= 3 * best
-  if cooking.size == 1 or minutes.size <= cooking.count(left => left is none) {
-    expect timetable.serve == best
-  }
+  expect timetable.serve == best
 }
 
-test "the rule of thumb can miss a perfect packing" {
+test "dealing out the longest dish first isn't always the soonest way" {
   expect soonest_possible([0, 0], [30, 30, 20, 20, 20]) == 60
-  expect plan(Oven(2, []), sides([30, 30, 20, 20, 20]), now: 0, ready: 60).serve == 70
+  expect plan(Oven(2, []), sides([30, 30, 20, 20, 20]), now: 0, ready: 60).serve == 60
+}
+
+type Feast = List<Short> where it.size <= 10
+
+test "dinner never slips for a host who follows the timetable" (
+  cooking: Cooking,
+  minutes: Feast,
+  ready: Short,
+) {
+  dishes = sides(minutes.map(length => length))
+  expect_no_slip(on_the_shelves(cooking), cooking.size, dishes, ready)
 }
 
 test "a dish comes out before serving only if every shelf is wanted" (
@@ -147,7 +159,7 @@ test "a dish comes out before serving only if every shelf is wanted" (
   minutes: List<Short>,
   ready: Short,
 ) {
-  oven = Oven(cooking.size, cooking.filter_map(left => left.map(length => started(length, 0))))
+  oven = Oven(cooking.size, on_the_shelves(cooking))
   timetable = plan(oven, sides(minutes.map(length => length)), now: 0, ready: each(1, 3) * ready)
   for early in timetable.slots[oven.slots.size..].filter(slot => slot.until() < timetable.serve) {
     expect timetable.slots.count(slot => slot.from <= early.until() < slot.until()) == cooking.size
