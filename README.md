@@ -80,8 +80,8 @@ don't rule out a crash.
 - Serving is no earlier than the rest after the window's end, or after the reading at the target.
 - Each waiting dish comes out at serving, or just as another goes in that takes no longer.
 - Serving is later than the roast only if a dish that's in needs that long, or the other cooking is
-  enough to fill every shelf from now until one of the waiting dishes has to go in. That's a bound,
-  and a perfect packing might serve sooner.
+  enough to fill every shelf from now until one of the waiting dishes has to go in. That's only a bound.
+- A waiting dish comes out before serving only if every shelf is taken in that minute.
 - If each waiting dish has a shelf free now, they all come out at serving, which is as soon as the
   roast and the slowest dish allow.
 
@@ -105,8 +105,9 @@ don't rule out a crash.
 - **The rest of the wording:** how times and temperatures are written, the figures in the verdict,
   which stray reading is named, and that the roast has a step. A generated host cooks from the
   printed words alone, and checks their dishes, shelves and times, and the request for a reading.
-- **The packing.** On up to six dishes, the wait for dinner is at most half as long again as a perfect
-  packing's.
+- **The packing.** With up to ten dishes waiting, it looks for the soonest serving there is. That's
+  compared with a plain search on up to six. On up to ten, dinner doesn't slip for a host who follows
+  the timetable, unless the roast is late. With more than ten, it uses a rule of thumb, and can slip.
 
 ## What's checked as it runs
 Nothing is proved about the C code. Each call is checked for one answer for each number, and for

@@ -3,6 +3,9 @@
 import ./dinner { Side, Slot }
 import ./oven { Oven, dishes_in, minutes_to_go }
 
+// Trying every packing of this many dishes takes a moment, and each one more multiplies that.
+const max_searched_dishes = 10
+
 // `slots` begins with the dishes that were already in.
 pub data Timetable { slots: List<Slot>, serve: Int }
 
@@ -99,7 +102,7 @@ spec fn one_each(queues: [Queue], now: Int, ready: Int) -> Bool {
 
 // Deals out the longest dish first, so that the quick ones cook last and nothing waits for long.
 // Each goes where it delays serving least, and then to the shortest queue. That's a rule of thumb,
-// and a perfect packing could sometimes serve sooner.
+// which `repack` can sometimes beat.
 fn share_out(edit queues: List<Queue>, sides: [Side], ready: Int) {
   proved require every queue in queues { queue.sides.is_empty() }
 
@@ -183,6 +186,12 @@ spec fn has_same_dishes(queues: [Queue], before: [Queue]) -> Bool {
     and every dish: Side { queued(queues, dish) == queued(before, dish) }
 }
 
+spec fn is_no_later(queues: [Queue], before: [Queue], ready: Int) -> Bool {
+  every serve: Int {
+    if serve >= ready and all_end_by(before, serve) { all_end_by(queues, serve) }
+  }
+}
+
 fn serving_time(queues: [Queue], ready: Int) -> Int {
   claim result >= ready and all_end_by(queues, result)
   claim result == ready or any queue in queues { end_of(queue) == result }
@@ -190,6 +199,82 @@ fn serving_time(queues: [Queue], ready: Int) -> Int {
   var serve = ready
   for queue in queues { serve = max(serve, queue.soonest_end()) }
   serve
+}
+
+// Tries every way to add these dishes, and keeps the first that has them all done by `deadline`.
+fn fit_by(edit queues: List<Queue>, sides: [Side], deadline: Int) -> Bool {
+  proved require all_end_by(queues, deadline) and is_longest_first(sides)
+  proved require every queue in queues { is_longest_first(queue.sides) }
+  proved require if sides.first() is some(next) {
+    every queue in queues {
+      every side in queue.sides { side.minutes >= next.minutes }
+    }
+  }
+
+  claim if not result { queues == old queues }
+  claim queues.size == (old queues).size
+  claim every at, queue in queues { queue.opens == (old queues)[at].opens }
+  claim all_end_by(queues, deadline) and every queue in queues { is_longest_first(queue.sides) }
+  claim if result {
+    every dish: Side {
+      queued(queues, dish) == queued(old queues, dish) + sides.count(side => side == dish)
+    }
+  }
+
+  claim if result {
+    every side in sides {
+      any queue in queues { queue.opens + side.minutes <= deadline }
+    }
+  }
+
+  side = sides.first() else return true
+  for shelf in 0..queues.size {
+    invariant queues == old queues
+
+    if queues[shelf].soonest_end() + side.minutes > deadline { continue }
+    queues[shelf].sides.push(side)
+    if fit_by(edit queues, sides[1..], deadline) { return true }
+    _ = queues[shelf].sides.pop()
+  }
+
+  false
+}
+
+// Shares `sides` out afresh for as long as that brings serving forward. With the soonest packing,
+// the next timetable can't be worse than what's left of this one.
+fn repack(edit queues: List<Queue>, sides: [Side], ready: Int) {
+  proved require every dish: Side { queued(queues, dish) == sides.count(side => side == dish) }
+  proved require every queue in queues {
+    is_longest_first(queue.sides) and every side in queue.sides { sides.has(side) }
+  }
+
+  claim has_same_dishes(queues, old queues)
+  claim every queue in queues { is_longest_first(queue.sides) }
+  claim is_no_later(queues, old queues, ready)
+  claim every now: Int {
+    if (every queue in old queues { queue.opens >= now }) and one_each(old queues, now, ready) {
+      queues == old queues
+    }
+  }
+
+  if sides.size > max_searched_dishes { return }
+  longest_first = sides.sorted_by(side => -side.minutes)
+  loop {
+    invariant has_same_dishes(queues, old queues)
+    invariant every queue in queues { is_longest_first(queue.sides) }
+    invariant is_no_later(queues, old queues, ready)
+    invariant every now: Int {
+      if (every queue in old queues { queue.opens >= now }) and one_each(old queues, now, ready) {
+        queues == old queues
+      }
+    }
+
+    sooner = serving_time(queues, ready) - 1
+    var fresh = queues.map(queue => Queue { opens: queue.opens, sides: [] })
+    if sooner < serving_time(fresh, ready) { return }
+    if not fit_by(edit fresh, longest_first, sooner) { return }
+    queues = fresh
+  }
 }
 
 // When the dish at this position goes in, if the queue ends at `serve`.
@@ -286,10 +371,7 @@ fn even_out(edit queues: List<Queue>, ready: Int) -> Int {
   loop {
     invariant has_same_dishes(queues, old queues)
     invariant every queue in queues { is_longest_first(queue.sides) }
-    invariant every latest: Int {
-      if latest >= ready and all_end_by(old queues, latest) { all_end_by(queues, latest) }
-    }
-
+    invariant is_no_later(queues, old queues, ready)
     invariant if every queue in old queues { queue.sides.size <= 1 } { queues == old queues }
 
     serve = serving_time(queues, ready)
@@ -299,6 +381,20 @@ fn even_out(edit queues: List<Queue>, ready: Int) -> Int {
 
 spec fn cooking_in(queue: Queue, minute: Int, serve: Int) -> Int {
   if serve - queue.sides.sum(side => side.minutes) <= minute < serve { 1 } else { 0 }
+}
+
+// Each shelf that isn't idle has either a dish that was in already, or one from its queue.
+proof fn none_idle(queues: [Queue], empty_from: [Int], now: Int, minute: Int, serve: Int) {
+  require queues.size == empty_from.size, now <= minute < serve
+  require every at, queue in queues {
+    queue.opens == max(empty_from[at], now) and not is_idle(queue, minute, serve)
+  }
+
+  claim empty_from.count(time => time > minute)
+      + queues.sum(queue => cooking_in(queue, minute, serve))
+    >= queues.size
+
+  if queues.size > 0 { none_idle(queues[1..], empty_from[1..], now, minute, serve) }
 }
 
 // Books the queue so that its last dish comes out at `serve`.
@@ -405,6 +501,7 @@ pub fn plan(take oven: Oven, sides: [Side], now: Int, ready: Int) -> Timetable {
   prove oven.empty_from.sum(time => max(time, now))
     == oven.empty_from.sum(time => max(time - now, 0)) + queues.size * now
   spec dealt = queues
+  repack(edit queues, sides, ready)
   serve = even_out(edit queues, ready)
   prove if serve > ready { not all_end_by(dealt, serve - 1) }
   prove if now >= 0 and serve > max(ready, now) {
@@ -447,6 +544,18 @@ pub fn plan(take oven: Oven, sides: [Side], now: Int, ready: Int) -> Timetable {
     }
 
     book_queue(edit oven, shelf, queue, serve)
+  }
+
+  prove every minute: Int {
+    if now >= 0
+        and (every slot in (old oven).slots { slot.from <= now })
+        and now <= minute < serve
+        and every queue in queues { not is_idle(queue, minute, serve) } {
+      dishes_in(oven.slots, minute) >= queues.size
+    }
+  } by {
+    prove dishes_in((old oven).slots, minute) == (old oven).empty_from.count(time => time > minute)
+    none_idle(queues, (old oven).empty_from, now, minute, serve)
   }
 
   Timetable { slots: oven.slots, serve }
