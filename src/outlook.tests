@@ -21,6 +21,11 @@ test "a stray reading withholds the forecast, and is named" {
     is :withheld(:poor_fit(Reading { at: 60, .. }, _))
 }
 
+test "a stray latest reading isn't blamed on the good one before it" {
+  expect outlook([(20, 5.0), (35, 8.0), (55, 18.0), (75, 40.0)])
+    is :withheld(:poor_fit(Reading { at: 75, .. }, _))
+}
+
 test "a roast that stalls, cools, stays cold or warms impossibly fast gets no forecast" {
   expect outlook([(50, 17.0), (70, 31.0), (90, 32.0), (110, 32.0)]) is :withheld(:poor_fit(..))
   expect outlook([(50, 25.0), (70, 18.0)]) is :withheld(:poor_fit(..))
