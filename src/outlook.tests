@@ -26,6 +26,17 @@ test "a stray latest reading isn't blamed on the good one before it" {
     is :withheld(:poor_fit(Reading { at: 75, .. }, _))
 }
 
+test "when one reading spoils the fit, it's the one that's named, with about its own error" {
+  roast = SimulatedRoast { diameter: 0.09, target: 70.0 }
+  centers = roast.centers(55)
+  var readings = [15, 25, 35, 45, 55].map(at => (at, centers[at]))
+  stray = each(0..readings.size)
+  error = each(-16.0, -8.0, 8.0, 16.0)
+  readings[stray].1 += error
+  :withheld(:poor_fit(named, miss)) = assess(roast.with_readings(readings)) else panic("it fits")
+  expect named.at == readings[stray].0 and (miss - error).abs() < 3.0
+}
+
 test "a roast that stalls, cools, stays cold or warms impossibly fast gets no forecast" {
   expect outlook([(50, 17.0), (70, 31.0), (90, 32.0), (110, 32.0)]) is :withheld(:poor_fit(..))
   expect outlook([(50, 25.0), (70, 18.0)]) is :withheld(:poor_fit(..))
