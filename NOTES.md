@@ -30,7 +30,8 @@
 - Until then, the next reading is asked for in 20 minutes, or sooner if the quickest meat of that
   size could be done by then.
 - The `start` temperature isn't a probe reading, and every reading has to be later than it.
-- A stray reading is named but never dropped. It counts against the fit until its line is deleted.
+- A poor fit names the reading that the others fit best without, which with few readings may be a
+  good one. A stray is never dropped, and counts against the fit until its line is deleted.
 - A reading at the target that the model can't explain is reported, but gets no timetable until a
   second reading agrees. That may be from the same minute, but has to be later than any cold one.
 - The rest is counted from the latest reading, so probing a resting roast moves serving back.

@@ -129,6 +129,32 @@ pub fn Fit.diffusivity(self) -> F64 { @best.diffusivity }
 // How far the reading at this position is above the best curve, in degrees Celsius.
 pub fn Fit.miss(self, at: Size) -> F64 { @roast.readings[at].temperature.celsius() - @modeled[at] }
 
+// Returns the reading that the others do best without, and how far it is above their curve. The
+// best curve for them all won't tell, since it bends toward a stray latest reading.
+pub fn Fit.odd_one_out(self) -> (Reading, F64) {
+  readings = @roast.readings
+  ovens = felt_ovens(@roast)
+  var odd = (readings[0], 0.0), least = F64.infinity()
+  for cylinder in @cylinders {
+    for step in 0..diffusivity_count {
+      gaps = gaps_at_readings(@roast, cylinder, diffusivity_at(step))
+      for felt_oven in ovens {
+        modeled = temperatures(@roast, gaps, felt_oven)
+        total = sum_of_squared_misses(readings, modeled)
+        for at, reading in readings {
+          miss = reading.temperature.celsius() - modeled[at]
+          if total - miss * miss < least {
+            least = total - miss * miss
+            odd = (reading, miss)
+          }
+        }
+      }
+    }
+  }
+
+  odd
+}
+
 // The root mean square of the misses.
 pub fn Fit.typical_miss(self) -> F64 {
   (sum_of_squared_misses(@roast.readings, @modeled) / F64(@modeled.size)).sqrt()

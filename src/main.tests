@@ -43,7 +43,7 @@ test "a poor fit gets no forecast and no timetable, and another reading is reque
     expect after("probe 14:20 20 C") == """
       Not ready: the probe read 20 C at 14:20.
       No forecast: the readings fit the model poorly.
-      The furthest off is 20 C at 14:20, which is 7.6 C below the model.
+      The furthest off is 20 C at 14:20, which is 18.4 C below what the others suggest.
       Please take another reading in the center of the thickest part.
       Delete any reading that was a slip, and check the roast's size and the oven's 160 C.
 

@@ -16,7 +16,7 @@ pub data Forecast { window: Window, diffusivity: F64, typical_miss: F64 }
 pub type Doubt =
   | too_few_readings(probe_by: Int)
   | barely_warming(probe_by: Int)
-  | poor_fit(furthest: Reading, miss: F64)
+  | poor_fit(stray: Reading, miss: F64)
 
 // A reading at the target is believed if the model explains it, or if a second one agrees.
 pub type Outlook =
@@ -90,12 +90,6 @@ fn is_confirmed(roast: Roast) -> Bool {
   roast.readings.count(reading => reading.at > last_cold) >= 2
 }
 
-fn poor_fit(roast: Roast, fit: Fit) -> Doubt {
-  misses = List.filled_by(roast.readings.size, at => fit.miss(at))
-  at = misses.find_max_by(miss => miss.abs()) else panic("there's a miss for each reading")
-  :poor_fit(roast.readings[at], misses[at])
-}
-
 fn judge(roast: Roast, latest_at: Size, fit: Fit) -> Outlook {
   proved require identical(fit.roast, roast) and latest_position(roast.readings) == latest_at
 
@@ -123,7 +117,11 @@ fn judge(roast: Roast, latest_at: Size, fit: Fit) -> Outlook {
     return :withheld(:too_few_readings(soonest_finish(roast, latest)))
   }
 
-  if not is_good_fit { return :withheld(poor_fit(roast, fit)) }
+  if not is_good_fit {
+    (stray, miss) = fit.odd_one_out()
+    return :withheld(:poor_fit(stray, miss))
+  }
+
   if not latest.temperature.is_warmer_by(min_rise, than: roast.start.temperature) {
     return :withheld(:barely_warming(soonest_finish(roast, latest)))
   }

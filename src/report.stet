@@ -72,12 +72,12 @@ fn withheld_lines(roast: Roast, doubt: Doubt, now: Int) -> List<Text> {
       "No forecast yet: the heat has barely reached the center.",
       wait_line(probe_by, now),
     ]
-    :poor_fit(furthest, miss) => {
-      distance = difference_text(miss, furthest.temperature.scale)
+    :poor_fit(stray, miss) => {
+      distance = difference_text(miss, stray.temperature.scale)
       side = if miss > 0.0 { "above" } else { "below" }
       [
         "No forecast: the readings fit the model poorly.",
-        "The furthest off is {reading_text(furthest)}, which is {distance} {side} the model.",
+        "The furthest off is {reading_text(stray)}, which is {distance} {side} what the others suggest.",
         "Please take another reading in the center of the thickest part.",
         "Delete any reading that was a slip, and check the roast's size and the oven's {roast.oven}.",
       ]
