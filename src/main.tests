@@ -51,6 +51,14 @@ test "a poor fit gets no forecast and no timetable, and another reading is reque
   })
 }
 
+test "a wrong guess at the starting temperature is among the things to check" with scenarios {
+  with_tool(() => {
+    printed =
+      run_command("", input: christmas.utf8_lossy().replace("13:00 5 C", "13:00 12 C")).stdout
+    expect printed.contains("No forecast") and printed.contains("12 C at 13:00")
+  })
+}
+
 test "a first reading that's nearly at the target is followed up at once" with scenarios {
   with_tool(() => {
     input = christmas.utf8_lossy().replace("probe", "# probe") + "probe 14:49 56 C"
