@@ -240,3 +240,20 @@ test "the roast doesn't overcook while the host waits to probe it" (
   now = times.max() else 0
   expect now < page.next_probe(now) <= finish
 }
+
+// These are all the figures that go into the model, apart from the readings.
+test "a wrong figure that costs the host her forecast is one that she's told to check" {
+  (right, wrong, hint) = each(
+    ("12 cm", "30 cm", "size"),
+    ("25 cm", "2 cm", "size"),
+    ("160 C", "60 C", "60 C"),
+    ("22:30 5 C", "22:30 20 C", "20 C"),
+    ("22:30 5 C", "10:30 5 C", "10:30"),
+  )
+
+  var kitchen = Kitchen { menu: [], shelves: 1, rest: 15 }
+  kitchen.probes.push((start + 70, 31))
+  page = page_for(dinner_file.parse(kitchen.file().replace(right, wrong)))
+  expect page.says("No forecast")
+  expect page.verdict.any(line => line.cut_text("check").1 is some(rest) and rest.contains(hint))
+}
