@@ -45,7 +45,7 @@ test "a poor fit gets no forecast and no timetable, and another reading is reque
       No forecast: the readings fit the model poorly.
       The furthest off is 20 C at 14:20, which is 18.4 C below what the others suggest.
       Please take another reading in the center of the thickest part.
-      Delete any reading that was a slip, and check the roast's size and the oven's 160 C.
+      Delete any reading that was a slip, and check the roast's size, the oven's 160 C and the starting 5 C at 13:00.
 
       """
   })

@@ -79,7 +79,7 @@ fn withheld_lines(roast: Roast, doubt: Doubt, now: Int) -> List<Text> {
         "No forecast: the readings fit the model poorly.",
         "The furthest off is {reading_text(stray)}, which is {distance} {side} what the others suggest.",
         "Please take another reading in the center of the thickest part.",
-        "Delete any reading that was a slip, and check the roast's size and the oven's {roast.oven}.",
+        "Delete any reading that was a slip, and check the roast's size, the oven's {roast.oven} and the starting {reading_text(roast.start)}.",
       ]
     }
   }
