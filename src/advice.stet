@@ -1,6 +1,6 @@
 // Joins the roast's outlook to the timetable.
 
-import ./dinner { Dinner, Side }
+import ./dinner { Dinner, Side, speaks_for }
 import ./outlook { Outlook, earns_forecast, follows_readings, model_explains, two_readings_agree }
 import ./oven { Oven, Overfull, dishes_in }
 import ./timetable { Timetable, bookings, dishes_need, finish_together, makes_way, runs_up_to }
@@ -99,7 +99,17 @@ pub fn advise(dinner: Dinner) -> Advice {
   }
 
   claim if succeeds and result.outlook is :reached(reading, _) {
-    dinner.roast.readings.has(reading) and reading.temperature.is_at_least(dinner.roast.target)
+    dinner.roast.readings.has(reading)
+      and speaks_for(reading, dinner.roast.readings)
+      and reading.temperature.is_at_least(dinner.roast.target)
+  }
+
+  claim every reading in dinner.roast.readings {
+    if succeeds
+        and speaks_for(reading, dinner.roast.readings)
+        and reading.temperature.is_at_least(dinner.roast.target) {
+      result.outlook is :reached(..)
+    }
   }
 
   claim if succeeds {
