@@ -70,6 +70,7 @@ proof fn never_overfull(steps: [Step], shelves: Int, done: Int) {
   never_overfull(steps, shelves, done - 1)
   step = steps[done - 1]
   if step.action is :went_in(_) | :put_in(_) {
+    // No step so far is later than this one.
     prove shelves_used_at(steps[..done], step.at) == shelves_used(steps[..done])
 
     // All that comes out in this minute is out already, so the oven can only fill up from here.

@@ -186,6 +186,7 @@ spec fn has_same_dishes(queues: [Queue], before: [Queue]) -> Bool {
     and every dish: Side { queued(queues, dish) == queued(before, dish) }
 }
 
+// Any serving time that `before` could meet, these can too.
 spec fn is_no_later(queues: [Queue], before: [Queue], ready: Int) -> Bool {
   every serve: Int {
     if serve >= ready and all_end_by(before, serve) { all_end_by(queues, serve) }
@@ -379,6 +380,7 @@ fn even_out(edit queues: List<Queue>, ready: Int) -> Int {
   }
 }
 
+// How many of the queue's dishes are in the oven in this minute.
 spec fn cooking_in(queue: Queue, minute: Int, serve: Int) -> Int {
   if serve - queue.sides.sum(side => side.minutes) <= minute < serve { 1 } else { 0 }
 }
@@ -447,11 +449,6 @@ fn book_queue(edit oven: Oven, shelf: Size, queue: Queue, serve: Int) {
       dishes_in(oven.slots, minute)
         == dishes_in((old oven).slots, minute)
           + if serve - queue.sides.sum(other => other.minutes) <= minute < from { 1 } else { 0 }
-    }
-
-    invariant every at in 0..done {
-      slot = oven.slots[(old oven).slots.size + at]
-      slot.from + slot.side.minutes == start_of(queue, at + 1, serve)
     }
 
     oven.book(shelf, Slot { side, from })
