@@ -4,6 +4,10 @@
 - **Does one hot reading settle it?** The spec says that only a reading can mark the target as
   reached, and not that every such reading must. A probe that touches the tin reads too high, so
   here the latest reading decides, and of several in the same minute, the coldest.
+- **Should it take two readings to take the roast out?** Here one will do if the model explains it,
+  and with no earlier readings the model explains a lot: a probe that misses the center and reads
+  57 C is believed when the center is at 14 C. A hot line that's pasted twice also confirms itself.
+  Asking for two, from different minutes, would be safer, and would cost every host a minute.
 - **Who chooses the serving time?** The spec doesn't list it among the inputs, so it follows the
   roast: the late end of the finishing window, plus the rest.
 - **Is the roast's shelf free once the roast is out?** Here it never is, since nobody knows ahead of
@@ -11,9 +15,13 @@
 - **May two dishes share a name?** Only if they have the same cooking time, as two trays do.
   Otherwise the file is refused, since a `put` or a "Take out" wouldn't say which is meant, and the
   slower one could come out underdone.
-- **Should a high target get a forecast?** It does here, but a wet roast that's cooked to 85 C or
-  more often finishes after its window. Mending that takes a better model of evaporation, or a
-  limit on the target.
+- **Should a roast that the model doesn't suit get a forecast?** It does here, with no warning. A wet
+  roast often finishes after its window if it's cooked to 85 C or more, or to 63 C or more in an oven
+  of 120 C or less. A frozen start gets a window too, and so does a target of 135 C that was meant as
+  135 F. Mending those takes a better model, or limits on the target, the oven and the start.
+- **Should the host be able to say that something came out?** There's no line for it. So probing a
+  resting roast starts its rest again, and a `put` that's a minute ahead of a free shelf gets only
+  an error, even if the probe has just shown the target.
 
 ## Rules that must always hold
 1. I'm never told that the roast has reached its target unless my probe said so.
@@ -23,6 +31,8 @@
 5. A revised timetable never moves a dish that's already in, or starts one in the past.
 6. Dinner is never planned for before the roast should have finished and rested.
 7. The dishes are timed to finish at serving, and a rested roast only waits for their cooking.
+8. A dish only comes out before serving if its shelf is needed.
+9. I'm never told to wait for my next reading until after the roast is likely to be done.
 
 ## Other rules
 - "Now" is the latest time in the file. The computer's clock isn't read, and clock changes are ignored.
@@ -41,7 +51,7 @@
 - With no timetable, the dishes that are still cooking are listed with the times to take them out.
 - A `put` starts the first waiting dish of that name, ignoring ASCII case. One that overfills the
   oven is a mistake in the file. So is one whose dish would be out before the roast went in, since
-  that's how a 12-hour time or a missing `+1` looks. A dish that was cooked ahead is left out.
+  that's how a 12-hour time or a missing `+1` looks.
 - The target has to be above the starting temperature and below the oven's.
 - Numbers outside these ranges are refused as slips: 1 to 200 cm, -100 to 1000 degrees, 9999 minutes,
   99 shelves, and times up to `+9`.

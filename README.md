@@ -38,7 +38,8 @@ It's read from standard input if you name no file. Lines come in any order, and 
 | `probe 13:30 7 C` | A reading from the roast's center |
 | `put 14:33 Roast potatoes` | That side dish has gone in |
 
-Times are on a 24-hour clock. After midnight, write `00:30+1`.
+Times are on a 24-hour clock. After midnight, write `00:30+1`. Leave out a dish that was cooked
+before the roast went in.
 
 It exits with 0 for any answer, even "no forecast", with 1 for a mistake in the dinner, with 2 for a
 wrong option or a file that it can't read, and with 3 if its output was lost.
@@ -50,12 +51,17 @@ combinations of how fast heat travels inward, how readily it enters, and how muc
 the surface. The window is the spread of those that explain your readings, with a margin.
 
 It assumes thawed, boneless meat and a steady oven, and has been compared with simulated roasts, not
-real ones. Those show three weak spots:
-- A wet roast tends to finish later than it predicts, and far later with a high target. One with a
-  target of 90 C took 333 minutes, though at halfway its window closed at 279.
+real ones. Those show four weak spots:
+- A wet roast tends to finish later than it predicts, and far later with a high target or an oven of
+  120 C or less. One with a target of 90 C took 333 minutes, though at halfway its window closed at
+  279. One with a target of 74 C in an oven of 100 C took 650, and an early window closed at 470.
 - The starting temperature matters. If it's 2 C out, an early window can miss, and if it's 5 C out,
   there's usually no forecast. So measure it.
-- A badly wrong size can pass for unusual meat, and get a wrong window, until more readings come.
+- A badly wrong size or oven temperature can pass for unusual meat, and get a wrong window, until
+  more readings come.
+- The model bends toward your latest reading. If that's 6 C out, you may still get a window, and a
+  wrong one. A lone reading at the target is believed if any meat could have warmed that fast, which
+  in the example is after 45 minutes, when it really takes 110. So probe more than once.
 
 ## What's proved
 These hold for any dinner, once it has been read from the file. They're about runs that finish, and
@@ -80,7 +86,8 @@ don't rule out a crash.
 - Serving is no earlier than the rest after the window's end, or after the reading at the target.
 - Each waiting dish comes out at serving, or just as another goes in that takes no longer.
 - Serving is later than the roast only if a dish that's in needs that long, or the other cooking is
-  enough to fill every shelf from now until one of the waiting dishes has to go in. That's only a bound.
+  enough to fill every shelf from now until one of the waiting dishes has to go in. That's a bound,
+  and doesn't say that serving is as soon as it could be.
 - A waiting dish comes out before serving only if every shelf is taken in that minute.
 - If each waiting dish has a shelf free now, they all come out at serving, which is as soon as the
   roast and the slowest dish allow.
@@ -97,7 +104,8 @@ don't rule out a crash.
 - With no timetable, every dish that's still cooking has its time to come out.
 
 ## What's only tested
-- **Reading the file,** on examples, damaged copies, and generated probe lines in any order.
+- **Reading the file,** on examples, damaged copies, generated probe lines in any order, and times
+  that have lost their `+1` or are on the 12-hour clock.
 - **The model.** The series is compared with textbook values and a separate simulation. The window is
   tried on simulated roasts of 7 to 19 cm with targets from 48 to 90 C, and with the size 10% out,
   the oven 15 C out, the start 1 C out or a probe that wavers. So it's only tested that an ordinary
@@ -105,6 +113,7 @@ don't rule out a crash.
 - **The rest of the wording:** how times and temperatures are written, the figures in the verdict,
   which stray reading is named, and that the roast has a step. A generated host cooks from the
   printed words alone, and checks their dishes, shelves and times, and the request for a reading.
+- **The wait for the next reading,** which on simulated roasts ends before the roast is done.
 - **The packing.** With up to ten dishes waiting, it looks for the soonest serving there is. That's
   compared with a plain search on up to six. On up to ten, dinner doesn't slip for a host who follows
   the timetable, unless the roast is late. With more than ten, it uses a rule of thumb, and can slip.
