@@ -3,16 +3,32 @@ import server/scenarios { CommandResult, run_command }
 
 const christmas: [u8] = embed "../examples/christmas.txt"
 
+// The example dinner, less its puddings and its readings.
+const unprobed = """
+  diameter 12 cm
+  length 25 cm
+  oven 160 C
+  target 57 C
+  rest 20 min
+  shelves 2
+  side 50 min Roast potatoes
+  side 30 min Parsnips
+  start 13:00 5 C
+
+  """
+
 fn with_tool(scene: fn()) {
   scenarios.run(main, autostart: false, files: [("dinner", christmas), ("binary", [0xff])], scene)
 }
 
-// What the example dinner prints once these lines are added to it.
-fn after(lines: Str) -> Text {
-  result = run_command("", input: christmas.utf8_lossy() + lines)
+fn answer(input: Str) -> Text {
+  result = run_command("", input: input)
   expect result.exit_code == 0 and result.stderr == ""
   result.stdout
 }
+
+// What the example dinner prints once these lines are added to it.
+fn after(lines: Str) -> Text { answer(christmas.utf8_lossy() + lines) }
 
 test "a forecast comes with a timetable" with scenarios {
   with_tool(() => {
@@ -100,6 +116,61 @@ test "a suspiciously hot reading starts no dishes until it's confirmed" with sce
 
       """
     expect after("probe 14:15 70 C\nprobe 14:16 69 C").contains("14:16  Take the roast out to rest")
+  })
+}
+
+test "a lone hot reading doesn't take the roast out, and the dishes that are in keep their times"
+    with scenarios {
+  with_tool(() => {
+    expect answer(unprobed + "probe 13:45 57 C\nput 13:40 Roast potatoes") == """
+      Target reached: the probe read 57 C at 13:45, for a target of 57 C.
+      There are too few earlier readings to back that up, and the probe may have missed the center.
+      Please take another reading in the thickest part, at least a minute later, before you take the roast out.
+
+      Already in the oven
+        14:30  Take out Roast potatoes
+
+      """
+  })
+}
+
+test "a hot line that's pasted twice doesn't confirm itself" with scenarios {
+  with_tool(() => {
+    expect answer(unprobed + "probe 13:10 57 C\nprobe 13:10 57 C") == """
+      Target reached: the probe read 57 C at 13:10, for a target of 57 C.
+      The readings fit the model poorly, though, and the probe may have missed the center.
+      Please take another reading in the thickest part, at least a minute later, before you take the roast out.
+
+      """
+  })
+}
+
+test "readings from before the center warmed don't back up a hot one" with scenarios {
+  with_tool(() => {
+    expect answer(unprobed + "probe 13:05 5 C\nprobe 13:10 5 C\nprobe 13:50 57 C") == """
+      Target reached: the probe read 57 C at 13:50, for a target of 57 C.
+      There are too few earlier readings to back that up, and the probe may have missed the center.
+      Please take another reading in the thickest part, at least a minute later, before you take the roast out.
+
+      """
+  })
+}
+
+test "two earlier readings of a warming roast back up a hot one" with scenarios {
+  with_tool(() => {
+    probes = "probe 13:25 6 C\nprobe 13:33 8 C\nprobe 14:49 57 C\n"
+    expect answer(unprobed + probes + "put 14:20 Roast potatoes") == """
+      Target reached: the probe read 57 C at 14:49, for a target of 57 C.
+
+      Timetable as of 14:49
+        14:20  Roast potatoes (50 min) went in
+        14:49  Take the roast out to rest
+        14:49  Put in Parsnips (30 min)
+        15:10  Take out Roast potatoes
+        15:19  Take out Parsnips
+        15:19  Serve
+
+      """
   })
 }
 
