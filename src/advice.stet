@@ -1,7 +1,7 @@
 // Joins the roast's outlook to the timetable.
 
 import ./dinner { Dinner, Side, speaks_for }
-import ./outlook { Outlook, earns_forecast, follows_readings, model_explains, two_readings_agree }
+import ./outlook { Outlook, earns_belief, earns_forecast, follows_readings, has_two_times }
 import ./oven { Oven, Overfull, dishes_in }
 import ./timetable { Timetable, bookings, dishes_need, finish_together, makes_way, runs_up_to }
 
@@ -120,9 +120,12 @@ pub fn advise(dinner: Dinner) -> Advice {
     follows_readings(forecast.window, dinner.roast)
   }
 
-  claim if succeeds and result.outlook is :reached(_, is_believed) {
-    is_believed == (model_explains(dinner.roast) or two_readings_agree(dinner.roast))
+  claim if succeeds and result.outlook is :reached(reading, is_believed) {
+    is_believed == earns_belief(reading, dinner.roast)
   }
+
+  // Only a timetable takes the roast out, and the readings of one minute alone never get one.
+  claim if succeeds and result.timetable is some(_) { has_two_times(dinner.roast.readings) }
 
   claim if succeeds and result.timetable is some(planned) {
     is_sound(planned, dinner, result.outlook)

@@ -39,7 +39,7 @@ pub spec fn model_explains(roast: Roast) -> Bool {
     and is_close(roast.readings, fit.modeled)
 }
 
-spec fn has_two_times(readings: [Reading]) -> Bool {
+pub spec fn has_two_times(readings: [Reading]) -> Bool {
   any first in readings {
     any second in readings { first.at != second.at }
   }
@@ -65,9 +65,27 @@ spec fn stands_at_target(reading: Reading, roast: Roast) -> Bool {
     }
 }
 
-pub spec fn two_readings_agree(roast: Roast) -> Bool {
+spec fn two_minutes_agree(roast: Roast) -> Bool {
   opaque
-  roast.readings.count(reading => stands_at_target(reading, roast)) >= 2
+  any first in roast.readings {
+    any second in roast.readings {
+      first.at != second.at and stands_at_target(first, roast) and stands_at_target(second, roast)
+    }
+  }
+}
+
+// The readings from before this minute are from two times, and their latest is 3 C above the start.
+spec fn warmed_before(minute: Int, roast: Roast) -> Bool {
+  opaque
+  earlier = roast.readings.filter(reading => reading.at < minute)
+  has_two_times(earlier) and any previous in earlier {
+    speaks_for(previous, earlier)
+      and exact_fahrenheit(previous.temperature) >= exact_fahrenheit(roast.start.temperature) + 5400
+  }
+}
+
+pub spec fn earns_belief(hot: Reading, roast: Roast) -> Bool {
+  two_minutes_agree(roast) or (model_explains(roast) and warmed_before(hot.at, roast))
 }
 
 pub spec fn follows_readings(window: Window, roast: Roast) -> Bool {
@@ -83,7 +101,7 @@ fn fits_well(fit: Fit, latest_at: Size) -> Bool {
 
 // Whether the probe has shown the target twice since it last fell short.
 fn is_confirmed(roast: Roast) -> Bool {
-  claim result == two_readings_agree(roast)
+  claim result == two_minutes_agree(roast)
 
   cold = roast.readings.filter(reading => not reading.temperature.is_at_least(roast.target))
   last_cold = cold.map(reading => reading.at).max() else return roast.readings.size >= 2
@@ -95,8 +113,10 @@ fn judge(roast: Roast, latest_at: Size, fit: Fit) -> Outlook {
 
   claim (result is :reached(..)) == roast.readings[latest_at].temperature.is_at_least(roast.target)
   claim if result is :reached(reading, _) { reading == roast.readings[latest_at] }
-  claim if result is :reached(_, is_believed) {
-    is_believed == (is_close(roast.readings, fit.modeled) or two_readings_agree(roast))
+  claim if result is :reached(reading, is_believed) {
+    is_believed
+      == (two_minutes_agree(roast)
+        or (is_close(roast.readings, fit.modeled) and warmed_before(reading.at, roast)))
   }
 
   claim if result is :forecast(forecast) { forecast.window.opens > roast.readings[latest_at].at }
@@ -159,9 +179,8 @@ pub fn assess(roast: Roast) -> Outlook {
   // There's no forecast from a poor fit, and none is withheld without one of the other reasons.
   claim (result is :forecast(_)) == earns_forecast(roast)
 
-  claim if result is :reached(_, is_believed) {
-    is_believed == (model_explains(roast) or two_readings_agree(roast))
-  }
+  claim if result is :reached(reading, is_believed) { is_believed == earns_belief(reading, roast) }
+  claim if result is :reached(_, true) { has_two_times(roast.readings) }
 
   claim if result is :forecast(forecast) { follows_readings(forecast.window, roast) }
 

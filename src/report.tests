@@ -241,6 +241,28 @@ test "the roast doesn't overcook while the host waits to probe it" (
   expect now < page.next_probe(now) <= finish
 }
 
+type RawMinute = Int where 2 <= it <= 70
+type HotLines = List<Percent> where 1 <= it.size <= 3
+type HonestReadings = List<Percent> where it.size <= 4
+
+// The center is at 31 C or less. Her earlier readings were true, and this minute's are at the
+// target or up to 10 C above it.
+test "one minute with the probe off center doesn't take out a raw roast" (
+  minute: RawMinute,
+  shares: HonestReadings,
+  excesses: HotLines,
+) {
+  set_time_limit(120s)
+  real = SimulatedRoast {}
+  centers = real.centers(minute)
+  honest = shares.map(share => max(minute * share / 100, 1)).map(at => (Int(at), centers[at]))
+  hot = excesses.map(tenths => (Int(minute), real.target + F64(tenths) / 10.0))
+  roast = real.with_readings(honest + hot)
+  page = page_for(Dinner { roast, rest: 15, shelves: 1, started: [], waiting: [] })
+  expect page.says("Target reached") and page.lines.is_empty()
+  expect page.says("Please take another reading")
+}
+
 // These are all the figures that go into the model, apart from the readings.
 test "a wrong figure that costs the host her forecast is one that she's told to check" {
   (right, wrong, hint) = each(
