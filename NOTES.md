@@ -4,10 +4,6 @@
 - **Does one hot reading settle it?** The spec says that only a reading can mark the target as
   reached, and not that every such reading must. A probe that touches the tin reads too high, so
   here the latest reading decides, and of several in the same minute, the coldest.
-- **Should it take two readings to take the roast out?** Here one will do if the model explains it,
-  and with no earlier readings the model explains a lot: a probe that misses the center and reads
-  57 C is believed when the center is at 14 C. A hot line that's pasted twice also confirms itself.
-  Asking for two, from different minutes, would be safer, and would cost every host a minute.
 - **Who chooses the serving time?** The spec doesn't list it among the inputs, so it follows the
   roast: the late end of the finishing window, plus the rest.
 - **Is the roast's shelf free once the roast is out?** Here it never is, since nobody knows ahead of
@@ -33,6 +29,7 @@
 7. The dishes are timed to finish at serving, and a rested roast only waits for their cooking.
 8. A dish only comes out before serving if its shelf is needed.
 9. I'm never told to wait for my next reading until after the roast is likely to be done.
+10. I'm never told to take the roast out on the readings of one minute alone.
 
 ## Other rules
 - "Now" is the latest time in the file. The computer's clock isn't read, and clock changes are ignored.
@@ -42,8 +39,8 @@
 - The `start` temperature isn't a probe reading, and every reading has to be later than it.
 - A poor fit names the reading that the others fit best without, which with few readings may be a
   good one. A stray is never dropped, and counts against the fit until its line is deleted.
-- A reading at the target that the model can't explain is reported, but gets no timetable until a
-  second reading agrees. That may be from the same minute, but has to be later than any cold one.
+- A hot reading with no timetable is put down to a poor fit if the model doesn't explain the
+  readings, and otherwise to too few earlier ones. The next is asked for at least a minute later.
 - The rest is counted from the latest reading, so probing a resting roast moves serving back.
 - If the window has passed by "now", the roast is to be probed now, and the rest is counted from then.
 - Serving waits for side dishes that can't be done sooner. On a shared shelf, the quickest cooks last.

@@ -60,8 +60,9 @@ real ones. Those show four weak spots:
 - A badly wrong size or oven temperature can pass for unusual meat, and get a wrong window, until
   more readings come.
 - The model bends toward your latest reading. If that's 6 C out, you may still get a window, and a
-  wrong one. A lone reading at the target is believed if any meat could have warmed that fast, which
-  in the example is after 45 minutes, when it really takes 110. So probe more than once.
+  wrong one. A reading at the target can pass in the same way. In the example, where it really takes
+  110 minutes, a false 57 C is believed from 95, or from 79 if the last reading before it was at 33.
+  So keep probing as it cooks.
 
 ## What's proved
 These hold for any dinner, once it has been read from the file. They're about runs that finish, and
@@ -72,8 +73,11 @@ don't rule out a crash.
   coldest of those in that minute. Comparing Celsius with Fahrenheit is exact.
 - The model *explains* your readings if their typical miss (the root mean square) is within 1.5 C,
   and the latest one's is within 3 C. The model's own temperatures are only tested.
-- A reading at the target gets a timetable just when the model explains your readings, or two of
-  them have shown the target since the last one that fell short.
+- A reading at the target gets a timetable just when one of these holds:
+  - Readings from two different minutes show the target, both later than every one that falls short.
+  - The model explains your readings, and those from before the latest minute are from two different
+    times, with the latest of them (the coldest in its minute) at least 3 C above the start.
+- The readings of one minute alone never get a timetable, so they never take the roast out.
 - Short of the target, you get a forecast and a timetable just when the model explains your
   readings, they're from two different times, and the latest is 3 C above the start.
 - The window opens after your latest reading. That the roast finishes inside it is only tested.
@@ -96,7 +100,8 @@ don't rule out a crash.
 - Standard output has the verdict and then one line for each step, all for the file that you gave.
   Apart from `--help`, nothing else goes there.
 - The verdict says "Target reached", "Likely to reach" or "No forecast" in just those cases, and asks
-  for another reading just when there's no timetable.
+  for another reading just when there's no timetable. If that's after a reading at the target, it
+  blames the fit when the model doesn't explain your readings, and otherwise too few earlier ones.
 - The steps are in order of time, and end with "Serve". If you follow them from the top, there's
   always a shelf for the next dish, and each is taken out when its time is up.
 - "Went in" is said of just the dishes that did, at their times, and "Put in" of just the others.
@@ -113,6 +118,8 @@ don't rule out a crash.
 - **The rest of the wording:** how times and temperatures are written, the figures in the verdict,
   which stray reading is named, and that the roast has a step. A generated host cooks from the
   printed words alone, and checks their dishes, shelves and times, and the request for a reading.
+- **A probe that's off center for one minute.** On the example's roast, simulated, that doesn't take
+  it out in its first 70 minutes, whatever true readings came before.
 - **The wait for the next reading,** which on simulated roasts ends before the roast is done.
 - **The packing.** With up to ten dishes waiting, it looks for the soonest serving there is. That's
   compared with a plain search on up to six. On up to ten, dinner doesn't slip for a host who follows

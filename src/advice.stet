@@ -1,7 +1,7 @@
 // Joins the roast's outlook to the timetable.
 
 import ./dinner { Dinner, Side, speaks_for }
-import ./outlook { Outlook, earns_belief, earns_forecast, follows_readings, has_two_times }
+import ./outlook { Outlook, earns_forecast, follows_readings, has_two_times, is_due }
 import ./oven { Oven, Overfull, dishes_in }
 import ./timetable { Timetable, bookings, dishes_need, finish_together, makes_way, runs_up_to }
 
@@ -10,9 +10,9 @@ pub data Advice { outlook: Outlook, timetable: Timetable? }
 // A roast can rest for longer, but potatoes can't wait, so this plans on the window's late end.
 fn out_of_oven(outlook: Outlook, now: Int) -> Int? {
   match outlook {
-    :reached(reading, true) => reading.at
+    :reached(reading, :believed) => reading.at
     :forecast(forecast) => max(forecast.window.closes, now)
-    :reached(_, false) | :withheld(_) => none
+    :reached(_, :unexplained | :unsupported) | :withheld(_) => none
   }
 }
 
@@ -95,7 +95,7 @@ pub fn advise(dinner: Dinner) -> Advice {
   }
 
   claim if succeeds {
-    (result.timetable is none) == (result.outlook is :withheld(_) | :reached(_, false))
+    (result.timetable is not none) == (result.outlook is :forecast(_) | :reached(_, :believed))
   }
 
   claim if succeeds and result.outlook is :reached(reading, _) {
@@ -120,12 +120,12 @@ pub fn advise(dinner: Dinner) -> Advice {
     follows_readings(forecast.window, dinner.roast)
   }
 
-  claim if succeeds and result.outlook is :reached(reading, is_believed) {
-    is_believed == earns_belief(reading, dinner.roast)
+  claim if succeeds and result.outlook is :reached(reading, trust) {
+    is_due(trust, reading, dinner.roast)
   }
 
   // Only a timetable takes the roast out, and the readings of one minute alone never get one.
-  claim if succeeds and result.timetable is some(_) { has_two_times(dinner.roast.readings) }
+  claim if succeeds and result.timetable is not none { has_two_times(dinner.roast.readings) }
 
   claim if succeeds and result.timetable is some(planned) {
     is_sound(planned, dinner, result.outlook)

@@ -112,7 +112,7 @@ test "a suspiciously hot reading starts no dishes until it's confirmed" with sce
     expect after("probe 14:15 70 C") == """
       Target reached: the probe read 70 C at 14:15, for a target of 57 C.
       The readings fit the model poorly, though, and the probe may have missed the center.
-      Please take another reading in the thickest part before you take the roast out.
+      Please take another reading in the thickest part, at least a minute later, before you take the roast out.
 
       """
     expect after("probe 14:15 70 C\nprobe 14:16 69 C").contains("14:16  Take the roast out to rest")

@@ -18,14 +18,15 @@ pub type Doubt =
   | barely_warming(probe_by: Int)
   | poor_fit(stray: Reading, miss: F64)
 
-// A reading at the target is believed if the model explains it, or if a second one agrees.
-pub type Outlook =
-  | reached(reading: Reading, is_believed: Bool)
-  | forecast(Forecast)
-  | withheld(Doubt)
+// A reading at the target is believed if one from another minute agrees, or if the model explains
+// it and earlier readings back it up.
+pub type Trust = believed | unexplained | unsupported
+
+pub type Outlook = reached(reading: Reading, trust: Trust) | forecast(Forecast) | withheld(Doubt)
 
 // The root mean square of the misses is within 1.5 C, and the latest reading's is within 3 C.
 spec fn is_close(readings: [Reading], modeled: [F64]) -> Bool {
+  opaque
   modeled.size == readings.size
     and (total_square(readings, modeled, readings.size) / F64(readings.size)).sqrt() <= 1.5
     and latest_position(readings) is some(at)
@@ -33,13 +34,14 @@ spec fn is_close(readings: [Reading], modeled: [F64]) -> Bool {
 }
 
 // The model was fitted to this very roast, and came close to its readings.
-pub spec fn model_explains(roast: Roast) -> Bool {
+spec fn model_explains(roast: Roast) -> Bool {
   last Fit.new(fitted) returned fit
     and identical(fitted, roast)
     and is_close(roast.readings, fit.modeled)
 }
 
 pub spec fn has_two_times(readings: [Reading]) -> Bool {
+  opaque
   any first in readings {
     any second in readings { first.at != second.at }
   }
@@ -84,8 +86,16 @@ spec fn warmed_before(minute: Int, roast: Roast) -> Bool {
   }
 }
 
-pub spec fn earns_belief(hot: Reading, roast: Roast) -> Bool {
+spec fn earns_belief(hot: Reading, roast: Roast) -> Bool {
   two_minutes_agree(roast) or (model_explains(roast) and warmed_before(hot.at, roast))
+}
+
+pub spec fn is_due(trust: Trust, hot: Reading, roast: Roast) -> Bool {
+  match trust {
+    :believed => earns_belief(hot, roast)
+    :unexplained => not earns_belief(hot, roast) and not model_explains(roast)
+    :unsupported => not earns_belief(hot, roast) and model_explains(roast)
+  }
 }
 
 pub spec fn follows_readings(window: Window, roast: Roast) -> Bool {
@@ -96,16 +106,45 @@ pub spec fn follows_readings(window: Window, roast: Roast) -> Bool {
 
 // The latest reading is judged by itself too, or a long run of good ones could hide a change.
 fn fits_well(fit: Fit, latest_at: Size) -> Bool {
+  proved require latest_position(fit.roast.readings) == latest_at
+
+  claim result == is_close(fit.roast.readings, fit.modeled)
+
   fit.typical_miss() <= max_typical_miss and fit.miss(latest_at).abs() <= max_latest_miss
 }
 
-// Whether the probe has shown the target twice since it last fell short.
+fn spans_two_minutes(readings: [Reading]) -> Bool {
+  claim result == has_two_times(readings)
+
+  readings.any(reading => reading.at != readings[0].at)
+}
+
+// Whether the probe has shown the target in two different minutes since it last fell short.
 fn is_confirmed(roast: Roast) -> Bool {
   claim result == two_minutes_agree(roast)
 
   cold = roast.readings.filter(reading => not reading.temperature.is_at_least(roast.target))
-  last_cold = cold.map(reading => reading.at).max() else return roast.readings.size >= 2
-  roast.readings.count(reading => reading.at > last_cold) >= 2
+  last_cold = cold.map(reading => reading.at).max() else return spans_two_minutes(roast.readings)
+  since = roast.readings.filter(reading => reading.at > last_cold)
+  prove every reading in since {
+    roast.readings.has(reading) and stands_at_target(reading, roast)
+  }
+
+  prove every reading in roast.readings {
+    if stands_at_target(reading, roast) { since.has(reading) }
+  }
+
+  spans_two_minutes(since)
+}
+
+// Until the center has been seen to warm, the model can bend to meet nearly any hot reading.
+fn was_warming(roast: Roast, minute: Int) -> Bool {
+  claim result == warmed_before(minute, roast)
+
+  earlier = Roast { ..roast, readings: roast.readings.filter(reading => reading.at < minute) }
+  previous = earlier.latest() else return false
+  spans_two_minutes(earlier.readings)
+    and previous.temperature.is_warmer_by(min_rise, than: roast.start.temperature)
 }
 
 fn judge(roast: Roast, latest_at: Size, fit: Fit) -> Outlook {
@@ -113,10 +152,14 @@ fn judge(roast: Roast, latest_at: Size, fit: Fit) -> Outlook {
 
   claim (result is :reached(..)) == roast.readings[latest_at].temperature.is_at_least(roast.target)
   claim if result is :reached(reading, _) { reading == roast.readings[latest_at] }
-  claim if result is :reached(reading, is_believed) {
-    is_believed
+  claim if result is :reached(reading, trust) {
+    (trust == :believed)
       == (two_minutes_agree(roast)
         or (is_close(roast.readings, fit.modeled) and warmed_before(reading.at, roast)))
+  }
+
+  claim if result is :reached(_, trust) and trust != :believed {
+    (trust == :unsupported) == is_close(roast.readings, fit.modeled)
   }
 
   claim if result is :forecast(forecast) { forecast.window.opens > roast.readings[latest_at].at }
@@ -129,11 +172,13 @@ fn judge(roast: Roast, latest_at: Size, fit: Fit) -> Outlook {
   latest = roast.readings[latest_at]
   is_good_fit = fits_well(fit, latest_at)
   if latest.temperature.is_at_least(roast.target) {
-    return :reached(latest, is_good_fit or is_confirmed(roast))
+    if is_confirmed(roast) { return :reached(latest, :believed) }
+    if not is_good_fit { return :reached(latest, :unexplained) }
+    return :reached(latest, if was_warming(roast, latest.at) { :believed } else { :unsupported })
   }
 
   // Some curve passes through nearly any one point, so a lone reading tests nothing.
-  if roast.readings.all(reading => reading.at == latest.at) {
+  if not spans_two_minutes(roast.readings) {
     return :withheld(:too_few_readings(soonest_finish(roast, latest)))
   }
 
@@ -179,8 +224,8 @@ pub fn assess(roast: Roast) -> Outlook {
   // There's no forecast from a poor fit, and none is withheld without one of the other reasons.
   claim (result is :forecast(_)) == earns_forecast(roast)
 
-  claim if result is :reached(reading, is_believed) { is_believed == earns_belief(reading, roast) }
-  claim if result is :reached(_, true) { has_two_times(roast.readings) }
+  claim if result is :reached(reading, trust) { is_due(trust, reading, roast) }
+  claim if result is :forecast(_) | :reached(_, :believed) { has_two_times(roast.readings) }
 
   claim if result is :forecast(forecast) { follows_readings(forecast.window, roast) }
 

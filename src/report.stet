@@ -3,7 +3,7 @@
 import ./advice { Advice, is_sound }
 import ./dinner { Dinner, Reading, Roast, Side, Slot }
 import ./measures { Scale, Temperature, clock_text }
-import ./outlook { Doubt, Forecast, Outlook }
+import ./outlook { Doubt, Forecast, Outlook, Trust }
 import ./steps { Action, Step }
 
 // In minutes. Readings that are this far apart say enough about the curve.
@@ -18,7 +18,10 @@ spec fn tells(lines: [Text], outlook: Outlook) -> Bool {
   says(lines, "Target reached") == (outlook is :reached(..))
     and says(lines, "Likely to reach") == (outlook is :forecast(_))
     and says(lines, "No forecast") == (outlook is :withheld(_))
-    and says(lines, "Please take another reading") == (outlook is :withheld(_) | :reached(_, false))
+    and says(lines, "The readings fit the model poorly") == (outlook is :reached(_, :unexplained))
+    and says(lines, "There are too few earlier readings") == (outlook is :reached(_, :unsupported))
+    and says(lines, "Please take another reading")
+      == (outlook is :withheld(_) | :reached(_, :unexplained | :unsupported))
 }
 
 fn difference_text(celsius: F64, scale: Scale) -> Text {
@@ -27,20 +30,22 @@ fn difference_text(celsius: F64, scale: Scale) -> Text {
 
 fn reading_text(reading: Reading) -> Text { "{reading.temperature} at {clock_text(reading.at)}" }
 
-fn reached_lines(roast: Roast, reading: Reading, is_believed: Bool) -> List<Text> {
-  claim tells(result, :reached(reading, is_believed))
+fn reached_lines(roast: Roast, reading: Reading, trust: Trust) -> List<Text> {
+  claim tells(result, :reached(reading, trust))
 
-  var lines: List<Text> = [
-    "Target reached: the probe read {reading_text(reading)}, for a target of {roast.target}.",
-  ]
-  if not is_believed {
-    lines.push(
-      "The readings fit the model poorly, though, and the probe may have missed the center."
-    )
-    lines.push("Please take another reading in the thickest part before you take the roast out.")
+  reached =
+    "Target reached: the probe read {reading_text(reading)}, for a target of {roast.target}."
+  doubt = match trust {
+    :believed => return [reached]
+    :unexplained => "The readings fit the model poorly, though"
+    :unsupported => "There are too few earlier readings to back that up"
   }
 
-  lines
+  [
+    reached,
+    "{doubt}, and the probe may have missed the center.",
+    "Please take another reading in the thickest part, at least a minute later, before you take the roast out.",
+  ]
 }
 
 fn forecast_lines(roast: Roast, forecast: Forecast) -> List<Text> {
@@ -95,7 +100,7 @@ fn outlook_lines(dinner: Dinner, advice: Advice) -> List<Text> {
   }
 
   lines + match advice.outlook {
-    :reached(reading, is_believed) => reached_lines(roast, reading, is_believed)
+    :reached(reading, trust) => reached_lines(roast, reading, trust)
     :forecast(forecast) => forecast_lines(roast, forecast)
     :withheld(doubt) => withheld_lines(roast, doubt, dinner.now())
   }

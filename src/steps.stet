@@ -112,9 +112,9 @@ fn in_order(steps: [Step]) -> List<Step> {
 // The forecast only ever says when to probe. It's the probe that takes the roast out.
 fn roast_step(outlook: Outlook, now: Int) -> Step? {
   match outlook {
-    :reached(reading, true) => Step { at: reading.at, action: :rest_roast }
+    :reached(reading, :believed) => Step { at: reading.at, action: :rest_roast }
     :forecast(forecast) => Step { at: max(forecast.window.opens, now), action: :probe_roast }
-    :reached(_, false) | :withheld(_) => none
+    :reached(_, :unexplained | :unsupported) | :withheld(_) => none
   }
 }
 
@@ -186,7 +186,7 @@ pub fn of_timetable(dinner: Dinner, outlook: Outlook, timetable: Timetable) -> L
     match step.action {
       :put_in(_) | :probe_roast => dinner.now() <= step.at <= timetable.serve
       :went_in(_) | :take_out(_) => step.at <= timetable.serve
-      :rest_roast => outlook is :reached(reading, true) and step.at == reading.at
+      :rest_roast => outlook is :reached(reading, :believed) and step.at == reading.at
       :serve => step.at == timetable.serve
     }
   }
