@@ -226,6 +226,22 @@ test "a put on the 12-hour clock isn't taken for a dish that's long done" with s
   })
 }
 
+test "a target meant as Fahrenheit, too hot an oven and a frozen roast are mistakes"
+    with scenarios {
+  warming = unprobed + "probe 13:30 7 C\nprobe 13:50 17 C\nprobe 14:10 31 C"
+  frozen = unprobed.replace("13:00 5 C", "13:00 -18 C") + "probe 13:30 -15 C\nprobe 13:50 -5 C"
+  (input, problem) = each(
+    (warming.replace("57 C", "135 C"), "line 4: the target has to be below 100 C (212 F)"),
+    (warming.replace("160 C", "320 C"), "line 3: the oven can't be above 300 C (572 F)"),
+    (frozen, "line 9: the roast has to be thawed, so it can't start below 0 C (32 F)"),
+  )
+
+  with_tool(() => {
+    expect run_command("", input: input)
+      == CommandResult { exit_code: 1, stderr: "roast: {problem}\n" }
+  })
+}
+
 test "a dinner can run past midnight, in inches and Fahrenheit" with scenarios {
   input = """
     diameter 4.75 in
