@@ -2,7 +2,7 @@
 
 import printf
 import ./dinner { CookingTime, Dinner, Reading, Roast, Shelves, Side, Slot }
-import ./measures { Minutes, Temperature, parse_clock, parse_size }
+import ./measures { Minutes, Temperature, exact_fahrenheit, parse_clock, parse_size }
 
 const default_rest = 15
 const clock_hint = "use the 24-hour clock, and write the next day as 00:30+1"
@@ -173,7 +173,16 @@ fn read_started(lines: [Line], edit waiting: List<Side>, start: Reading) -> List
   started
 }
 
+// The meat is thawed and stays below boiling, in an oven that's above the target and at most 572 F.
+spec fn is_possible(roast: Roast) -> Bool {
+  target = exact_fahrenheit(roast.target)
+  32_000 <= exact_fahrenheit(roast.start.temperature) < target < 212_000
+    and target < exact_fahrenheit(roast.oven) <= 572_000
+}
+
 pub fn parse(text: Str) -> Dinner {
+  claim if succeeds { is_possible(result.roast) }
+
   lines = split_lines(text)
   roast = read_roast(lines)
   rest = if optional_line(lines, :rest) is some(line) { line.rest() } else { default_rest }

@@ -65,6 +65,39 @@ test "a dinner that can't be cooked is refused" {
     == "6: side dishes need at least one free shelf"
 }
 
+const boiling = "4: the target has to be below 100 C (212 F)"
+const scorching = "3: the oven can't be above 300 C (572 F)"
+const frozen = "5: the roast has to be thawed, so it can't start below 0 C (32 F)"
+
+test "the limits on the target, the oven and the start are exact in either scale" {
+  (usual, allowed, refused, problem) = each(
+    ("57 C", "99.99 C", "100 C", boiling),
+    ("57 C", "211.99 F", "212 F", boiling),
+    ("325 F", "300 C", "300.01 C", scorching),
+    ("325 F", "572 F", "572.01 F", scorching),
+    (" 5 C", " 0 C", " -0.01 C", frozen),
+    (" 5 C", " 32 F", " 31.99 F", frozen),
+  )
+
+  expect complaint(sample.replace(usual, allowed)) == "none"
+  expect complaint(sample.replace(usual, refused)) == problem
+}
+
+test "a dinner is read just when its temperatures are possible" (drawn: Temperature) {
+  degrees = drawn.celsius()
+  as_target = complaint(sample.replace("325 F", "300 C").replace("57 C", "{drawn}"))
+  expect (as_target == "none") == (5.0 < degrees < 100.0)
+  expect (as_target == boiling) == (degrees >= 100.0)
+
+  as_oven = complaint(sample.replace("325 F", "{drawn}"))
+  expect (as_oven == "none") == (57.0 < degrees <= 300.0)
+  expect (as_oven == scorching) == (degrees > 300.0)
+
+  as_start = complaint(sample.replace(" 5 C", " {drawn}"))
+  expect (as_start == "none") == (0.0 <= degrees < 57.0)
+  expect (as_start == frozen) == (degrees < 0.0)
+}
+
 test "a reading from before the roast went in isn't guessed to be the next day's" {
   expect complaint(sample + "probe {each("00:30", "23:00")} 60 C")
     .starts_with("7: a reading has to come after")
