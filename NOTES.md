@@ -13,8 +13,7 @@
   slower one could come out underdone.
 - **Should a roast that the model doesn't suit get a forecast?** It does here, with no warning. A wet
   roast often finishes after its window if it's cooked to 85 C or more, or to 63 C or more in an oven
-  of 120 C or less. A frozen start gets a window too, and so does a target of 135 C that was meant as
-  135 F. Mending those takes a better model, or limits on the target, the oven and the start.
+  of 120 C or less.
 - **Should the host be able to say that something came out?** There's no line for it. So probing a
   resting roast starts its rest again, and a `put` that's a minute ahead of a free shelf gets only
   an error, even if the probe has just shown the target.
@@ -49,6 +48,7 @@
 - A `put` starts the first waiting dish of that name, ignoring ASCII case. One that overfills the
   oven is a mistake in the file. So is one whose dish would be out before the roast went in, since
   that's how a 12-hour time or a missing `+1` looks.
-- The target has to be above the starting temperature and below the oven's.
+- The target has to be above the starting temperature and below the oven's. One that's 100 C or
+  more is refused for that, whatever the oven.
 - Numbers outside these ranges are refused as slips: 1 to 200 cm, -100 to 1000 degrees, 9999 minutes,
   99 shelves, and times up to `+9`.

@@ -41,6 +41,9 @@ It's read from standard input if you name no file. Lines come in any order, and 
 Times are on a 24-hour clock. After midnight, write `00:30+1`. Leave out a dish that was cooked
 before the roast went in.
 
+The target has to be below 100 C (212 F), and the oven can't be above 300 C (572 F). The roast has
+to be thawed, so it can't start below 0 C (32 F). A line that breaks one of these is a mistake.
+
 It exits with 0 for any answer, even "no forecast", with 1 for a mistake in the dinner, with 2 for a
 wrong option or a file that it can't read, and with 3 if its output was lost.
 
@@ -69,6 +72,8 @@ These hold for any dinner, once it has been read from the file. They're about ru
 don't rule out a crash.
 
 **The roast**
+- A dinner is only answered if its start is at least 0 C, its target is above that and below both
+  100 C and the oven, and its oven is at most 300 C.
 - The target is marked as reached just when your latest probe reading is at or above it, taking the
   coldest of those in that minute. Comparing Celsius with Fahrenheit is exact.
 - The model *explains* your readings if their typical miss (the root mean square) is within 1.5 C,
@@ -110,7 +115,8 @@ don't rule out a crash.
 
 ## What's only tested
 - **Reading the file,** on examples, damaged copies, generated probe lines in any order, and times
-  that have lost their `+1` or are on the 12-hour clock.
+  that have lost their `+1` or are on the 12-hour clock. That includes which line is blamed for an
+  impossible temperature, and that a possible one is accepted.
 - **The model.** The series is compared with textbook values and a separate simulation. The window is
   tried on simulated roasts of 7 to 19 cm with targets from 48 to 90 C, and with the size 10% out,
   the oven 15 C out, the start 1 C out or a probe that wavers. So it's only tested that an ordinary

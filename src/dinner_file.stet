@@ -114,12 +114,28 @@ fn read_probes(lines: [Line], start: Reading) -> List<Reading> {
 }
 
 fn read_roast(lines: [Line]) -> Roast {
+  claim if succeeds { is_possible(result) }
+
   diameter = required_line(lines, :diameter).size()
   length = required_line(lines, :length).size()
-  oven = required_line(lines, :oven).temperature()
-  start = required_line(lines, :start).reading()
+  oven_line = required_line(lines, :oven)
+  oven = oven_line.temperature()
+  if not Temperature.of_celsius(300).is_at_least(oven) {
+    fail oven_line.mistake("the oven can't be above 300 C (572 F)")
+  }
+
+  start_line = required_line(lines, :start)
+  start = start_line.reading()
+  if not start.temperature.is_at_least(Temperature.of_celsius(0)) {
+    fail start_line.mistake("the roast has to be thawed, so it can't start below 0 C (32 F)")
+  }
+
   target_line = required_line(lines, :target)
   target = target_line.temperature()
+  if target.is_at_least(Temperature.of_celsius(100)) {
+    fail target_line.mistake("the target has to be below 100 C (212 F)")
+  }
+
   if target.is_at_least(oven) {
     fail target_line.mistake("the target has to be below the oven's {oven}")
   }

@@ -57,8 +57,9 @@ test "a malformed line is shown what it should look like" {
 }
 
 test "a dinner that can't be cooked is refused" {
-  expect complaint(sample.replace("57 C", "163 C"))
-    == "4: the target has to be below the oven's 325 F"
+  expect complaint(sample.replace("57 C", "163 C")) == boiling
+  expect complaint(sample.replace("325 F", "134.6 F"))
+    == "4: the target has to be below the oven's 134.6 F"
   expect complaint(sample.replace("57 C", "41 F"))
     == "4: the target has to be above the starting 5 C"
   expect complaint(sample.replace("shelves 2", "shelves 0\nside 5 min Peas"))

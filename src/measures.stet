@@ -23,6 +23,10 @@ Temperature is Shown {
   fn text(self) -> Text { "{@degrees.text().without_trailing_zeros()} {@scale.symbol}" }
 }
 
+pub fn Temperature.of_celsius(degrees: Degrees) -> Temperature {
+  Temperature { degrees, scale: :celsius }
+}
+
 pub fn Temperature.parse(number: Str, unit: Str) -> Temperature? {
   scale =
     try Scale.all.first_where(scale => unit.trim_prefix("°").equals_no_case_ascii(scale.symbol))
