@@ -53,6 +53,49 @@ test "a forecast comes with a timetable" with scenarios {
   })
 }
 
+test "a forecast for a high target warns of a stall, and keeps its window and timetable"
+    with scenarios {
+  with_tool(() => {
+    probes = "probe 13:30 7 C\nprobe 13:50 17 C\nprobe 14:10 31 C"
+    expect answer(unprobed.replace("57 C", "80 C") + probes) == """
+      Not ready: the probe read 31 C at 14:10.
+      Likely to reach 80 C between 15:11 and 16:25, with 15:31 the best guess.
+      The model fits 3 readings to about 0.1 C, with heat spreading at 0.13 mm²/s.
+      A roast cooked this way often stalls, and may finish well after this window. Probe it again before each side dish goes in.
+
+      Timetable as of 14:10
+        15:11  Probe the roast, and take it out to rest only once it reads 80 C
+        15:55  Put in Roast potatoes (50 min)
+        16:15  Put in Parsnips (30 min)
+        16:45  Take out Roast potatoes
+        16:45  Take out Parsnips
+        16:45  Serve
+
+      """
+  })
+}
+
+test "a forecast for a slow oven warns of a stall, in Fahrenheit too" with scenarios {
+  with_tool(() => {
+    slow = unprobed.replace("160 C", "250 F").replace("57 C", "149 F").replace("5 C", "41 F")
+    expect answer(slow + "probe 13:40 48 F\nprobe 14:10 71 F\nprobe 14:40 96 F") == """
+      Not ready: the probe read 96 F at 14:40.
+      Likely to reach 149 F between 15:44 and 16:32, with 16:05 the best guess.
+      The model fits 3 readings to about 0.2 F, with heat spreading at 0.15 mm²/s.
+      A roast cooked this way often stalls, and may finish well after this window. Probe it again before each side dish goes in.
+
+      Timetable as of 14:40
+        15:44  Probe the roast, and take it out to rest only once it reads 149 F
+        16:02  Put in Roast potatoes (50 min)
+        16:22  Put in Parsnips (30 min)
+        16:52  Take out Roast potatoes
+        16:52  Take out Parsnips
+        16:52  Serve
+
+      """
+  })
+}
+
 test "a poor fit gets no forecast and no timetable, and another reading is requested"
     with scenarios {
   with_tool(() => {
