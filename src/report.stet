@@ -2,7 +2,7 @@
 
 import ./advice { Advice, is_sound }
 import ./dinner { Dinner, Reading, Roast, Side, Slot }
-import ./measures { Scale, Temperature, clock_text }
+import ./measures { Scale, Temperature, clock_text, exact_fahrenheit }
 import ./outlook { Doubt, Forecast, Outlook, Trust }
 import ./steps { Action, Step }
 
@@ -22,6 +22,16 @@ spec fn tells(lines: [Text], outlook: Outlook) -> Bool {
     and says(lines, "There are too few earlier readings") == (outlook is :reached(_, :unsupported))
     and says(lines, "Please take another reading")
       == (outlook is :withheld(_) | :reached(_, :unexplained | :unsupported))
+}
+
+// The target is 176 F or more, or is 149 F or more in an oven of 257 F or less.
+spec fn is_stall_prone(roast: Roast) -> Bool {
+  target = exact_fahrenheit(roast.target)
+  target >= 176_000 or (target >= 149_000 and exact_fahrenheit(roast.oven) <= 257_000)
+}
+
+spec fn warns_of_stall(lines: [Text]) -> Bool {
+  says(lines, "A roast cooked this way often stalls")
 }
 
 fn difference_text(celsius: F64, scale: Scale) -> Text {
@@ -92,6 +102,7 @@ fn withheld_lines(roast: Roast, doubt: Doubt, now: Int) -> List<Text> {
 
 fn outlook_lines(dinner: Dinner, advice: Advice) -> List<Text> {
   claim tells(result, advice.outlook)
+  claim warns_of_stall(result) == (advice.outlook is :forecast(_) and is_stall_prone(dinner.roast))
 
   roast = dinner.roast
   var lines = List<Text>()
@@ -157,15 +168,17 @@ pub fn text(dinner: Dinner, advice: Advice) -> Text {
   proved require if advice.timetable is some(planned) { is_sound(planned, dinner, advice.outlook) }
 
   // The report is the verdict and then a line for each step, with nothing added or left out.
-  claim any outlook_lines(_, told) returned verdict {
-    identical(told, advice) and any step_lines(_, listed, _) returned rest {
-      result == (verdict + rest).join("\n") + "\n"
-        and if advice.timetable is some(planned) {
-          listed == steps.of_timetable(dinner, advice.outlook, planned)
-        } else {
-          listed == steps.without_timetable(dinner)
-        }
-    }
+  claim any outlook_lines(described, told) returned verdict {
+    identical(described, dinner)
+      and identical(told, advice)
+      and any step_lines(_, listed, _) returned rest {
+        result == (verdict + rest).join("\n") + "\n"
+          and if advice.timetable is some(planned) {
+            listed == steps.of_timetable(dinner, advice.outlook, planned)
+          } else {
+            listed == steps.without_timetable(dinner)
+          }
+      }
   }
 
   (heading, listed): (Text, List<Step>) = if advice.timetable is some(timetable) {

@@ -263,6 +263,39 @@ test "one minute with the probe off center doesn't take out a raw roast" (
   expect page.says("Please take another reading")
 }
 
+fn Page.warns(self) -> Bool { @says("A roast cooked this way often stalls") }
+
+test "the limits for the warning of a stall are exact in either scale" {
+  (target, oven, is_warned) = each(
+    ("80 C", "160 C", true),
+    ("79.99 C", "160 C", false),
+    ("176 F", "160 C", true),
+    ("175.99 F", "160 C", false),
+    ("65 C", "125 C", true),
+    ("64.99 C", "125 C", false),
+    ("65 C", "125.01 C", false),
+    ("149 F", "257 F", true),
+    ("148.99 F", "257 F", false),
+    ("149 F", "257.01 F", false),
+  )
+
+  file = Kitchen { menu: [], shelves: 1, rest: 15 }.file()
+  page = page_for(dinner_file.parse(file.replace("134.6 F", target).replace("160 C", oven)))
+  expect page.says("Likely to reach") and page.warns() == is_warned
+}
+
+test "a wet roast that outlasts its window came with a warning" {
+  set_time_limit(120s)
+  (target, oven) = each((90.0, 140.0), (85.0, 130.0), (74.0, 100.0), (65.0, 90.0))
+  real = SimulatedRoast { diameter: 0.09, target, oven, evaporation: 80.0 }
+  centers = real.centers(600)
+  finish = centers.find_where(center => center >= target) else panic("it's done in ten hours")
+  roast = real.with_readings([25, 40, 55].map(at => (at, centers[at])))
+  page = page_for(Dinner { roast, rest: 0, shelves: 1, started: [], waiting: [] })
+  (closes, _) = page.lines.last() else panic("there's a timetable")
+  expect closes < finish and page.warns()
+}
+
 // These are all the figures that go into the model, apart from the readings.
 test "a wrong figure that costs the host her forecast is one that she's told to check" {
   (right, wrong, hint) = each(
