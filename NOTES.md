@@ -11,9 +11,6 @@
 - **May two dishes share a name?** Only if they have the same cooking time, as two trays do.
   Otherwise the file is refused, since a `put` or a "Take out" wouldn't say which is meant, and the
   slower one could come out underdone.
-- **Should a roast that the model doesn't suit get a forecast?** It does here, with no warning. A wet
-  roast often finishes after its window if it's cooked to 85 C or more, or to 63 C or more in an oven
-  of 120 C or less.
 - **Should the host be able to say that something came out?** There's no line for it. So probing a
   resting roast starts its rest again, and a `put` that's a minute ahead of a free shelf gets only
   an error, even if the probe has just shown the target.
@@ -29,6 +26,7 @@
 8. A dish only comes out before serving if its shelf is needed.
 9. I'm never told to wait for my next reading until after the roast is likely to be done.
 10. I'm never told to take the roast out on the readings of one minute alone.
+11. A forecast for a roast that's likely to stall always warns me.
 
 ## Other rules
 - "Now" is the latest time in the file. The computer's clock isn't read, and clock changes are ignored.

@@ -24,6 +24,11 @@ tmp/main.foreign beside the program.
 As you cook, add a `probe` line for each reading and a `put` line for each dish that goes in, and
 run it again. The window narrows, and the timetable is revised around what's already in the oven.
 
+A forecast warns that the roast may stall, and finish well after its window, if the target is 80 C
+(176 F) or more, or is 65 C (149 F) or more in an oven of 125 C (257 F) or less. These limits are
+exact in either scale. The window and the timetable don't allow for a stall, so probe again before
+each side dish goes in.
+
 ## The dinner file
 It's read from standard input if you name no file. Lines come in any order, and `#` starts a comment.
 
@@ -58,6 +63,7 @@ real ones. Those show four weak spots:
 - A wet roast tends to finish later than it predicts, and far later with a high target or an oven of
   120 C or less. One with a target of 90 C took 333 minutes, though at halfway its window closed at
   279. One with a target of 74 C in an oven of 100 C took 650, and an early window closed at 470.
+  Both get the warning of a stall, but a wet roast that's outside its limits can be late too.
 - The starting temperature matters. If it's 2 C out, an early window can miss, and if it's 5 C out,
   there's usually no forecast. So measure it.
 - A badly wrong size or oven temperature can pass for unusual meat, and get a wrong window, until
@@ -107,6 +113,8 @@ don't rule out a crash.
 - The verdict says "Target reached", "Likely to reach" or "No forecast" in just those cases, and asks
   for another reading just when there's no timetable. If that's after a reading at the target, it
   blames the fit when the model doesn't explain your readings, and otherwise too few earlier ones.
+- The verdict warns of a stall just when it's a forecast and the target and the oven are within the
+  limits above. That those limits take in the roasts that do stall is only tested, on four.
 - The steps are in order of time, and end with "Serve". If you follow them from the top, there's
   always a shelf for the next dish, and each is taken out when its time is up.
 - "Went in" is said of just the dishes that did, at their times, and "Put in" of just the others.

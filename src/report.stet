@@ -3,7 +3,7 @@
 import ./advice { Advice, is_sound }
 import ./dinner { Dinner, Reading, Roast, Side, Slot }
 import ./measures { Scale, Temperature, clock_text, exact_fahrenheit }
-import ./outlook { Doubt, Forecast, Outlook, Trust }
+import ./outlook { Doubt, Forecast, Outlook, Trust, is_likely_to_stall }
 import ./steps { Action, Step }
 
 // In minutes. Readings that are this far apart say enough about the curve.
@@ -41,7 +41,7 @@ fn difference_text(celsius: F64, scale: Scale) -> Text {
 fn reading_text(reading: Reading) -> Text { "{reading.temperature} at {clock_text(reading.at)}" }
 
 fn reached_lines(roast: Roast, reading: Reading, trust: Trust) -> List<Text> {
-  claim tells(result, :reached(reading, trust))
+  claim tells(result, :reached(reading, trust)) and not warns_of_stall(result)
 
   reached =
     "Target reached: the probe read {reading_text(reading)}, for a target of {roast.target}."
@@ -60,14 +60,22 @@ fn reached_lines(roast: Roast, reading: Reading, trust: Trust) -> List<Text> {
 
 fn forecast_lines(roast: Roast, forecast: Forecast) -> List<Text> {
   claim tells(result, :forecast(forecast))
+  claim warns_of_stall(result) == is_stall_prone(roast)
 
   window = forecast.window
   miss = difference_text(forecast.typical_miss, roast.target.scale)
   diffusivity = (forecast.diffusivity * 1e6).to_fixed(2)
-  [
+  var lines: List<Text> = [
     "Likely to reach {roast.target} between {clock_text(window.opens)} and {clock_text(window.closes)}, with {clock_text(window.likeliest)} the best guess.",
     "The model fits {roast.readings.size} readings to about {miss}, with heat spreading at {diffusivity} mm²/s.",
   ]
+  if is_likely_to_stall(roast) {
+    lines.push(
+      "A roast cooked this way often stalls, and may finish well after this window. Probe it again before each side dish goes in."
+    )
+  }
+
+  lines
 }
 
 fn wait_line(probe_by: Int, now: Int) -> Text {
@@ -76,7 +84,7 @@ fn wait_line(probe_by: Int, now: Int) -> Text {
 }
 
 fn withheld_lines(roast: Roast, doubt: Doubt, now: Int) -> List<Text> {
-  claim tells(result, :withheld(doubt))
+  claim tells(result, :withheld(doubt)) and not warns_of_stall(result)
 
   match doubt {
     :too_few_readings(probe_by) => [
