@@ -1,16 +1,11 @@
 # Notes
 
 ## Open questions
-- **Does one hot reading settle it?** The spec says that only a reading can mark the target as
-  reached, and not that every such reading must. A probe that touches the tin reads too high, so
-  here the latest reading decides, and of several in the same minute, the coldest.
-- **Who chooses the serving time?** The spec doesn't list it among the inputs, so it follows the
-  roast: the late end of the finishing window, plus the rest.
-- **Is the roast's shelf free once the roast is out?** Here it never is, since nobody knows ahead of
-  time when that will be.
-- **May two dishes share a name?** Only if they have the same cooking time, as two trays do.
-  Otherwise the file is refused, since a `put` or a "Take out" wouldn't say which is meant, and the
-  slower one could come out underdone.
+- **Should one hot minute ever be enough?** It is if the model explains it and the center was seen to
+  warm, however long ago. In the example, 6 C at 13:25 and 8 C at 13:33 back up a false 57 C at 14:20,
+  when the center is near 38 C. Always asking for a second minute would close that gap.
+- **Are the limits for a stall wide enough?** A wet simulated roast with a target of 64 C, in an oven
+  of 90 C, finished 18 minutes after its halfway window, and gets no warning.
 - **Should the host be able to say that something came out?** There's no line for it. So probing a
   resting roast starts its rest again, and a `put` that's a minute ahead of a free shelf gets only
   an error, even if the probe has just shown the target.
@@ -30,6 +25,11 @@
 
 ## Other rules
 - "Now" is the latest time in the file. The computer's clock isn't read, and clock changes are ignored.
+- The latest reading decides whether the target is reached, and of several in one minute, the coldest.
+- Serving follows the roast: it's the late end of the window, or the reading at the target, plus the
+  rest. The host doesn't choose it.
+- The roast's shelf is never counted as free, even once the roast is out.
+- Dishes that share a name have to share a cooking time, as two trays do, or the file is refused.
 - A forecast takes readings at two different times, and a center that has risen by 3 C.
 - Until then, the next reading is asked for in 20 minutes, or sooner if the quickest meat of that
   size could be done by then.
@@ -46,7 +46,7 @@
 - A `put` starts the first waiting dish of that name, ignoring ASCII case. One that overfills the
   oven is a mistake in the file. So is one whose dish would be out before the roast went in, since
   that's how a 12-hour time or a missing `+1` looks.
-- The target has to be above the starting temperature and below the oven's. One that's 100 C or
-  more is refused for that, whatever the oven.
+- The target has to be above the starting temperature and below the oven's. A target that's also
+  100 C or more is refused with the message about 100 C.
 - Numbers outside these ranges are refused as slips: 1 to 200 cm, -100 to 1000 degrees, 9999 minutes,
   99 shelves, and times up to `+9`.

@@ -70,8 +70,8 @@ real ones. Those show four weak spots:
   more readings come.
 - The model bends toward your latest reading. If that's 6 C out, you may still get a window, and a
   wrong one. A reading at the target can pass in the same way. In the example, where it really takes
-  110 minutes, a false 57 C is believed from 95, or from 79 if the last reading before it was at 33.
-  So keep probing as it cooks.
+  110 minutes, a false 57 C is believed from 95, or from 80 if the only readings before it are 6 C at
+  25 and 8 C at 33. So keep probing as it cooks.
 
 ## What's proved
 These hold for any dinner, once it has been read from the file. They're about runs that finish, and
@@ -113,8 +113,9 @@ don't rule out a crash.
 - The verdict says "Target reached", "Likely to reach" or "No forecast" in just those cases, and asks
   for another reading just when there's no timetable. If that's after a reading at the target, it
   blames the fit when the model doesn't explain your readings, and otherwise too few earlier ones.
-- The verdict warns of a stall just when it's a forecast and the target and the oven are within the
-  limits above. That those limits take in the roasts that do stall is only tested, on four.
+- The verdict warns of a stall just when it's a forecast and the target is 80 C or more, or is
+  65 C or more in an oven of 125 C or less. That roasts which outlast their windows get the warning
+  is only tested, on four simulated ones.
 - The steps are in order of time, and end with "Serve". If you follow them from the top, there's
   always a shelf for the next dish, and each is taken out when its time is up.
 - "Went in" is said of just the dishes that did, at their times, and "Put in" of just the others.
@@ -133,7 +134,7 @@ don't rule out a crash.
   which stray reading is named, and that the roast has a step. A generated host cooks from the
   printed words alone, and checks their dishes, shelves and times, and the request for a reading.
 - **A probe that's off center for one minute.** On the example's roast, simulated, that doesn't take
-  it out in its first 70 minutes, whatever true readings came before.
+  it out in its first 70 minutes, after up to four true readings.
 - **The wait for the next reading,** which on simulated roasts ends before the roast is done.
 - **The packing.** With up to ten dishes waiting, it looks for the soonest serving there is. That's
   compared with a plain search on up to six. On up to ten, dinner doesn't slip for a host who follows
