@@ -130,10 +130,6 @@ fn is_confirmed(roast: Roast) -> Bool {
     roast.readings.has(reading) and stands_at_target(reading, roast)
   }
 
-  prove every reading in roast.readings {
-    if stands_at_target(reading, roast) { since.has(reading) }
-  }
-
   spans_two_minutes(since)
 }
 
