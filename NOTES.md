@@ -1,14 +1,13 @@
 # Notes
 
 ## Open questions
-- **Should one hot minute ever be enough?** It is if the model explains it and the center was seen to
-  warm, however long ago. In the example, 6 C at 13:25 and 8 C at 13:33 back up a false 57 C at 14:20,
-  when the center is near 38 C. Always asking for a second minute would close that gap.
-- **Are the limits for a stall wide enough?** A wet simulated roast with a target of 64 C, in an oven
-  of 90 C, finished 18 minutes after its halfway window, and gets no warning.
-- **Should the host be able to say that something came out?** There's no line for it. So probing a
-  resting roast starts its rest again, and a `put` that's a minute ahead of a free shelf gets only
-  an error, even if the probe has just shown the target.
+- **Should a plan's dishes stay in view once the roast is in?** There's no timetable until there's a
+  forecast, so a dish that's due before the second reading is only on the plan that was printed
+  earlier. And if the plan has a dish out before the roast goes in, its `put` is refused later, and
+  the host is told to leave that dish out.
+- **Should a cold reading after `out` hold up dinner?** It's reported, and the timetable still says
+  to serve, even if the roast came out on a false reading. A host who puts the roast back has to
+  delete her `out` line.
 
 ## Rules that must always hold
 1. I'm never told that the roast has reached its target unless my probe said so.
@@ -17,17 +16,31 @@
 4. Every side dish is on the timetable once, gets its full cooking time, and is done by serving.
 5. A revised timetable never moves a dish that's already in, or starts one in the past.
 6. Dinner is never planned for before the roast should have finished and rested.
-7. The dishes are timed to finish at serving, and a rested roast only waits for their cooking.
+7. The dishes are timed to finish at serving. A rested roast only waits for their cooking, or for
+   the time that I named.
 8. A dish only comes out before serving if its shelf is needed.
 9. I'm never told to wait for my next reading until after the roast is likely to be done.
 10. I'm never told to take the roast out on the readings of one minute alone.
-11. A forecast for a roast that's likely to stall always warns me.
+11. A forecast or a plan for a roast that's likely to stall always warns me.
+12. Dinner is never planned for before my time, and I'm always told when it's later.
+13. Naming a time never keeps the roast in the oven longer.
 
 ## Other rules
-- "Now" is the latest time in the file. The computer's clock isn't read, and clock changes are ignored.
+- "Now" is the latest time in the file, apart from `serve`. The computer's clock isn't read, and clock
+  changes are ignored.
 - The latest reading decides whether the target is reached, and of several in one minute, the coldest.
-- Serving follows the roast: it's the late end of the window, or the reading at the target, plus the
-  rest. The host doesn't choose it.
+  With an `out` line, that's the latest up to and including its minute.
+- The rest is counted from `out`, or else from the late end of the window or the latest reading at
+  the target. So without an `out` line, probing a resting roast moves serving back.
+- Serving is never before "now", even with no free shelves.
+- A `serve` time that's no later than the program's own leaves the timetable just as it was.
+- A late dinner is put down to the roast if its rest ends just at serving, or else to the side dishes
+  if one comes out then, and otherwise to nothing.
+- `serve` and `out` may each appear once, and have to be later than a timed start. Side dishes get no
+  `out`.
+- A plan is refused only if the roast, or the best packing that's found for the dishes, needs a start
+  before 00:00. It has both of its probes, even if they fall in the same minute.
+- Within a minute, dishes come out, then come the roast's steps, then dishes go in, and then serving.
 - The roast's shelf is never counted as free, even once the roast is out.
 - Dishes that share a name have to share a cooking time, as two trays do, or the file is refused.
 - A forecast takes readings at two different times, and a center that has risen by 3 C.
@@ -38,7 +51,6 @@
   good one. A stray is never dropped, and counts against the fit until its line is deleted.
 - A hot reading with no timetable is put down to a poor fit if the model doesn't explain the
   readings, and otherwise to too few earlier ones. The next is asked for at least a minute later.
-- The rest is counted from the latest reading, so probing a resting roast moves serving back.
 - If the window has passed by "now", the roast is to be probed now, and the rest is counted from then.
 - Serving waits for side dishes that can't be done sooner. On a shared shelf, the quickest cooks last.
 - Side dishes cook at the roast's oven temperature.
