@@ -49,6 +49,11 @@ spec fn lets_roast_rest(planned: Timetable, dinner: Dinner, outlook: Outlook) ->
   rested_at(dinner, outlook) is some(rested) and planned.serve >= rested
 }
 
+// Dinner can't be before the roast has rested, in the past, or before the host's time.
+spec fn earliest_serving(dinner: Dinner, rested: Int) -> Int {
+  max(max(rested, dinner.now()), dinner.serve?.at else 0)
+}
+
 // The dishes that have gone in are listed first, and the others are still to come.
 spec fn lists_started_first(planned: Timetable, dinner: Dinner) -> Bool {
   count = dinner.started.size
@@ -63,15 +68,16 @@ pub spec fn is_sound(planned: Timetable, dinner: Dinner, outlook: Outlook) -> Bo
     and keeps_the_past(planned, dinner)
     and lists_started_first(planned, dinner)
     and lets_roast_rest(planned, dinner, outlook)
+    and if dinner.serve is some(wanted) { planned.serve >= wanted.at }
 }
 
-// The waiting dishes run up to serving with no gap, and the roast waits only for their sake.
+// The waiting dishes run up to serving with no gap, and only they can hold it up.
 spec fn works_backward(planned: Timetable, dinner: Dinner, outlook: Outlook) -> Bool {
   now = dinner.now()
   runs_up_to(planned.slots, dinner.started.size, planned.serve)
     and makes_way(planned, dinner.started.size, dinner.shelves)
     and rested_at(dinner, outlook) is some(rested)
-    and (planned.serve <= max(rested, now)
+    and (planned.serve <= earliest_serving(dinner, rested)
       or dishes_need(planned.serve, now, dinner.shelves, dinner.started, dinner.waiting))
 }
 
@@ -79,7 +85,7 @@ spec fn uses_spare_shelves(planned: Timetable, dinner: Dinner, outlook: Outlook)
   now = dinner.now()
   if dishes_in(dinner.started, now) + dinner.waiting.size > dinner.shelves { return true }
   rested_at(dinner, outlook) is some(rested)
-    and finish_together(planned, dinner.started.size, now, rested)
+    and finish_together(planned, dinner.started.size, now, earliest_serving(dinner, rested))
 }
 
 pub fn advise(dinner: Dinner) -> Advice {
@@ -140,5 +146,7 @@ pub fn advise(dinner: Dinner) -> Advice {
   now = dinner.now()
   outlook = outlook.assess(dinner.roast)
   out = out_of_oven(outlook, now) else return Advice { outlook, timetable: none }
-  Advice { outlook, timetable: timetable.plan(oven, dinner.waiting, now, ready: out + dinner.rest) }
+  planned =
+    timetable.plan(oven, dinner.waiting, now, ready: out + dinner.rest, wanted: dinner.serve?.at)
+  Advice { outlook, timetable: planned }
 }

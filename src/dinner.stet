@@ -24,15 +24,20 @@ pub data Slot { side: Side, from: Int }
 
 pub fn Slot.until(self) -> Int { @from + @side.minutes }
 
+// A time that the host has named, with its line in her file, in case it turns out to be a mistake.
+pub data NamedTime { at: ClockTime, line: Int }
+
 pub data Dinner {
   roast: Roast,
   rest: Minutes,
   shelves: Shelves,     // not counting the one that the roast is on
   started: List<Slot>,  // the side dishes that have gone in
   waiting: List<Side>,  // and those that haven't
+  serve: NamedTime? = none,
 }
 
-// The latest time that the host has written down. The program doesn't read the clock.
+// The latest time at which the host says that something happened. The program doesn't read the
+// clock.
 pub fn Dinner.now(self) -> Int {
   claim never panics
   claim result >= @roast.start.at

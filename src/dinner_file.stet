@@ -1,7 +1,7 @@
 // Reads the file in which the host describes her dinner. Its lines can come in any order.
 
 import printf
-import ./dinner { CookingTime, Dinner, Reading, Roast, Shelves, Side, Slot }
+import ./dinner { CookingTime, Dinner, NamedTime, Reading, Roast, Shelves, Side, Slot }
 import ./measures { Minutes, Temperature, exact_fahrenheit, parse_clock, parse_size }
 
 const default_rest = 15
@@ -20,6 +20,7 @@ table Keyword | example: Str            | limits: Str {
   shelves     | "2"                     | "0 to 99"
   side        | "50 min Roast potatoes" | "1 to 9999 minutes, and a name"
   put         | "14:30 Roast potatoes"  | "a 24-hour time, and a side dish's name"
+  serve       | "15:30"                 | "a 24-hour time"
 }
 
 // `words` are those after the keyword.
@@ -97,6 +98,14 @@ fn required_line(lines: [Line], keyword: Keyword) -> Line {
     line: none,
     problem: "add a line like \"{keyword.name} {keyword.example}\"",
   }
+}
+
+fn read_named_time(lines: [Line], keyword: Keyword, start: Reading) -> NamedTime? {
+  line = try optional_line(lines, keyword)
+  [time] = line.words else fail line.malformed()
+  at = parse_clock(time) else fail line.malformed()
+  if at <= start.at { fail line.mistake("this has to come after the start") }
+  NamedTime { at, line: line.number }
 }
 
 fn read_probes(lines: [Line], start: Reading) -> List<Reading> {
@@ -210,5 +219,6 @@ pub fn parse(text: Str) -> Dinner {
   }
 
   started = read_started(lines, edit waiting, roast.start)
-  Dinner { roast, rest, shelves, started, waiting }
+  serve = read_named_time(lines, :serve, roast.start)
+  Dinner { roast, rest, shelves, started, waiting, serve }
 }

@@ -52,6 +52,9 @@ test "a malformed line is shown what it should look like" {
     "side 0 min Peas",
     "side 5 min",
     "side 10000 min Ham",
+    "serve",
+    "serve 24:00",
+    "serve 23:30 sharp",
   )
   expect complaint(sample + line).starts_with(`7: expected a line like "` + line.cut(' ').0)
 }
@@ -122,6 +125,14 @@ test "a time that has lost its +1, or is on the 12-hour clock, is refused" (
   if slipped >= 0 {
     expect complaint(dinner + line.replace("TIME", measures.clock_text(slipped))).starts_with("8: ")
   }
+}
+
+test "a time to serve is given once, is after the start, and isn't now" {
+  dinner = parse(sample + "serve 23:01")
+  expect dinner.serve == NamedTime { at: 1381, line: 7 } and dinner.now() == 1380
+  expect complaint(sample + "serve {each("23:00", "01:30")}")
+    == "7: this has to come after the start"
+  expect complaint(sample + "serve 23:30\nserve 23:30") == `8: "serve" was already given on line 7`
 }
 
 test "a slow dish can go in before the roast" {

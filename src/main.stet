@@ -20,6 +20,7 @@ import ./report
 //   rest 20 min
 //   shelves 2
 //   side 50 min Roast potatoes
+//   serve 15:30
 //   start 13:00 5 C
 //   probe 13:30 7 C
 //   put 14:30 Roast potatoes

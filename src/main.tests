@@ -252,6 +252,27 @@ test "the dishes that are in still have their times when there's no forecast" wi
   })
 }
 
+const warming = unprobed + "probe 13:30 7 C\nprobe 13:50 17 C\nprobe 14:10 31 C\n"
+
+test "a later time moves the dishes and not the roast" with scenarios {
+  with_tool(() => {
+    expect answer(warming + "serve 15:53") == """
+      Not ready: the probe read 31 C at 14:10.
+      Likely to reach 57 C between 14:40 and 15:03, with 14:49 the best guess.
+      The model fits 3 readings to about 0.1 C, with heat spreading at 0.13 mm²/s.
+
+      Timetable as of 14:10
+        14:40  Probe the roast, and take it out to rest only once it reads 57 C
+        15:03  Put in Roast potatoes (50 min)
+        15:23  Put in Parsnips (30 min)
+        15:53  Take out Roast potatoes
+        15:53  Take out Parsnips
+        15:53  Serve
+
+      """
+  })
+}
+
 test "more dishes than shelves is a mistake" with scenarios {
   with_tool(() => {
     puts = "put 14:30 Roast potatoes\nput 14:30 Parsnips\nput 14:59 Yorkshire puddings"
@@ -271,7 +292,6 @@ test "a put on the 12-hour clock isn't taken for a dish that's long done" with s
 
 test "a target meant as Fahrenheit, too hot an oven and a frozen roast are mistakes"
     with scenarios {
-  warming = unprobed + "probe 13:30 7 C\nprobe 13:50 17 C\nprobe 14:10 31 C"
   frozen = unprobed.replace("13:00 5 C", "13:00 -18 C") + "probe 13:30 -15 C\nprobe 13:50 -5 C"
   (input, problem) = each(
     (warming.replace("57 C", "135 C"), "line 4: the target has to be below 100 C (212 F)"),

@@ -380,6 +380,26 @@ fn even_out(edit queues: List<Queue>, ready: Int) -> Int {
   }
 }
 
+// Fills these empty queues, and returns the serving time.
+fn pack(edit queues: List<Queue>, sides: [Side], ready: Int) -> Int {
+  proved require every queue in queues { queue.sides.is_empty() }
+
+  share_out(edit queues, sides, ready)
+  repack(edit queues, sides, ready)
+  even_out(edit queues, ready)
+}
+
+// Packs the dishes again for a later serving, which may leave each more room. The rule of thumb can
+// miss a time that it has already beaten, and then the packing that did is kept.
+fn postpone(edit queues: List<Queue>, sides: [Side], serve: Int) {
+  var fresh = queues.map(queue => Queue { opens: queue.opens, sides: [] })
+  if pack(edit fresh, sides, serve) == serve {
+    queues = fresh
+  } else {
+    _ = even_out(edit queues, serve)
+  }
+}
+
 // How many of the queue's dishes are in the oven in this minute.
 spec fn cooking_in(queue: Queue, minute: Int, serve: Int) -> Int {
   if serve - queue.sides.sum(side => side.minutes) <= minute < serve { 1 } else { 0 }
@@ -456,22 +476,30 @@ fn book_queue(edit oven: Oven, shelf: Size, queue: Queue, serve: Int) {
   }
 }
 
-// `ready` is when the roast will have rested. Serving is later only if the dishes need longer.
-pub fn plan(take oven: Oven, sides: [Side], now: Int, ready: Int) -> Timetable {
+// `ready` is when the roast will have rested, and `wanted` is the host's own time. Serving is later
+// than both only if the dishes need longer.
+pub fn plan(
+  take oven: Oven,
+  sides: [Side],
+  now: Int,
+  ready: Int,
+  wanted: Int? = none,
+) -> Timetable {
   claim every minute: Int {
     dishes_in(result.slots, minute) <= (old oven).empty_from.size
   }
 
-  claim result.serve >= ready
+  spec earliest = max(ready, wanted else ready)
+  claim result.serve >= earliest
   claim runs_up_to(result.slots, (old oven).slots.size, result.serve)
-  claim if now >= 0 and result.serve > max(ready, now) {
+  claim if now >= 0 and result.serve > max(earliest, now) {
     dishes_need(result.serve, now, (old oven).empty_from.size, (old oven).slots, sides)
   }
 
   claim if now >= 0
       and (every slot in (old oven).slots { slot.from <= now })
       and dishes_in((old oven).slots, now) + sides.size <= (old oven).empty_from.size {
-    finish_together(result, (old oven).slots.size, now, ready)
+    finish_together(result, (old oven).slots.size, now, earliest)
   }
 
   claim if now >= 0 and every slot in (old oven).slots { slot.from <= now } {
@@ -491,17 +519,14 @@ pub fn plan(take oven: Oven, sides: [Side], now: Int, ready: Int) -> Timetable {
     and dishes_in(oven.slots, now) + sides.size <= oven.empty_from.size
   prove spare(queues, now) == oven.empty_from.count(time => time <= now)
   prove if has_room { spare(queues, now) >= sides.size }
-  share_out(edit queues, sides, ready)
-  prove if has_room { one_each(queues, now, ready) }
-  prove total_end(queues)
-    == oven.empty_from.sum(time => max(time, now)) + sides.sum(side => side.minutes)
+  prove total_end(queues) == oven.empty_from.sum(time => max(time, now))
   prove oven.empty_from.sum(time => max(time, now))
     == oven.empty_from.sum(time => max(time - now, 0)) + queues.size * now
-  spec dealt = queues
-  repack(edit queues, sides, ready)
-  serve = even_out(edit queues, ready)
-  prove if serve > ready { not all_end_by(dealt, serve - 1) }
-  prove if now >= 0 and serve > max(ready, now) {
+  soonest = pack(edit queues, sides, ready)
+  serve = max(soonest, wanted else soonest)
+  if serve > soonest { postpone(edit queues, sides, serve) }
+  prove if has_room { one_each(queues, now, earliest) }
+  prove if now >= 0 and serve > max(earliest, now) {
     dishes_need(serve, now, oven.empty_from.size, oven.slots, sides)
   }
 
@@ -513,7 +538,7 @@ pub fn plan(take oven: Oven, sides: [Side], now: Int, ready: Int) -> Timetable {
       }
     }
 
-    invariant if has_room and serve > max(ready, now) {
+    invariant if has_room and serve > max(earliest, now) {
       (any slot in oven.slots { slot.from <= now and slot.from + slot.side.minutes == serve })
         or any at in shelf..queues.size {
           queues[at].sides.size == 1 and queues[at].opens == now and end_of(queues[at]) == serve

@@ -165,3 +165,38 @@ test "a dish comes out before serving only if every shelf is wanted" (
     expect timetable.slots.count(slot => slot.from <= early.until() < slot.until()) == cooking.size
   }
 }
+
+test "dishes are worked backward from a later time that the host wants" {
+  oven = Oven(2, [started(50, 45)])
+  expect summary(plan(oven, sides([20, 10]), now: 60, ready: 100))
+    == "50 at 45, 20 at 70, 10 at 90, serve at 100"
+  expect summary(plan(oven, sides([20, 10]), now: 60, ready: 100, wanted: 130))
+    == "50 at 45, 20 at 110, 10 at 120, serve at 130"
+}
+
+type Offset = Int where -20 <= it <= 20
+
+test "serving is at the later of the wanted time and the one that would have been chosen" (
+  cooking: Cooking,
+  minutes: List<Short>,
+  ready: Short,
+  offset: Offset,
+) {
+  oven = Oven(cooking.size, on_the_shelves(cooking))
+  dishes = sides(minutes.map(length => length))
+  unasked = plan(oven, dishes, now: 0, ready)
+  timetable = plan(oven, dishes, now: 0, ready, wanted: unasked.serve + offset)
+  expect timetable.serve == unasked.serve + max(offset, 0)
+  if offset <= 0 { expect timetable == unasked }
+}
+
+test "a wanted time is met even where the rule of thumb alone would miss it" {
+  oven = Oven(2, [started(60, 0)])
+  dishes = sides([40, 40, 30, 20, 15, 15, 10, 10, 10, 10, 10])
+  expect plan(oven, dishes, now: 0, ready: 10).serve == 135
+  expect plan(oven, dishes, now: 0, ready: 136).serve == 140
+
+  timetable = plan(oven, dishes, now: 0, ready: 10, wanted: 136)
+  expect timetable.serve == 136
+  expect_sound(timetable, dishes + [oven.slots[0].side], shelves: 2)
+}
