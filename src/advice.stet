@@ -8,10 +8,10 @@ import ./timetable { Timetable, bookings, dishes_need, finish_together, makes_wa
 pub data Advice { outlook: Outlook, timetable: Timetable? }
 
 // A roast can rest for longer, but potatoes can't wait, so this plans on the window's late end.
-fn out_of_oven(outlook: Outlook, now: Int) -> Int? {
+pub fn end_of_rest(dinner: Dinner, outlook: Outlook) -> Int? {
   match outlook {
-    :reached(reading, :believed) => reading.at
-    :forecast(forecast) => max(forecast.window.closes, now)
+    :reached(reading, :believed) => reading.at + dinner.rest
+    :forecast(forecast) => max(forecast.window.closes, dinner.now()) + dinner.rest
     :reached(_, :unexplained | :unsupported) | :withheld(_) => none
   }
 }
@@ -145,8 +145,7 @@ pub fn advise(dinner: Dinner) -> Advice {
   oven = Oven(dinner.shelves, dinner.started)
   now = dinner.now()
   outlook = outlook.assess(dinner.roast)
-  out = out_of_oven(outlook, now) else return Advice { outlook, timetable: none }
-  planned =
-    timetable.plan(oven, dinner.waiting, now, ready: out + dinner.rest, wanted: dinner.serve?.at)
+  ready = end_of_rest(dinner, outlook) else return Advice { outlook, timetable: none }
+  planned = timetable.plan(oven, dinner.waiting, now, ready, wanted: dinner.serve?.at)
   Advice { outlook, timetable: planned }
 }

@@ -260,6 +260,8 @@ test "a later time moves the dishes and not the roast" with scenarios {
       Not ready: the probe read 31 C at 14:10.
       Likely to reach 57 C between 14:40 and 15:03, with 14:49 the best guess.
       The model fits 3 readings to about 0.1 C, with heat spreading at 0.13 mm²/s.
+      Dinner is on time for 15:53.
+      Keep the roast warm: it's due to wait 30 min beyond its rest.
 
       Timetable as of 14:10
         14:40  Probe the roast, and take it out to rest only once it reads 57 C
@@ -271,6 +273,54 @@ test "a later time moves the dishes and not the roast" with scenarios {
 
       """
   })
+}
+
+test "a time that the roast can't meet is reported as late" with scenarios {
+  with_tool(() => {
+    expect answer(warming + "serve 15:15") == """
+      Not ready: the probe read 31 C at 14:10.
+      Likely to reach 57 C between 14:40 and 15:03, with 14:49 the best guess.
+      The model fits 3 readings to about 0.1 C, with heat spreading at 0.13 mm²/s.
+      Dinner is 8 min late for 15:15, to wait for the roast.
+
+      Timetable as of 14:10
+        14:33  Put in Roast potatoes (50 min)
+        14:40  Probe the roast, and take it out to rest only once it reads 57 C
+        14:53  Put in Parsnips (30 min)
+        15:23  Take out Roast potatoes
+        15:23  Take out Parsnips
+        15:23  Serve
+
+      """
+  })
+}
+
+test "the verdict ends with whether dinner is on time, to the minute" with scenarios {
+  (lines, ending) = each(
+    ("serve 15:22", "Dinner is 1 min late for 15:22, to wait for the roast."),
+    ("serve 15:23", "Dinner is on time for 15:23."),
+    ("serve 15:52", "Dinner is on time for 15:52."),
+    (
+      "serve 15:23\nput 14:34 Roast potatoes",
+      "Dinner is 1 min late for 15:23, to wait for the side dishes.",
+    ),
+  )
+
+  with_tool(() => {
+    expect answer(warming + lines).contains("mm²/s.\n{ending}\n\n")
+  })
+}
+
+test "the warning of a stall comes before the word on dinner" with scenarios {
+  with_tool(() => {
+    expect answer(warming.replace("57 C", "80 C") + "serve 17:00")
+      .contains("before each side dish goes in.\nDinner is on time for 17:00.\n\n")
+  })
+}
+
+test "with no timetable, a time to serve changes nothing" with scenarios {
+  input = each(unprobed, warming + "probe 14:20 20 C\n", warming + "probe 14:15 70 C\n")
+  with_tool(() => { expect answer(input + "serve 13:30") == answer(input) })
 }
 
 test "more dishes than shelves is a mistake" with scenarios {

@@ -1,13 +1,17 @@
 // Puts the advice into words.
 
-import ./advice { Advice, is_sound }
+import ./advice { Advice, end_of_rest, is_sound }
 import ./dinner { Dinner, Reading, Roast, Side, Slot }
 import ./measures { Scale, Temperature, clock_text, exact_fahrenheit }
 import ./outlook { Doubt, Forecast, Outlook, Trust, is_likely_to_stall }
 import ./steps { Action, Step }
+import ./timetable { Timetable }
 
 // In minutes. Readings that are this far apart say enough about the curve.
 const longest_wait = 20
+
+// In minutes. A roast that waits this long beyond its rest has to be kept warm.
+const cooling_wait = 30
 
 spec fn says(lines: [Text], opening: Str) -> Bool {
   any line in lines { line.starts_with(opening) }
@@ -125,6 +129,32 @@ fn outlook_lines(dinner: Dinner, advice: Advice) -> List<Text> {
   }
 }
 
+fn lateness_line(wanted: Int, rested: Int, planned: Timetable) -> Text {
+  if planned.serve == wanted { return "Dinner is on time for {clock_text(wanted)}." }
+  late = "Dinner is {planned.serve - wanted} min late for {clock_text(wanted)}"
+  if rested == planned.serve {
+    "{late}, to wait for the roast."
+  } else if planned.slots.any(slot => slot.until() == planned.serve) {
+    "{late}, to wait for the side dishes."
+  } else {
+    "{late}."
+  }
+}
+
+// How the timetable compares with the host's time, if she has named one.
+fn serving_lines(dinner: Dinner, advice: Advice) -> List<Text> {
+  wanted = dinner.serve else return []
+  planned = advice.timetable else return []
+  rested = end_of_rest(dinner, advice.outlook) else panic("a timetable follows the roast's rest")
+  var lines: List<Text> = [lateness_line(wanted.at, rested, planned)]
+  wait = planned.serve - rested
+  if wait >= cooling_wait {
+    lines.push("Keep the roast warm: it's due to wait {wait} min beyond its rest.")
+  }
+
+  lines
+}
+
 fn dish_text(side: Side) -> Text { "{side.name} ({side.minutes} min)" }
 
 fn action_text(action: Action, target: Temperature) -> Text {
@@ -180,7 +210,7 @@ pub fn text(dinner: Dinner, advice: Advice) -> Text {
     identical(described, dinner)
       and identical(told, advice)
       and any step_lines(_, listed, _) returned rest {
-        result == (verdict + rest).join("\n") + "\n"
+        result == (verdict + serving_lines(dinner, advice) + rest).join("\n") + "\n"
           and if advice.timetable is some(planned) {
             listed == steps.of_timetable(dinner, advice.outlook, planned)
           } else {
@@ -198,7 +228,9 @@ pub fn text(dinner: Dinner, advice: Advice) -> Text {
     ("Already in the oven", steps.without_timetable(dinner))
   }
 
-  lines = outlook_lines(dinner, advice) + step_lines(heading, listed, dinner.roast.target)
+  lines = outlook_lines(dinner, advice)
+    + serving_lines(dinner, advice)
+    + step_lines(heading, listed, dinner.roast.target)
   lines.join("\n") + "\n"
 }
 

@@ -32,6 +32,7 @@ type Kitchen {
   rest: Int,
   probes: List<(Int, Int)> = [(start + 30, 7), (start + 50, 17)],
   puts: List<(Int, Dish)> = [],
+  serve: Int? = none,
 }
 
 fn written(time: Int) -> Text { "{time / 60 % 24}:{(time % 60).zero_pad(2)}+{time / 1440}" }
@@ -44,6 +45,7 @@ fn read_time(word: Str) -> Int {
 // The newest lines come first, since their order isn't supposed to matter.
 fn Kitchen.file(self) -> Text {
   var file = ""
+  if @serve is some(time) { file.add("serve {written(time)}\n") }
   for (time, dish) in reverse @puts { file.add("put {written(time)} {dish.title}\n") }
   for (time, degrees) in reverse @probes { file.add("probe {written(time)} {degrees} C\n") }
   for dish in @menu { file.add("side {dish.minutes} min {dish.title}\n") }
@@ -107,6 +109,9 @@ fn expect_true_verdict(kitchen: Kitchen, page: Page) {
   expect page.verdict[0].contains("the probe read {degrees} C at {clock_text(time)}")
   expect page.says("No forecast") == (degrees < 57 and not page.says("Likely"))
   expect page.says("Please take another reading") == not page.heading.starts_with("Timetable")
+  expect page.says("Dinner is")
+    == (kitchen.serve is not none and page.heading.starts_with("Timetable"))
+  expect page.says("Dinner is") or not page.says("Keep the roast warm")
   expect not (page.says("No forecast") and page.heading.starts_with("Timetable"))
 }
 
@@ -134,11 +139,28 @@ fn expect_workable_timetable(kitchen: Kitchen, page: Page) {
     expect 0 <= inside <= kitchen.shelves
   }
 
-  // Dinner follows the roast, unless a dish is cooking or has to go in right now.
+  // Dinner follows the roast and her own time, unless a dish is cooking or has to go in right now.
   rested = expect_roast_step(kitchen, page) + kitchen.rest
-  expect serve >= rested
-  expect serve == rested
+  earliest = max(rested, kitchen.serve else 0)
+  expect serve >= earliest
+  expect serve == earliest
     or going_in.any(((time, dish)) => time <= kitchen.now() < time + dish.minutes)
+  if kitchen.serve is some(wanted) { expect_word_on_dinner(page, wanted, rested, serve) }
+}
+
+fn expect_word_on_dinner(page: Page, wanted: Int, rested: Int, serve: Int) {
+  var verdict = copy page.verdict
+  if serve - rested >= 30 {
+    expect verdict.pop()
+      == "Keep the roast warm: it's due to wait {serve - rested} min beyond its rest."
+  }
+
+  word = verdict.last() else panic("there's a verdict")
+  timing = if serve > wanted { "{serve - wanted} min late" } else { "on time" }
+  expect word.starts_with("Dinner is {timing} for {clock_text(wanted)}")
+  expect word.ends_with("the roast.") == (wanted < serve == rested)
+  expect word.ends_with("the side dishes.")
+    == (serve > max(wanted, rested) and page.to_take_out().any(done => done.0 == serve))
 }
 
 // Returns the time by which the roast should be out.
@@ -196,6 +218,19 @@ test "whatever the host does, the printed words keep the rules" (
 ) {
   set_time_limit(120s)
   _ = cook(Kitchen { menu, shelves, rest }, visits)
+}
+
+type Afterward = Int where 1 <= it <= 300
+
+test "a host who names her time is told the truth about it, and the roast's step doesn't move" (
+  menu: Menu,
+  shelves: Shelves,
+  rest: Rest,
+  visits: Visits,
+  wanted: Afterward,
+) {
+  set_time_limit(120s)
+  _ = cook(Kitchen { menu, shelves, rest, serve: start + wanted }, visits)
 }
 
 test "a host who does as she's told is left with nothing to put in" {
