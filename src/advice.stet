@@ -1,14 +1,20 @@
 // Joins the roast's outlook to the timetable.
 
 import ./dinner { Dinner, Side, speaks_for }
-import ./outlook { Outlook, earns_forecast, follows_readings, has_two_times, is_due }
+import ./outlook {
+  Outlook, earns_forecast, earns_taking_out, follows_readings, has_two_times, is_due,
+}
 import ./oven { Oven, Overfull, dishes_in }
 import ./timetable { Timetable, bookings, dishes_need, finish_together, makes_way, runs_up_to }
 
 pub data Advice { outlook: Outlook, timetable: Timetable? }
 
+// The host says on this line that the roast came out, and the probe hadn't shown that it could.
+pub data OutTooSoon { line: Int }
+
 // A roast can rest for longer, but potatoes can't wait, so this plans on the window's late end.
 pub fn end_of_rest(dinner: Dinner, outlook: Outlook) -> Int? {
+  if dinner.stage is :out(out) { return out.at + dinner.rest }
   match outlook {
     :reached(reading, :believed) => reading.at + dinner.rest
     :forecast(forecast) => max(forecast.window.closes, dinner.now()) + dinner.rest
@@ -39,7 +45,8 @@ spec fn keeps_the_past(planned: Timetable, dinner: Dinner) -> Bool {
 
 spec fn rested_at(dinner: Dinner, outlook: Outlook) -> Int? {
   match outlook {
-    :reached(reading, _) => reading.at + dinner.rest
+    :reached(reading, _) => dinner.rest
+      + if dinner.stage is :out(out) { out.at } else { reading.at }
     :forecast(forecast) => max(forecast.window.closes, dinner.now()) + dinner.rest
     :withheld(_) => none
   }
@@ -68,6 +75,7 @@ pub spec fn is_sound(planned: Timetable, dinner: Dinner, outlook: Outlook) -> Bo
     and keeps_the_past(planned, dinner)
     and lists_started_first(planned, dinner)
     and lets_roast_rest(planned, dinner, outlook)
+    and planned.serve >= dinner.now()
     and if dinner.serve is some(wanted) { planned.serve >= wanted.at }
 }
 
@@ -89,7 +97,7 @@ spec fn uses_spare_shelves(planned: Timetable, dinner: Dinner, outlook: Outlook)
 }
 
 pub fn advise(dinner: Dinner) -> Advice {
-  // A dinner is refused only if the host's own dishes overfill the oven. No file has a time
+  // The oven is called overfull only if the host's own dishes overfill it. No file has a time
   // below 0.
   claim if fails Overfull { slot } {
     dinner.started.has(slot)
@@ -104,34 +112,39 @@ pub fn advise(dinner: Dinner) -> Advice {
     (result.timetable is not none) == (result.outlook is :forecast(_) | :reached(_, :believed))
   }
 
+  spec judged = dinner.judged_roast()
   claim if succeeds and result.outlook is :reached(reading, _) {
-    dinner.roast.readings.has(reading)
-      and speaks_for(reading, dinner.roast.readings)
-      and reading.temperature.is_at_least(dinner.roast.target)
+    judged.readings.has(reading)
+      and speaks_for(reading, judged.readings)
+      and reading.temperature.is_at_least(judged.target)
   }
 
-  claim every reading in dinner.roast.readings {
+  claim every reading in judged.readings {
     if succeeds
-        and speaks_for(reading, dinner.roast.readings)
-        and reading.temperature.is_at_least(dinner.roast.target) {
+        and speaks_for(reading, judged.readings)
+        and reading.temperature.is_at_least(judged.target) {
       result.outlook is :reached(..)
     }
   }
 
-  claim if succeeds {
-    (result.outlook is :forecast(_)) == earns_forecast(dinner.roast)
-  }
+  claim if succeeds { (result.outlook is :forecast(_)) == earns_forecast(judged) }
 
   claim if succeeds and result.outlook is :forecast(forecast) {
-    follows_readings(forecast.window, dinner.roast)
+    follows_readings(forecast.window, judged)
   }
 
   claim if succeeds and result.outlook is :reached(reading, trust) {
-    is_due(trust, reading, dinner.roast)
+    is_due(trust, reading, judged)
   }
 
   // Only a timetable takes the roast out, and the readings of one minute alone never get one.
-  claim if succeeds and result.timetable is not none { has_two_times(dinner.roast.readings) }
+  claim if succeeds and result.timetable is not none { has_two_times(judged.readings) }
+
+  // An `out` is accepted just when the readings until then would have taken the roast out.
+  claim if succeeds and dinner.stage is :out(_) { result.outlook is :reached(_, :believed) }
+  claim if fails OutTooSoon { line } {
+    dinner.stage is :out(out) and out.line == line and not earns_taking_out(judged)
+  }
 
   claim if succeeds and result.timetable is some(planned) {
     is_sound(planned, dinner, result.outlook)
@@ -144,8 +157,16 @@ pub fn advise(dinner: Dinner) -> Advice {
 
   oven = Oven(dinner.shelves, dinner.started)
   now = dinner.now()
-  outlook = outlook.assess(dinner.roast)
-  ready = end_of_rest(dinner, outlook) else return Advice { outlook, timetable: none }
+  outlook = outlook.assess(dinner.judged_roast())
+  if dinner.stage is :out(out) and outlook is not :reached(_, :believed) {
+    fail OutTooSoon { line: out.line }
+  }
+
+  rested = end_of_rest(dinner, outlook) else return Advice { outlook, timetable: none }
+
+  // The rest can be over already, and with no free shelves, nothing else keeps serving from the
+  // past.
+  ready = max(rested, now)
   planned = timetable.plan(oven, dinner.waiting, now, ready, wanted: dinner.serve?.at)
   Advice { outlook, timetable: planned }
 }

@@ -27,6 +27,8 @@ pub fn Slot.until(self) -> Int { @from + @side.minutes }
 // A time that the host has named, with its line in her file, in case it turns out to be a mistake.
 pub data NamedTime { at: ClockTime, line: Int }
 
+pub type Stage = in_oven | out(NamedTime)
+
 pub data Dinner {
   roast: Roast,
   rest: Minutes,
@@ -34,6 +36,7 @@ pub data Dinner {
   started: List<Slot>,  // the side dishes that have gone in
   waiting: List<Side>,  // and those that haven't
   serve: NamedTime? = none,
+  stage: Stage = :in_oven,
 }
 
 // The latest time at which the host says that something happened. The program doesn't read the
@@ -43,14 +46,30 @@ pub fn Dinner.now(self) -> Int {
   claim result >= @roast.start.at
   claim every reading in @roast.readings { reading.at <= result }
   claim every slot in @started { slot.from <= result }
+  claim if @stage is :out(out) { out.at <= result }
   claim result == @roast.start.at
+    or (@stage is :out(out) and out.at == result)
     or (any reading in @roast.readings { reading.at == result })
     or any slot in @started { slot.from == result }
 
   var now = Int(@roast.start.at)
   for reading in @roast.readings { now = max(now, reading.at) }
   for slot in @started { now = max(now, slot.from) }
+  if @stage is :out(out) { now = max(now, out.at) }
   now
+}
+
+// The roast as it's judged, which is without any readings from after the minute that it came out.
+pub fn Dinner.judged_roast(self) -> Roast {
+  claim identical(result, Roast { ..@roast, readings: result.readings })
+  claim if @stage is :out(out) {
+    result.readings == @roast.readings.filter(reading => reading.at <= out.at)
+  } else {
+    result.readings == @roast.readings
+  }
+
+  :out(out) = @stage else return @roast
+  Roast { ..@roast, readings: @roast.readings.filter(reading => reading.at <= out.at) }
 }
 
 // The reading that speaks for the roast now. Of several in the same minute, that's the coldest.

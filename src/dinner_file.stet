@@ -1,7 +1,7 @@
 // Reads the file in which the host describes her dinner. Its lines can come in any order.
 
 import printf
-import ./dinner { CookingTime, Dinner, NamedTime, Reading, Roast, Shelves, Side, Slot }
+import ./dinner { CookingTime, Dinner, NamedTime, Reading, Roast, Shelves, Side, Slot, Stage }
 import ./measures { Minutes, Temperature, exact_fahrenheit, parse_clock, parse_size }
 
 const default_rest = 15
@@ -21,6 +21,7 @@ table Keyword | example: Str            | limits: Str {
   side        | "50 min Roast potatoes" | "1 to 9999 minutes, and a name"
   put         | "14:30 Roast potatoes"  | "a 24-hour time, and a side dish's name"
   serve       | "15:30"                 | "a 24-hour time"
+  out         | "14:50"                 | "a 24-hour time"
 }
 
 // `words` are those after the keyword.
@@ -220,5 +221,11 @@ pub fn parse(text: Str) -> Dinner {
 
   started = read_started(lines, edit waiting, roast.start)
   serve = read_named_time(lines, :serve, roast.start)
-  Dinner { roast, rest, shelves, started, waiting, serve }
+  stage: Stage = if read_named_time(lines, :out, roast.start) is some(out) {
+    :out(out)
+  } else {
+    :in_oven
+  }
+
+  Dinner { roast, rest, shelves, started, waiting, serve, stage }
 }

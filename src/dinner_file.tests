@@ -55,6 +55,8 @@ test "a malformed line is shown what it should look like" {
     "serve",
     "serve 24:00",
     "serve 23:30 sharp",
+    "out",
+    "out 23:30 Peas",
   )
   expect complaint(sample + line).starts_with(`7: expected a line like "` + line.cut(' ').0)
 }
@@ -117,7 +119,7 @@ test "a time that has lost its +1, or is on the 12-hour clock, is refused" (
   minutes: WithinSixHours,
 ) {
   dinner = sample.replace("23:00", measures.clock_text(start)) + "side {minutes} min Peas\n"
-  line = each("probe TIME 20 C", "put TIME Peas")
+  line = each("probe TIME 20 C", "put TIME Peas", "out TIME")
   time = start + later
   expect parse(dinner + line.replace("TIME", measures.clock_text(time))).now() == time
 
@@ -133,6 +135,13 @@ test "a time to serve is given once, is after the start, and isn't now" {
   expect complaint(sample + "serve {each("23:00", "01:30")}")
     == "7: this has to come after the start"
   expect complaint(sample + "serve 23:30\nserve 23:30") == `8: "serve" was already given on line 7`
+}
+
+test "the roast comes out once, after the start, and that counts toward now" {
+  dinner = parse(sample + "out 23:01")
+  expect dinner.stage == :out(NamedTime { at: 1381, line: 7 }) and dinner.now() == 1381
+  expect complaint(sample + "out {each("23:00", "01:30")}") == "7: this has to come after the start"
+  expect complaint(sample + "out 23:30\nout 23:40") == `8: "out" was already given on line 7`
 }
 
 test "a slow dish can go in before the roast" {

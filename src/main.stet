@@ -7,6 +7,7 @@ import io
 import system
 import ./advice
 import ./dinner_file
+import ./oven
 import ./report
 
 // Forecasts when a roast will be ready, and when to start the side dishes. FILE, or else standard
@@ -24,6 +25,8 @@ import ./report
 //   start 13:00 5 C
 //   probe 13:30 7 C
 //   put 14:30 Roast potatoes
+//
+// Once the roast is out, add a line like "out 14:50".
 data Options { file: cli.File? }
 
 Options is cli.Cli { file as "FILE" }
@@ -66,7 +69,13 @@ fn main() -> u8 {
     return complain(1, "{place}{mistake.problem}")
   }
 
-  advice = advice.advise(dinner) catch e { return complain(1, report.overfull_text(e.slot)) }
+  advice = advice.advise(dinner) catch e {
+    return complain(1, match e {
+      oven.Overfull(overfull) => report.overfull_text(overfull.slot)
+      advice.OutTooSoon(mistake) => report.out_too_soon_text(mistake)
+    })
+  }
+
   io.write_stdout(report.text(dinner, advice)) catch e {
     return complain(3, "the output is incomplete: {e}")
   }

@@ -323,6 +323,70 @@ test "with no timetable, a time to serve changes nothing" with scenarios {
   with_tool(() => { expect answer(input + "serve 13:30") == answer(input) })
 }
 
+const ready = warming + "probe 14:49 57 C\n"
+
+test "the rest counts from when the roast came out, and not from a later reading" with scenarios {
+  with_tool(() => {
+    expect answer(ready + "probe 14:55 60 C\nput 14:49 Roast potatoes\nserve 15:30\nout 14:50")
+      == """
+        Target reached: the probe read 57 C at 14:49, for a target of 57 C.
+        Dinner is 9 min late for 15:30, to wait for the side dishes.
+
+        Timetable as of 14:55
+          14:49  Roast potatoes (50 min) went in
+          14:50  The roast came out
+          15:09  Put in Parsnips (30 min)
+          15:39  Take out Roast potatoes
+          15:39  Take out Parsnips
+          15:39  Serve
+
+        """
+  })
+}
+
+test "the roast can't come out before its readings would have taken it out" with scenarios {
+  (input, line) = each(
+    (ready + "out 14:48", 14),
+    (unprobed + "out 14:50", 10),
+    (unprobed + "probe 14:49 57 C\nout 14:49\nprobe 14:50 58 C", 11),
+    (warming + "probe 14:15 70 C\nout 14:15", 14),
+    (ready + "out 14:50\nprobe 14:50 56.99 C", 14),
+  )
+
+  with_tool(() => {
+    expect run_command("", input: input) == CommandResult {
+      exit_code: 1,
+      stderr: "roast: line {line}: the probe hadn't shown that the roast was ready by then\n",
+    }
+  })
+}
+
+test "the roast comes out after the dishes of that minute, and before the next go in"
+    with scenarios {
+  with_tool(() => {
+    expect answer(ready + "put 14:20 Parsnips\nput 14:50 Roast potatoes\nout 14:50").contains("""
+        14:50  Take out Parsnips
+        14:50  The roast came out
+        14:50  Roast potatoes (50 min) went in
+      """)
+  })
+}
+
+test "a roast that has long been rested is served now, with or without a free shelf"
+    with scenarios {
+  input = ready.replace("side", "# side").replace("shelves 2", "shelves {each(0, 2)}")
+  with_tool(() => {
+    expect answer(input + "out 14:50\nprobe 16:00 58 C") == """
+      Target reached: the probe read 57 C at 14:49, for a target of 57 C.
+
+      Timetable as of 16:00
+        14:50  The roast came out
+        16:00  Serve
+
+      """
+  })
+}
+
 test "more dishes than shelves is a mistake" with scenarios {
   with_tool(() => {
     puts = "put 14:30 Roast potatoes\nput 14:30 Parsnips\nput 14:59 Yorkshire puddings"

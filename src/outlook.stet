@@ -90,6 +90,14 @@ spec fn earns_belief(hot: Reading, roast: Roast) -> Bool {
   two_minutes_agree(roast) or (model_explains(roast) and warmed_before(hot.at, roast))
 }
 
+pub spec fn earns_taking_out(roast: Roast) -> Bool {
+  any hot in roast.readings {
+    speaks_for(hot, roast.readings)
+      and exact_fahrenheit(hot.temperature) >= exact_fahrenheit(roast.target)
+      and earns_belief(hot, roast)
+  }
+}
+
 pub spec fn is_due(trust: Trust, hot: Reading, roast: Roast) -> Bool {
   match trust {
     :believed => earns_belief(hot, roast)

@@ -1,6 +1,6 @@
 // Puts the advice into words.
 
-import ./advice { Advice, end_of_rest, is_sound }
+import ./advice { Advice, OutTooSoon, end_of_rest, is_sound }
 import ./dinner { Dinner, Reading, Roast, Side, Slot }
 import ./measures { Scale, Temperature, clock_text, exact_fahrenheit }
 import ./outlook { Doubt, Forecast, Outlook, Trust, is_likely_to_stall }
@@ -162,6 +162,7 @@ fn action_text(action: Action, target: Temperature) -> Text {
     :take_out(side) => result == "Take out " + side.name
     :probe_roast => result.starts_with("Probe the roast")
     :rest_roast => result.starts_with("Take the roast out")
+    :came_out => result == "The roast came out"
     :went_in(side) => result.starts_with(side.name) and result.ends_with(" min) went in")
     :put_in(side) => result.starts_with("Put in " + side.name) and result.ends_with(" min)")
     :serve => result == "Serve"
@@ -171,6 +172,7 @@ fn action_text(action: Action, target: Temperature) -> Text {
     :take_out(side) => "Take out {side.name}"
     :probe_roast => "Probe the roast, and take it out to rest only once it reads {target}"
     :rest_roast => "Take the roast out to rest"
+    :came_out => "The roast came out"
     :went_in(side) => "{dish_text(side)} went in"
     :put_in(side) => "Put in {dish_text(side)}"
     :serve => "Serve"
@@ -236,4 +238,8 @@ pub fn text(dinner: Dinner, advice: Advice) -> Text {
 
 pub fn overfull_text(slot: Slot) -> Text {
   "no shelf was free for {slot.side.name} at {clock_text(slot.from)}. Correct the time or the shelves, or shorten a dish that came out early"
+}
+
+pub fn out_too_soon_text(mistake: OutTooSoon) -> Text {
+  "line {mistake.line}: the probe hadn't shown that the roast was ready by then"
 }

@@ -6,15 +6,23 @@ import ./outlook { Outlook }
 import ./oven { dishes_in }
 import ./timetable { Timetable, bookings }
 
-pub type Action = take_out(Side) | probe_roast | rest_roast | went_in(Side) | put_in(Side) | serve
+pub type Action =
+  | take_out(Side)
+  | probe_roast
+  | rest_roast
+  | came_out
+  | went_in(Side)
+  | put_in(Side)
+  | serve
+
 pub data Step { at: Int, action: Action }
 
 // Steps in the same minute are listed in this order, so a shelf is emptied before it's filled.
 table rank(action: Action) -> Int {
-  :take_out(_)                => 0
-  :probe_roast or :rest_roast => 1
-  :went_in(_) or :put_in(_)   => 2
-  :serve                      => 3
+  :take_out(_)                             => 0
+  :probe_roast or :rest_roast or :came_out => 1
+  :went_in(_) or :put_in(_)                => 2
+  :serve                                   => 3
 }
 
 spec fn is_in_order(steps: [Step]) -> Bool {
@@ -110,10 +118,14 @@ fn in_order(steps: [Step]) -> List<Step> {
 }
 
 // The forecast only ever says when to probe. It's the probe that takes the roast out.
-fn roast_step(outlook: Outlook, now: Int) -> Step? {
+fn roast_step(dinner: Dinner, outlook: Outlook) -> Step? {
+  if dinner.stage is :out(out) { return Step { at: out.at, action: :came_out } }
   match outlook {
     :reached(reading, :believed) => Step { at: reading.at, action: :rest_roast }
-    :forecast(forecast) => Step { at: max(forecast.window.opens, now), action: :probe_roast }
+    :forecast(forecast) => Step {
+      at: max(forecast.window.opens, dinner.now()),
+      action: :probe_roast,
+    }
     :reached(_, :unexplained | :unsupported) | :withheld(_) => none
   }
 }
@@ -126,7 +138,7 @@ spec fn is_step_of(step: Step, slots: [Slot], started: Int) -> Bool {
       :went_in(_) => step.at == slot.from
       :put_in(_) => step.at == slot.from and at >= started
       :take_out(_) => step.at == slot.from + slot.side.minutes
-      :probe_roast | :rest_roast | :serve => false
+      :probe_roast | :rest_roast | :came_out | :serve => false
     }
   }
 }
@@ -187,6 +199,7 @@ pub fn of_timetable(dinner: Dinner, outlook: Outlook, timetable: Timetable) -> L
       :put_in(_) | :probe_roast => dinner.now() <= step.at <= timetable.serve
       :went_in(_) | :take_out(_) => step.at <= timetable.serve
       :rest_roast => outlook is :reached(reading, :believed) and step.at == reading.at
+      :came_out => dinner.stage is :out(out) and step.at == out.at
       :serve => step.at == timetable.serve
     }
   }
@@ -198,7 +211,7 @@ pub fn of_timetable(dinner: Dinner, outlook: Outlook, timetable: Timetable) -> L
   proof split_at_started(timetable.slots, dinner)
   prove has_every_dish(dishes, dinner)
   prove every minute: Int { shelves_used_at(dishes, minute) <= dinner.shelves }
-  if roast_step(outlook, dinner.now()) is some(step) { steps.push(step) }
+  if roast_step(dinner, outlook) is some(step) { steps.push(step) }
   steps.push(Step { at: timetable.serve, action: :serve })
   prove cooks_in_full(steps)
   prove has_every_dish(steps, dinner)
