@@ -344,6 +344,40 @@ test "the rest counts from when the roast came out, and not from a later reading
   })
 }
 
+test "a cold reading after the roast came out is pointed out, and counts toward now"
+    with scenarios {
+  more = "probe 15:50 55 C\nput 14:52 Roast potatoes\nput 15:12 Parsnips\nserve 15:42\nout 14:49"
+  with_tool(() => {
+    expect answer(ready + more) == """
+      Target reached: the probe read 57 C at 14:49, for a target of 57 C.
+      The probe has since read 55 C at 15:50, which is below the target.
+      Dinner is 8 min late for 15:42.
+      Keep the roast warm: it's due to wait 41 min beyond its rest.
+
+      Timetable as of 15:50
+        14:49  The roast came out
+        14:52  Roast potatoes (50 min) went in
+        15:12  Parsnips (30 min) went in
+        15:42  Take out Roast potatoes
+        15:42  Take out Parsnips
+        15:50  Serve
+
+      """
+  })
+}
+
+test "only the latest of those is pointed out, and the coldest in its minute" with scenarios {
+  (probes, expected) = each(
+    ("probe 15:00 58 C\nprobe 15:00 134.5 F\nprobe 14:55 50 C", "134.5 F at 15:00"),
+    ("probe 15:00 134.6 F\nprobe 14:55 50 C", ""),
+  )
+
+  with_tool(() => {
+    (_, since) = answer(ready + "out 14:50\n" + probes).cut_text("The probe has since read ")
+    expect (since else "").cut(',').0 == expected
+  })
+}
+
 test "the roast can't come out before its readings would have taken it out" with scenarios {
   (input, line) = each(
     (ready + "out 14:48", 14),

@@ -44,13 +44,21 @@ fn difference_text(celsius: F64, scale: Scale) -> Text {
 
 fn reading_text(reading: Reading) -> Text { "{reading.temperature} at {clock_text(reading.at)}" }
 
+// A reading from after the roast came out doesn't change the verdict, but a cold one is pointed
+// out.
+fn cooled_lines(roast: Roast) -> List<Text> {
+  latest = roast.latest() else return []
+  if latest.temperature.is_at_least(roast.target) { return [] }
+  ["The probe has since read {reading_text(latest)}, which is below the target."]
+}
+
 fn reached_lines(roast: Roast, reading: Reading, trust: Trust) -> List<Text> {
   claim tells(result, :reached(reading, trust)) and not warns_of_stall(result)
 
   reached =
     "Target reached: the probe read {reading_text(reading)}, for a target of {roast.target}."
   doubt = match trust {
-    :believed => return [reached]
+    :believed => return [reached] + cooled_lines(roast)
     :unexplained => "The readings fit the model poorly, though"
     :unsupported => "There are too few earlier readings to back that up"
   }

@@ -33,6 +33,10 @@ type Kitchen {
   probes: List<(Int, Int)> = [(start + 30, 7), (start + 50, 17)],
   puts: List<(Int, Dish)> = [],
   serve: Int? = none,
+
+  // Whether she writes it down when she takes the roast out, and the time if she has.
+  notes_out: Bool = false,
+  out: Int? = none,
 }
 
 fn written(time: Int) -> Text { "{time / 60 % 24}:{(time % 60).zero_pad(2)}+{time / 1440}" }
@@ -45,6 +49,7 @@ fn read_time(word: Str) -> Int {
 // The newest lines come first, since their order isn't supposed to matter.
 fn Kitchen.file(self) -> Text {
   var file = ""
+  if @out is some(time) { file.add("out {written(time)}\n") }
   if @serve is some(time) { file.add("serve {written(time)}\n") }
   for (time, dish) in reverse @puts { file.add("put {written(time)} {dish.title}\n") }
   for (time, degrees) in reverse @probes { file.add("probe {written(time)} {degrees} C\n") }
@@ -55,7 +60,7 @@ fn Kitchen.file(self) -> Text {
 }
 
 fn Kitchen.now(self) -> Int {
-  (@probes.map(probe => probe.0) + @puts.map(put => put.0)).max() else start
+  max((@probes.map(probe => probe.0) + @puts.map(put => put.0)).max() else start, @out else start)
 }
 
 // What's printed, sorted by what each line says.
@@ -103,7 +108,10 @@ fn when_done(dishes: [(Int, Dish)]) -> List<(Int, Dish)> {
 }
 
 fn expect_true_verdict(kitchen: Kitchen, page: Page) {
-  (time, degrees) = kitchen.probes.last() else panic("she starts with two readings")
+  (latest, since) = kitchen.probes.last() else panic("she starts with two readings")
+  (time, degrees) = kitchen.probes.last_where(probe => probe.0 <= (kitchen.out else latest))
+    else panic("the roast came out on a reading")
+  expect page.says("The probe has since read") == (kitchen.out is not none and since < 57)
   expect page.says("Target reached") == (degrees >= 57)
   expect page.says("Not ready") == (degrees < 57)
   expect page.verdict[0].contains("the probe read {degrees} C at {clock_text(time)}")
@@ -141,7 +149,7 @@ fn expect_workable_timetable(kitchen: Kitchen, page: Page) {
 
   // Dinner follows the roast and her own time, unless a dish is cooking or has to go in right now.
   rested = expect_roast_step(kitchen, page) + kitchen.rest
-  earliest = max(rested, kitchen.serve else 0)
+  earliest = max(max(rested, kitchen.now()), kitchen.serve else 0)
   expect serve >= earliest
   expect serve == earliest
     or going_in.any(((time, dish)) => time <= kitchen.now() < time + dish.minutes)
@@ -165,6 +173,11 @@ fn expect_word_on_dinner(page: Page, wanted: Int, rested: Int, serve: Int) {
 
 // Returns the time by which the roast should be out.
 fn expect_roast_step(kitchen: Kitchen, page: Page) -> Int {
+  if kitchen.out is some(out) {
+    expect page.lines.has((out, "The roast came out"))
+    return out
+  }
+
   (probed, _) = kitchen.probes.last() else panic("she starts with two readings")
   if page.says("Target reached") {
     expect page.lines.has((probed, "Take the roast out to rest"))
@@ -189,6 +202,10 @@ fn cook(take kitchen: Kitchen, visits: [Visit]) -> Page {
       kitchen.puts.extend(page.to_put_in().filter(due => due.0 <= clock))
     }
 
+    if kitchen.notes_out and page.lines.any(line => line.1 == "Take the roast out to rest") {
+      kitchen.out = clock - 1
+    }
+
     center = min(17 + (clock - start - 50) * 2 / 3, 120)
     match visit.probe {
       :skipped => {}
@@ -202,6 +219,7 @@ fn cook(take kitchen: Kitchen, visits: [Visit]) -> Page {
     if page.heading.starts_with("Timetable") {
       expect_workable_timetable(kitchen, page)
     } else {
+      expect kitchen.out is none
       cooking = when_done(kitchen.puts).filter(done => done.0 >= kitchen.now())
       expect tally(page.to_take_out()) == tally(cooking) and page.lines.size == cooking.size
     }
@@ -231,6 +249,23 @@ test "a host who names her time is told the truth about it, and the roast's step
 ) {
   set_time_limit(120s)
   _ = cook(Kitchen { menu, shelves, rest, serve: start + wanted }, visits)
+}
+
+test "once the roast is out, no reading moves its rest or takes the timetable away" (
+  menu: Menu,
+  shelves: Shelves,
+  rest: Rest,
+  visits: Visits,
+  wanted: Afterward?,
+) {
+  set_time_limit(120s)
+  serve = wanted.map(minutes => start + minutes)
+  until_ready = Visit { pause: 30, probe: :centered, is_prompt: true }
+  page = cook(
+    Kitchen { menu, shelves, rest, serve, notes_out: true },
+    [until_ready, until_ready] + visits,
+  )
+  expect page.lines.any(line => line.1 == "The roast came out") == not visits.is_empty()
 }
 
 test "a host who does as she's told is left with nothing to put in" {
