@@ -20,6 +20,10 @@ const surface_transfers = [15.0, 20.0, 26.0, 34.0, 45.0, 60.0, 80.0, 110.0, 150.
 // A wet surface makes the oven feel cooler, by these shares of its lead over the raw meat.
 const evaporation_losses = [0.1, 0.2, 0.3, 0.4, 0.5]
 
+// Before there are readings, the meat is taken to be slowish, with nothing lost to evaporation.
+const slowish_diffusivity = 1.2e-7
+const slowish_surface_transfer = 34.0
+
 // No probe is trusted to be closer than this, in degrees Celsius.
 const probe_error = 0.5
 
@@ -55,6 +59,9 @@ pub spec fn total_square(readings: [Reading], modeled: [F64], count: Int) -> F64
 
 // The times are counted like a ClockTime.
 pub data Window { opens: Int, likeliest: Int, closes: Int } where opens <= likeliest <= closes
+
+// In minutes.
+pub type Allowance = Int where it >= 1
 
 fn diffusivity_at(step: Int) -> F64 { lowest_diffusivity * diffusivity_step.pow(F64(step)) }
 
@@ -188,6 +195,15 @@ pub fn soonest_finish(roast: Roast, latest: Reading) -> Int {
   exposures = cylinder.exposures_until(gaps)
   minutes = (exposures[1] - exposures[0]) / diffusivity_at(diffusivity_count - 1) / 60.0
   latest.at + (minutes.floor().to_int() else panic("an exposure is finite"))
+}
+
+// The minutes to allow for a roast that hasn't gone in yet.
+pub fn allowance(roast: Roast) -> Allowance {
+  cylinder = Cylinder(roast.diameter, roast.length, slowish_surface_transfer)
+  oven = roast.oven.celsius()
+  gap = (oven - roast.target.celsius()) / (oven - roast.start.temperature.celsius())
+  minutes = cylinder.exposures_until([gap])[0] / slowish_diffusivity / 60.0
+  minutes.ceil().to_int() else panic("an exposure is finite")
 }
 
 // The model leaves out fat, bone and an opened door, so each end of the window moves out by this.

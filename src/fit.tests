@@ -53,3 +53,26 @@ test "each reading is compared with the model at its own time, in whatever order
   fit = Fit(SimulatedRoast {}.with_readings(times.map(at => (at, centers[at]))))
   for position, at in times { expect (fit.modeled[position] - centers[at]).abs() < 0.3 }
 }
+
+test "the allowance is the time that slowish meat takes, rounded up" {
+  expect allowance(SimulatedRoast {}.with_readings([])) == 135
+
+  slowish = SimulatedRoast {
+    diffusivity: 1.2e-7,
+    surface_transfer: 34.0,
+    diameter: each(0.08, 0.15),
+    oven: each(120.0, 220.0),
+    target: each(50.0, 75.0),
+  }
+
+  allowed = allowance(slowish.with_readings([]))
+  finish = slowish.centers(allowed + 1).find_where(center => center >= slowish.target)
+  expect finish is some(minute) and (minute - allowed).abs() <= 1
+}
+
+test "the smallest roast is allowed a minute, and the largest longer than the clock runs" {
+  tiny = SimulatedRoast { diameter: 0.01, length: 0.01, oven: 300.0, target: 5.01 }
+  huge = SimulatedRoast { diameter: 2.0, length: 2.0, oven: 100.0, target: 99.99 }
+  expect allowance(tiny.with_readings([])) == 1
+  expect allowance(huge.with_readings([])) > 10 * 24 * 60
+}
