@@ -1,6 +1,7 @@
 // Joins the roast's outlook to the timetable.
 
 import ./dinner { Dinner, Side, speaks_for }
+import ./fit
 import ./outlook {
   Outlook, earns_forecast, earns_taking_out, follows_readings, has_two_times, is_due,
 }
@@ -12,10 +13,14 @@ pub data Advice { outlook: Outlook, timetable: Timetable? }
 // The host says on this line that the roast came out, and the probe hadn't shown that it could.
 pub data OutTooSoon { line: Int }
 
+// To serve at the time on this line, the roast or a dish would have to go in before 00:00.
+pub data ServeTooSoon { line: Int }
+
 // A roast can rest for longer, but potatoes can't wait, so this plans on the window's late end.
 pub fn end_of_rest(dinner: Dinner, outlook: Outlook) -> Int? {
   if dinner.stage is :out(out) { return out.at + dinner.rest }
   match outlook {
+    :not_started(allowance) => allowance + dinner.rest
     :reached(reading, :believed) => reading.at + dinner.rest
     :forecast(forecast) => max(forecast.window.closes, dinner.now()) + dinner.rest
     :reached(_, :unexplained | :unsupported) | :withheld(_) => none
@@ -45,6 +50,7 @@ spec fn keeps_the_past(planned: Timetable, dinner: Dinner) -> Bool {
 
 spec fn rested_at(dinner: Dinner, outlook: Outlook) -> Int? {
   match outlook {
+    :not_started(allowance) => allowance + dinner.rest
     :reached(reading, _) => dinner.rest
       + if dinner.stage is :out(out) { out.at } else { reading.at }
     :forecast(forecast) => max(forecast.window.closes, dinner.now()) + dinner.rest
@@ -109,7 +115,8 @@ pub fn advise(dinner: Dinner) -> Advice {
   }
 
   claim if succeeds {
-    (result.timetable is not none) == (result.outlook is :forecast(_) | :reached(_, :believed))
+    (result.timetable is not none)
+      == (result.outlook is :not_started(_) | :forecast(_) | :reached(_, :believed))
   }
 
   spec judged = dinner.judged_roast()
@@ -138,7 +145,20 @@ pub fn advise(dinner: Dinner) -> Advice {
   }
 
   // Only a timetable takes the roast out, and the readings of one minute alone never get one.
-  claim if succeeds and result.timetable is not none { has_two_times(judged.readings) }
+  claim if succeeds and result.timetable is not none and dinner.stage != :planned {
+    has_two_times(judged.readings)
+  }
+
+  // A roast that hasn't gone in gets a plan, which serves just at the host's time.
+  claim if succeeds {
+    (result.outlook is :not_started(_)) == (dinner.stage == :planned)
+  }
+
+  claim if succeeds and dinner.stage == :planned {
+    result.timetable is some(planned)
+      and dinner.serve is some(wanted)
+      and planned.serve == wanted.at
+  }
 
   // An `out` is accepted just when the readings until then would have taken the roast out.
   claim if succeeds and dinner.stage is :out(_) { result.outlook is :reached(_, :believed) }
@@ -157,7 +177,11 @@ pub fn advise(dinner: Dinner) -> Advice {
 
   oven = Oven(dinner.shelves, dinner.started)
   now = dinner.now()
-  outlook = outlook.assess(dinner.judged_roast())
+  outlook: Outlook = match dinner.stage {
+    :planned => :not_started(fit.allowance(dinner.roast))
+    :in_oven | :out(_) => outlook.assess(dinner.judged_roast())
+  }
+
   if dinner.stage is :out(out) and outlook is not :reached(_, :believed) {
     fail OutTooSoon { line: out.line }
   }
@@ -168,5 +192,11 @@ pub fn advise(dinner: Dinner) -> Advice {
   // past.
   ready = max(rested, now)
   planned = timetable.plan(oven, dinner.waiting, now, ready, wanted: dinner.serve?.at)
+
+  // A plan is made as of 00:00, so it's late just when something would have to start before then.
+  if dinner.stage == :planned and dinner.serve is some(wanted) and planned.serve > wanted.at {
+    fail ServeTooSoon { line: wanted.line }
+  }
+
   Advice { outlook, timetable: planned }
 }

@@ -27,7 +27,8 @@ pub fn Slot.until(self) -> Int { @from + @side.minutes }
 // A time that the host has named, with its line in her file, in case it turns out to be a mistake.
 pub data NamedTime { at: ClockTime, line: Int }
 
-pub type Stage = in_oven | out(NamedTime)
+// A roast that's only planned has 00:00 as its start, since that's the soonest that it could go in.
+pub type Stage = planned | in_oven | out(NamedTime)
 
 pub data Dinner {
   roast: Roast,
@@ -38,6 +39,11 @@ pub data Dinner {
   serve: NamedTime? = none,
   stage: Stage = :in_oven,
 }
+  where stage != :planned
+    or (serve is not none
+      and roast.start.at == 0
+      and roast.readings.is_empty()
+      and started.is_empty())
 
 // The latest time at which the host says that something happened. The program doesn't read the
 // clock.

@@ -50,6 +50,9 @@ fn Line.reading(self) -> Reading {
   Reading { at, temperature }
 }
 
+// A `start` with just a temperature asks for a plan.
+fn Line.has_no_time(self) -> Bool { @words.size == 2 }
+
 fn Line.whole_number(self, word: Str) -> Int { word.to_int() else fail @malformed() }
 
 fn Line.rest(self) -> Minutes {
@@ -101,11 +104,27 @@ fn required_line(lines: [Line], keyword: Keyword) -> Line {
   }
 }
 
-fn read_named_time(lines: [Line], keyword: Keyword, start: Reading) -> NamedTime? {
+fn read_start(line: Line, lines: [Line]) -> Reading {
+  if not line.has_no_time() { return line.reading() }
+  temperature = line.temperature()
+  has_begun = lines.any(other => other.keyword is :probe | :put | :out)
+  if has_begun or not lines.any(other => other.keyword == :serve) {
+    fail line.mistake(
+      "add the time that the roast went in, or plan with a serve line and no probe, put or out"
+    )
+  }
+
+  Reading { at: 0, temperature }
+}
+
+fn read_named_time(lines: [Line], keyword: Keyword, went_in: Int?) -> NamedTime? {
   line = try optional_line(lines, keyword)
   [time] = line.words else fail line.malformed()
   at = parse_clock(time) else fail line.malformed()
-  if at <= start.at { fail line.mistake("this has to come after the start") }
+  if went_in is some(start) and at <= start {
+    fail line.mistake("this has to come after the start")
+  }
+
   NamedTime { at, line: line.number }
 }
 
@@ -135,7 +154,7 @@ fn read_roast(lines: [Line]) -> Roast {
   }
 
   start_line = required_line(lines, :start)
-  start = start_line.reading()
+  start = read_start(start_line, lines)
   if not start.temperature.is_at_least(Temperature.of_celsius(0)) {
     fail start_line.mistake("the roast has to be thawed, so it can't start below 0 C (32 F)")
   }
@@ -220,11 +239,12 @@ pub fn parse(text: Str) -> Dinner {
   }
 
   started = read_started(lines, edit waiting, roast.start)
-  serve = read_named_time(lines, :serve, roast.start)
-  stage: Stage = if read_named_time(lines, :out, roast.start) is some(out) {
-    :out(out)
-  } else {
-    :in_oven
+  is_plan = required_line(lines, :start).has_no_time()
+  went_in: Int? = if is_plan { none } else { roast.start.at }
+  serve = read_named_time(lines, :serve, went_in)
+  stage: Stage = match read_named_time(lines, :out, went_in) {
+    some(out) => :out(out)
+    none => if is_plan { :planned } else { :in_oven }
   }
 
   Dinner { roast, rest, shelves, started, waiting, serve, stage }

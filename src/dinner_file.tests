@@ -144,6 +144,23 @@ test "the roast comes out once, after the start, and that counts toward now" {
   expect complaint(sample + "out 23:30\nout 23:40") == `8: "out" was already given on line 7`
 }
 
+test "a start with no time asks for a plan, which takes a time to serve and nothing that's begun" {
+  untimed = sample.replace("23:00 ", "") + "side 5 min Peas\n"
+  dinner = parse(untimed + "serve 00:00")
+  expect dinner.stage == :planned and dinner.roast.start.temperature == celsius(5)
+
+  begun = each("probe 13:30 7 C", "put 13:30 Peas", "out 14:50")
+  expect complaint(untimed + each("", begun, begun + "\nserve 15:30"))
+    == "5: add the time that the roast went in, or plan with a serve line and no probe, put or out"
+}
+
+test "a plan's start has to be a temperature, and a thawed one" {
+  dinner = sample + "serve 15:30"
+  expect complaint(dinner.replace("23:00 5 C", "-1 C")) == frozen
+  expect complaint(dinner.replace("23:00 5 C", each("23:00", "23:00 5", "23:00 C")))
+    .starts_with(`5: expected a line like "start 13:00 5 C"`)
+}
+
 test "a slow dish can go in before the roast" {
   expect parse(sample + "side 180 min Red cabbage\nput 20:01 Red cabbage").started[0].from == 1201
 }

@@ -26,7 +26,8 @@ import ./report
 //   probe 13:30 7 C
 //   put 14:30 Roast potatoes
 //
-// Once the roast is out, add a line like "out 14:50".
+// To plan before the roast goes in, leave the time out of the start line, and have no probe or put
+// lines. Once the roast is out, add a line like "out 14:50".
 data Options { file: cli.File? }
 
 Options is cli.Cli { file as "FILE" }
@@ -73,6 +74,7 @@ fn main() -> u8 {
     return complain(1, match e {
       oven.Overfull(overfull) => report.overfull_text(overfull.slot)
       advice.OutTooSoon(mistake) => report.out_too_soon_text(mistake)
+      advice.ServeTooSoon(mistake) => report.serve_too_soon_text(mistake)
     })
   }
 

@@ -2,7 +2,7 @@
 // tell.
 
 import ./dinner { Reading, Roast, latest_position, speaks_for }
-import ./fit { Fit, Window, miss_at, soonest_finish, total_square }
+import ./fit { Allowance, Fit, Window, miss_at, soonest_finish, total_square }
 import ./measures { Temperature, exact_fahrenheit }
 
 // These are in degrees Celsius.
@@ -22,7 +22,11 @@ pub type Doubt =
 // it and earlier readings back it up.
 pub type Trust = believed | unexplained | unsupported
 
-pub type Outlook = reached(reading: Reading, trust: Trust) | forecast(Forecast) | withheld(Doubt)
+pub type Outlook =
+  | not_started(Allowance)
+  | reached(reading: Reading, trust: Trust)
+  | forecast(Forecast)
+  | withheld(Doubt)
 
 // The root mean square of the misses is within 1.5 C, and the latest reading's is within 3 C.
 spec fn is_close(readings: [Reading], modeled: [F64]) -> Bool {
@@ -209,6 +213,8 @@ pub fn is_likely_to_stall(roast: Roast) -> Bool {
 }
 
 pub fn assess(roast: Roast) -> Outlook {
+  claim result is not :not_started(_)
+
   // Only a reading from the probe marks the target as reached, and a hot latest one is enough.
   claim if result is :reached(reading, _) {
     roast.readings.has(reading)

@@ -1,7 +1,8 @@
 // Puts the advice into words.
 
-import ./advice { Advice, OutTooSoon, end_of_rest, is_sound }
+import ./advice { Advice, OutTooSoon, ServeTooSoon, end_of_rest, is_sound }
 import ./dinner { Dinner, Reading, Roast, Side, Slot }
+import ./fit { Allowance }
 import ./measures { Scale, Temperature, clock_text, exact_fahrenheit }
 import ./outlook { Doubt, Forecast, Outlook, Trust, is_likely_to_stall }
 import ./steps { Action, Step }
@@ -19,7 +20,8 @@ spec fn says(lines: [Text], opening: Str) -> Bool {
 
 // These lines give the verdict on the roast, and no other verdict.
 spec fn tells(lines: [Text], outlook: Outlook) -> Bool {
-  says(lines, "Target reached") == (outlook is :reached(..))
+  says(lines, "Not started") == (outlook is :not_started(_))
+    and says(lines, "Target reached") == (outlook is :reached(..))
     and says(lines, "Likely to reach") == (outlook is :forecast(_))
     and says(lines, "No forecast") == (outlook is :withheld(_))
     and says(lines, "The readings fit the model poorly") == (outlook is :reached(_, :unexplained))
@@ -43,6 +45,20 @@ fn difference_text(celsius: F64, scale: Scale) -> Text {
 }
 
 fn reading_text(reading: Reading) -> Text { "{reading.temperature} at {clock_text(reading.at)}" }
+
+fn not_started_lines(roast: Roast, allowance: Allowance) -> List<Text> {
+  claim tells(result, :not_started(allowance))
+  claim warns_of_stall(result) == is_stall_prone(roast)
+
+  var lines: List<Text> = [
+    "Not started: allow {allowance} min to reach {roast.target}. That's a guess, until you probe it.",
+  ]
+  if is_likely_to_stall(roast) {
+    lines.push("A roast cooked this way often stalls, and may take far longer.")
+  }
+
+  lines
+}
 
 // A reading from after the roast came out doesn't change the verdict, but a cold one is pointed
 // out.
@@ -122,7 +138,8 @@ fn withheld_lines(roast: Roast, doubt: Doubt, now: Int) -> List<Text> {
 
 fn outlook_lines(dinner: Dinner, advice: Advice) -> List<Text> {
   claim tells(result, advice.outlook)
-  claim warns_of_stall(result) == (advice.outlook is :forecast(_) and is_stall_prone(dinner.roast))
+  claim warns_of_stall(result)
+    == (advice.outlook is :not_started(_) | :forecast(_) and is_stall_prone(dinner.roast))
 
   roast = dinner.roast
   var lines = List<Text>()
@@ -131,6 +148,7 @@ fn outlook_lines(dinner: Dinner, advice: Advice) -> List<Text> {
   }
 
   lines + match advice.outlook {
+    :not_started(allowance) => not_started_lines(roast, allowance)
     :reached(reading, trust) => reached_lines(roast, reading, trust)
     :forecast(forecast) => forecast_lines(roast, forecast)
     :withheld(doubt) => withheld_lines(roast, doubt, dinner.now())
@@ -149,8 +167,9 @@ fn lateness_line(wanted: Int, rested: Int, planned: Timetable) -> Text {
   }
 }
 
-// How the timetable compares with the host's time, if she has named one.
+// How the timetable compares with the host's time, if she has named one. A plan always meets it.
 fn serving_lines(dinner: Dinner, advice: Advice) -> List<Text> {
+  if dinner.stage == :planned { return [] }
   wanted = dinner.serve else return []
   planned = advice.timetable else return []
   rested = end_of_rest(dinner, advice.outlook) else panic("a timetable follows the roast's rest")
@@ -168,7 +187,8 @@ fn dish_text(side: Side) -> Text { "{side.name} ({side.minutes} min)" }
 fn action_text(action: Action, target: Temperature) -> Text {
   claim match action {
     :take_out(side) => result == "Take out " + side.name
-    :probe_roast => result.starts_with("Probe the roast")
+    :start_roast => result.starts_with("Put the roast in")
+    :early_probe | :probe_roast => result.starts_with("Probe the roast")
     :rest_roast => result.starts_with("Take the roast out")
     :came_out => result == "The roast came out"
     :went_in(side) => result.starts_with(side.name) and result.ends_with(" min) went in")
@@ -178,6 +198,8 @@ fn action_text(action: Action, target: Temperature) -> Text {
 
   match action {
     :take_out(side) => "Take out {side.name}"
+    :start_roast => "Put the roast in, and add the time to your start line"
+    :early_probe => "Probe the roast, and run this again"
     :probe_roast => "Probe the roast, and take it out to rest only once it reads {target}"
     :rest_roast => "Take the roast out to rest"
     :came_out => "The roast came out"
@@ -212,6 +234,13 @@ fn step_lines(heading: Str, steps: [Step], target: Temperature) -> List<Text> {
   lines
 }
 
+fn timetable_heading(dinner: Dinner, planned: Timetable) -> Text {
+  match dinner.stage {
+    :planned => "Plan for serving at {clock_text(planned.serve)}"
+    :in_oven | :out(_) => "Timetable as of {clock_text(dinner.now())}"
+  }
+}
+
 pub fn text(dinner: Dinner, advice: Advice) -> Text {
   proved require if advice.timetable is some(planned) { is_sound(planned, dinner, advice.outlook) }
 
@@ -230,10 +259,7 @@ pub fn text(dinner: Dinner, advice: Advice) -> Text {
   }
 
   (heading, listed): (Text, List<Step>) = if advice.timetable is some(timetable) {
-    (
-      "Timetable as of {clock_text(dinner.now())}",
-      steps.of_timetable(dinner, advice.outlook, timetable),
-    )
+    (timetable_heading(dinner, timetable), steps.of_timetable(dinner, advice.outlook, timetable))
   } else {
     ("Already in the oven", steps.without_timetable(dinner))
   }
@@ -250,4 +276,8 @@ pub fn overfull_text(slot: Slot) -> Text {
 
 pub fn out_too_soon_text(mistake: OutTooSoon) -> Text {
   "line {mistake.line}: the probe hadn't shown that the roast was ready by then"
+}
+
+pub fn serve_too_soon_text(mistake: ServeTooSoon) -> Text {
+  "line {mistake.line}: that needs a start before 00:00, so name a later day, as in 13:00+1"
 }

@@ -8,6 +8,8 @@ import ./timetable { Timetable, bookings }
 
 pub type Action =
   | take_out(Side)
+  | start_roast
+  | early_probe
   | probe_roast
   | rest_roast
   | came_out
@@ -19,10 +21,10 @@ pub data Step { at: Int, action: Action }
 
 // Steps in the same minute are listed in this order, so a shelf is emptied before it's filled.
 table rank(action: Action) -> Int {
-  :take_out(_)                             => 0
-  :probe_roast or :rest_roast or :came_out => 1
-  :went_in(_) or :put_in(_)                => 2
-  :serve                                   => 3
+  :take_out(_)              => 0
+  :start_roast or :early_probe or :probe_roast or :rest_roast or :came_out => 1
+  :went_in(_) or :put_in(_) => 2
+  :serve                    => 3
 }
 
 spec fn is_in_order(steps: [Step]) -> Bool {
@@ -118,15 +120,22 @@ fn in_order(steps: [Step]) -> List<Step> {
 }
 
 // The forecast only ever says when to probe. It's the probe that takes the roast out.
-fn roast_step(dinner: Dinner, outlook: Outlook) -> Step? {
-  if dinner.stage is :out(out) { return Step { at: out.at, action: :came_out } }
+fn roast_steps(dinner: Dinner, outlook: Outlook, serve: Int) -> List<Step> {
+  if dinner.stage is :out(out) { return [Step { at: out.at, action: :came_out }] }
   match outlook {
-    :reached(reading, :believed) => Step { at: reading.at, action: :rest_roast }
-    :forecast(forecast) => Step {
-      at: max(forecast.window.opens, dinner.now()),
-      action: :probe_roast,
+    :not_started(allowance) => {
+      goes_in = serve - dinner.rest - allowance
+      [
+        Step { at: goes_in, action: :start_roast },
+        Step { at: goes_in + allowance.ceil_div(3), action: :early_probe },
+        Step { at: goes_in + allowance.ceil_div(2), action: :early_probe },
+      ]
     }
-    :reached(_, :unexplained | :unsupported) | :withheld(_) => none
+    :reached(reading, :believed) => [Step { at: reading.at, action: :rest_roast }]
+    :forecast(forecast) => [
+      Step { at: max(forecast.window.opens, dinner.now()), action: :probe_roast },
+    ]
+    :reached(_, :unexplained | :unsupported) | :withheld(_) => []
   }
 }
 
@@ -138,7 +147,7 @@ spec fn is_step_of(step: Step, slots: [Slot], started: Int) -> Bool {
       :went_in(_) => step.at == slot.from
       :put_in(_) => step.at == slot.from and at >= started
       :take_out(_) => step.at == slot.from + slot.side.minutes
-      :probe_roast | :rest_roast | :came_out | :serve => false
+      :start_roast | :early_probe | :probe_roast | :rest_roast | :came_out | :serve => false
     }
   }
 }
@@ -196,7 +205,8 @@ pub fn of_timetable(dinner: Dinner, outlook: Outlook, timetable: Timetable) -> L
 
   claim every step in result {
     match step.action {
-      :put_in(_) | :probe_roast => dinner.now() <= step.at <= timetable.serve
+      :put_in(_) | :start_roast | :early_probe | :probe_roast =>
+        dinner.now() <= step.at <= timetable.serve
       :went_in(_) | :take_out(_) => step.at <= timetable.serve
       :rest_roast => outlook is :reached(reading, :believed) and step.at == reading.at
       :came_out => dinner.stage is :out(out) and step.at == out.at
@@ -211,7 +221,7 @@ pub fn of_timetable(dinner: Dinner, outlook: Outlook, timetable: Timetable) -> L
   proof split_at_started(timetable.slots, dinner)
   prove has_every_dish(dishes, dinner)
   prove every minute: Int { shelves_used_at(dishes, minute) <= dinner.shelves }
-  if roast_step(dinner, outlook) is some(step) { steps.push(step) }
+  steps.append(roast_steps(dinner, outlook, timetable.serve))
   steps.push(Step { at: timetable.serve, action: :serve })
   prove cooks_in_full(steps)
   prove has_every_dish(steps, dinner)
