@@ -123,6 +123,19 @@ fn expect_true_verdict(kitchen: Kitchen, page: Page) {
   expect not (page.says("No forecast") and page.heading.starts_with("Timetable"))
 }
 
+fn expect_shelf_for_each_dish(page: Page, shelves: Int) {
+  var inside = 0
+  for (_, words) in page.lines {
+    if words.starts_with("Take out ") {
+      inside -= 1
+    } else if words.contains(" min)") {
+      inside += 1
+    }
+
+    expect 0 <= inside <= shelves
+  }
+}
+
 fn expect_workable_timetable(kitchen: Kitchen, page: Page) {
   (serve, last_words) = page.lines.last() else panic("a timetable has lines")
   expect last_words == "Serve" and page.lines.map(line => line.0).is_sorted()
@@ -135,17 +148,7 @@ fn expect_workable_timetable(kitchen: Kitchen, page: Page) {
     == kitchen.menu.map(dish => Int(dish)).sorted()
   expect tally(page.to_take_out()) == tally(when_done(going_in))
   expect page.lines.size == 2 * kitchen.menu.size + 2
-
-  var inside = 0
-  for (_, words) in page.lines {
-    if words.starts_with("Take out ") {
-      inside -= 1
-    } else if words.contains(" min)") {
-      inside += 1
-    }
-
-    expect 0 <= inside <= kitchen.shelves
-  }
+  expect_shelf_for_each_dish(page, kitchen.shelves)
 
   // Dinner follows the roast and her own time, unless a dish is cooking or has to go in right now.
   rested = expect_roast_step(kitchen, page) + kitchen.rest
@@ -279,6 +282,38 @@ test "a host who does as she's told is left with nothing to put in" {
   expect page.says("Target reached") and page.went_in().size == 5
 }
 
+type SmallHours = Int where 0 <= it <= 8 * 60
+
+// The example's roast is allowed 135 minutes, and on one shelf the dishes have to follow each
+// other.
+test "a plan cooks everything by the host's time, and is refused only if that can't be done" (
+  menu: Menu,
+  shelves: Shelves,
+  rest: Rest,
+  serve: SmallHours,
+) {
+  file = Kitchen { menu, shelves, rest, probes: [], serve }.file().replace("22:30 ", "")
+  dinner = dinner_file.parse(file)
+  cooking = menu.sum(dish => dish.minutes)
+  _ = advice.advise(dinner) catch advice.ServeTooSoon(mistake) {
+    expect mistake.line == 1 and serve < max(135 + rest, cooking)
+    return
+  }
+
+  page = page_for(dinner)
+  expect page.verdict.size == 1 and page.says("Not started: allow 135 min to reach 134.6 F.")
+  expect page.heading == "Plan for serving at {clock_text(serve)}"
+  expect page.lines.last() == (serve, "Serve") and page.lines.map(line => line.0).is_sorted()
+  expect page.lines.size == 2 * menu.size + 4
+  expect page.to_put_in().map(due => Int(due.1)).sorted() == menu.map(dish => Int(dish)).sorted()
+  expect tally(page.to_take_out()) == tally(when_done(page.to_put_in()))
+  expect_shelf_for_each_dish(page, shelves)
+
+  goes_in = serve - rest - 135
+  expect page.lines.filter(line => line.1.contains("the roast")).map(line => line.0)
+    == [goes_in, goes_in + 45, goes_in + 68]
+}
+
 // When the verdict tells her to probe next, if the last time that she wrote down was `now`.
 fn Page.next_probe(self, now: Int) -> Int {
   for line in @verdict {
@@ -309,6 +344,25 @@ test "the roast doesn't overcook while the host waits to probe it" (
   page = page_for(Dinner { roast, rest: 15, shelves: 1, started: [], waiting: [] })
   now = times.max() else 0
   expect now < page.next_probe(now) <= finish
+}
+
+test "a quick roast isn't done before its plan's first probe" {
+  diameter = each(5, 9, 14)
+  real = SimulatedRoast { diameter: F64(diameter) / 100.0, oven: 220.0, surface_transfer: 80.0 }
+  centers = real.centers(diameter * 9)
+  finish = centers.find_where(center => center >= real.target) else panic("it's done by then")
+  page = page_for(Dinner {
+    roast: real.with_readings([]),
+    rest: 15,
+    shelves: 1,
+    started: [],
+    waiting: [],
+    serve: dinner.NamedTime { at: 900, line: 1 },
+    stage: :planned,
+  })
+
+  (goes_in, _) = page.lines[0]
+  expect goes_in < page.next_probe(goes_in) <= goes_in + finish
 }
 
 type RawMinute = Int where 2 <= it <= 70
@@ -352,6 +406,14 @@ test "the limits for the warning of a stall are exact in either scale" {
   file = Kitchen { menu: [], shelves: 1, rest: 15 }.file()
   page = page_for(dinner_file.parse(file.replace("134.6 F", target).replace("160 C", oven)))
   expect page.says("Likely to reach") and page.warns() == is_warned
+
+  unstarted = Kitchen { menu: [], shelves: 1, rest: 15, probes: [], serve: start }.file()
+  plan = page_for(
+    dinner_file.parse(
+      unstarted.replace("22:30 ", "").replace("134.6 F", target).replace("160 C", oven)
+    )
+  )
+  expect plan.says("Not started") and plan.warns() == is_warned
 }
 
 test "a wet roast that outlasts its window came with a warning" {

@@ -16,3 +16,16 @@ awk 'BEGIN {
 grep -q '^Target reached' out
 test "$(grep -c 'Put in dish' out)" = 10000
 awk '/Put in/ && ++inside > 99 { exit 1 } /Take out/ { inside-- }' out
+
+# The same roast and as many dishes are planned for, with a time that they can't meet.
+{ grep -v -e '^probe' -e '^start' dinner; printf 'start 5 C\nserve 23:59+9\n'; } > plan
+code=0
+"$PROGRAM" plan 2> out || code=$?
+test "$code" = 1
+grep -q 'needs a start before 00:00' out
+
+# With a smaller roast and quicker dishes, they can.
+sed 's/200 cm/20 cm/; s/9999 min/99 min/' plan | "$PROGRAM" > out
+test "$(grep -c 'Put in dish' out)" = 10000
+test "$(tail -1 out)" = '  23:59+9  Serve'
+awk '/Put in/ && ++inside > 99 { exit 1 } /Take out/ { inside-- }' out
