@@ -20,7 +20,7 @@ pub data ServeTooSoon { line: Int }
 pub fn end_of_rest(dinner: Dinner, outlook: Outlook) -> Int? {
   if dinner.stage is :out(out) { return out.at + dinner.rest }
   match outlook {
-    :not_started(allowance) => allowance + dinner.rest
+    :not_started(allowance) => dinner.now() + allowance + dinner.rest
     :reached(reading, :believed) => reading.at + dinner.rest
     :forecast(forecast) => max(forecast.window.closes, dinner.now()) + dinner.rest
     :reached(_, :unexplained | :unsupported) | :withheld(_) => none
@@ -48,11 +48,11 @@ spec fn keeps_the_past(planned: Timetable, dinner: Dinner) -> Bool {
   }
 }
 
-spec fn rested_at(dinner: Dinner, outlook: Outlook) -> Int? {
+pub spec fn rested_at(dinner: Dinner, outlook: Outlook) -> Int? {
+  if dinner.stage is :out(out) { return out.at + dinner.rest }
   match outlook {
-    :not_started(allowance) => allowance + dinner.rest
-    :reached(reading, _) => dinner.rest
-      + if dinner.stage is :out(out) { out.at } else { reading.at }
+    :not_started(allowance) => dinner.now() + allowance + dinner.rest
+    :reached(reading, _) => reading.at + dinner.rest
     :forecast(forecast) => max(forecast.window.closes, dinner.now()) + dinner.rest
     :withheld(_) => none
   }
@@ -158,6 +158,10 @@ pub fn advise(dinner: Dinner) -> Advice {
     result.timetable is some(planned)
       and dinner.serve is some(wanted)
       and planned.serve == wanted.at
+  }
+
+  claim if fails ServeTooSoon { line } {
+    dinner.stage == :planned and dinner.serve is some(wanted) and wanted.line == line
   }
 
   // An `out` is accepted just when the readings until then would have taken the roast out.

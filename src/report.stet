@@ -1,7 +1,7 @@
 // Puts the advice into words.
 
-import ./advice { Advice, OutTooSoon, ServeTooSoon, end_of_rest, is_sound }
-import ./dinner { Dinner, Reading, Roast, Side, Slot }
+import ./advice { Advice, OutTooSoon, ServeTooSoon, end_of_rest, is_sound, rested_at }
+import ./dinner { Dinner, Reading, Roast, Side, Slot, speaks_for }
 import ./fit { Allowance }
 import ./measures { Scale, Temperature, clock_text, exact_fahrenheit }
 import ./outlook { Doubt, Forecast, Outlook, Trust, is_likely_to_stall }
@@ -40,6 +40,15 @@ spec fn warns_of_stall(lines: [Text]) -> Bool {
   says(lines, "A roast cooked this way often stalls")
 }
 
+spec fn has_cooled(roast: Roast) -> Bool {
+  any latest in roast.readings {
+    speaks_for(latest, roast.readings)
+      and exact_fahrenheit(latest.temperature) < exact_fahrenheit(roast.target)
+  }
+}
+
+spec fn warns_of_cooling(lines: [Text]) -> Bool { says(lines, "The probe has since read") }
+
 fn difference_text(celsius: F64, scale: Scale) -> Text {
   "{(celsius.abs() * scale.degrees_per_celsius).to_fixed(1)} {scale.symbol}"
 }
@@ -70,6 +79,7 @@ fn cooled_lines(roast: Roast) -> List<Text> {
 
 fn reached_lines(roast: Roast, reading: Reading, trust: Trust) -> List<Text> {
   claim tells(result, :reached(reading, trust)) and not warns_of_stall(result)
+  claim if trust == :believed { warns_of_cooling(result) == has_cooled(roast) }
 
   reached =
     "Target reached: the probe read {reading_text(reading)}, for a target of {roast.target}."
@@ -138,6 +148,10 @@ fn withheld_lines(roast: Roast, doubt: Doubt, now: Int) -> List<Text> {
 
 fn outlook_lines(dinner: Dinner, advice: Advice) -> List<Text> {
   claim tells(result, advice.outlook)
+  claim if advice.outlook is :reached(_, :believed) {
+    warns_of_cooling(result) == has_cooled(dinner.roast)
+  }
+
   claim warns_of_stall(result)
     == (advice.outlook is :not_started(_) | :forecast(_) and is_stall_prone(dinner.roast))
 
@@ -156,6 +170,13 @@ fn outlook_lines(dinner: Dinner, advice: Advice) -> List<Text> {
 }
 
 fn lateness_line(wanted: Int, rested: Int, planned: Timetable) -> Text {
+  claim if planned.serve == wanted { result.starts_with("Dinner is on time") }
+
+  // A dinner that's later than her time is always called late, by just as much as it is.
+  claim if planned.serve > wanted {
+    result.starts_with("Dinner is {planned.serve - wanted} min late")
+  }
+
   if planned.serve == wanted { return "Dinner is on time for {clock_text(wanted)}." }
   late = "Dinner is {planned.serve - wanted} min late for {clock_text(wanted)}"
   if rested == planned.serve {
@@ -169,6 +190,21 @@ fn lateness_line(wanted: Int, rested: Int, planned: Timetable) -> Text {
 
 // How the timetable compares with the host's time, if she has named one. A plan always meets it.
 fn serving_lines(dinner: Dinner, advice: Advice) -> List<Text> {
+  claim result.is_empty()
+    == (dinner.stage == :planned or dinner.serve is none or advice.timetable is none)
+
+  claim if not result.is_empty()
+      and dinner.serve is some(wanted)
+      and advice.timetable is some(planned)
+      and rested_at(dinner, advice.outlook) is some(rested) {
+    result[0] == lateness_line(wanted.at, rested, planned)
+      and if planned.serve - rested >= 30 {
+        result.size == 2 and result[1].starts_with("Keep the roast warm")
+      } else {
+        result.size == 1
+      }
+  }
+
   if dinner.stage == :planned { return [] }
   wanted = dinner.serve else return []
   planned = advice.timetable else return []

@@ -139,6 +139,25 @@ fn roast_steps(dinner: Dinner, outlook: Outlook, serve: Int) -> List<Step> {
   }
 }
 
+// When the roast is probed and taken out depends on the readings and on `out`, and not on serving.
+// Only a plan's steps do, and they leave the roast just its allowance and its rest.
+spec fn is_roast_step(step: Step, dinner: Dinner, outlook: Outlook, serve: Int) -> Bool {
+  if dinner.stage is :out(out) { return step.action == :came_out and step.at == out.at }
+  match outlook {
+    :not_started(allowance) => {
+      cooked = step.at - (serve - dinner.rest - allowance)
+      (step.action == :start_roast and cooked == 0)
+        or (step.action == :early_probe
+          and (0 <= 3 * cooked - allowance < 3 or 0 <= 2 * cooked - allowance < 2))
+    }
+    :reached(reading, trust) =>
+      step.action == :rest_roast and trust == :believed and step.at == reading.at
+    :forecast(forecast) =>
+      step.action == :probe_roast and step.at == max(forecast.window.opens, dinner.now())
+    :withheld(_) => false
+  }
+}
+
 fn take_out_step(slot: Slot) -> Step { Step { at: slot.until(), action: :take_out(slot.side) } }
 
 spec fn is_step_of(step: Step, slots: [Slot], started: Int) -> Bool {
@@ -212,6 +231,11 @@ pub fn of_timetable(dinner: Dinner, outlook: Outlook, timetable: Timetable) -> L
       :came_out => dinner.stage is :out(out) and step.at == out.at
       :serve => step.at == timetable.serve
     }
+  }
+
+  claim every step in result {
+    step.action is :take_out(_) | :went_in(_) | :put_in(_) | :serve
+      or is_roast_step(step, dinner, outlook, timetable.serve)
   }
 
   claim result.last() == Step { at: timetable.serve, action: :serve }

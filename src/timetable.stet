@@ -380,18 +380,64 @@ fn even_out(edit queues: List<Queue>, ready: Int) -> Int {
   }
 }
 
+// The queues hold just these dishes, and can be booked backward from `serve`.
+spec fn is_packed(queues: [Queue], sides: [Side], serve: Int) -> Bool {
+  all_end_by(queues, serve)
+    and (every dish: Side { queued(queues, dish) == sides.count(side => side == dish) })
+    and every queue in queues {
+      is_longest_first(queue.sides) and is_snug(queue, queues, serve)
+    }
+}
+
 // Fills these empty queues, and returns the serving time.
 fn pack(edit queues: List<Queue>, sides: [Side], ready: Int) -> Int {
   proved require every queue in queues { queue.sides.is_empty() }
 
+  claim queues.size == (old queues).size
+  claim every at, queue in queues { queue.opens == (old queues)[at].opens }
+  claim result >= ready and is_packed(queues, sides, result)
+
+  // Serving is later only for a shelf that opens then, or for a dish that had no room to go in
+  // sooner.
+  claim if result > ready {
+    (any queue in old queues { queue.opens == result }) or any side in sides {
+      queues.size * (result - side.minutes)
+        <= total_end(old queues) + sides.sum(other => other.minutes) - side.minutes
+    }
+  }
+
+  claim every now: Int {
+    if (every queue in old queues { queue.opens >= now }) and spare(old queues, now) >= sides.size {
+      one_each(queues, now, ready)
+        and (result == ready or any queue in queues { end_of(queue) == result })
+    }
+  }
+
   share_out(edit queues, sides, ready)
+  spec dealt = queues
   repack(edit queues, sides, ready)
-  even_out(edit queues, ready)
+  serve = even_out(edit queues, ready)
+  prove if serve > ready { not all_end_by(dealt, serve - 1) }
+  serve
 }
 
 // Packs the dishes again for a later serving, which may leave each more room. The rule of thumb can
 // miss a time that it has already beaten, and then the packing that did is kept.
 fn postpone(edit queues: List<Queue>, sides: [Side], serve: Int) {
+  proved require all_end_by(queues, serve)
+    and every queue in queues { is_longest_first(queue.sides) }
+  proved require every dish: Side { queued(queues, dish) == sides.count(side => side == dish) }
+
+  claim queues.size == (old queues).size
+  claim every at, queue in queues { queue.opens == (old queues)[at].opens }
+  claim is_packed(queues, sides, serve)
+  claim every now: Int {
+    if (every queue in old queues { queue.opens >= now and queue.sides.size <= 1 })
+        and (old queues).count(queue => queue.opens == now) >= sides.size {
+      every queue in queues { queue.sides.size <= 1 }
+    }
+  }
+
   var fresh = queues.map(queue => Queue { opens: queue.opens, sides: [] })
   if pack(edit fresh, sides, serve) == serve {
     queues = fresh
@@ -491,6 +537,12 @@ pub fn plan(
 
   spec earliest = max(ready, wanted else ready)
   claim result.serve >= earliest
+
+  // It serves at the later of the wanted time and the one that packing for the roast alone gives.
+  claim any pack(_, _, packed_for) returned soonest {
+    packed_for == ready and result.serve == max(soonest, wanted else soonest)
+  }
+
   claim runs_up_to(result.slots, (old oven).slots.size, result.serve)
   claim if now >= 0 and result.serve > max(earliest, now) {
     dishes_need(result.serve, now, (old oven).empty_from.size, (old oven).slots, sides)
@@ -525,7 +577,10 @@ pub fn plan(
   soonest = pack(edit queues, sides, ready)
   serve = max(soonest, wanted else soonest)
   if serve > soonest { postpone(edit queues, sides, serve) }
-  prove if has_room { one_each(queues, now, earliest) }
+  prove if has_room {
+    every queue in queues { queue.sides.size <= 1 }
+  }
+
   prove if now >= 0 and serve > max(earliest, now) {
     dishes_need(serve, now, oven.empty_from.size, oven.slots, sides)
   }
