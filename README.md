@@ -29,6 +29,37 @@ A forecast warns that the roast may stall, and finish well after its window, if 
 exact in either scale. The window and the timetable don't allow for a stall, so probe again before
 each side dish goes in.
 
+## Dinner at your time
+Add `serve 15:30`, and a timetable serves then, or as soon after as the roast and the dishes allow.
+The waiting dishes are worked backward from serving, and the roast's step doesn't move. The verdict
+says whether dinner is on time or how late it is, and tells you to keep the roast warm if it's due
+to wait 30 minutes or more beyond its rest.
+
+To find out when the roast should go in, leave the time out of its `start` line, as in `start 5 C`.
+That takes a `serve` line, and no `probe`, `put` or `out`. The example, less its puddings, then gets:
+
+    Not started: allow 135 min to reach 57 C. That's a guess, until you probe it.
+
+    Plan for serving at 15:30
+      12:55  Put the roast in, and add the time to your start line
+      13:40  Probe the roast, and run this again
+      14:03  Probe the roast, and run this again
+      14:40  Put in Roast potatoes (50 min)
+      15:00  Put in Parsnips (30 min)
+      15:30  Take out Roast potatoes
+      15:30  Take out Parsnips
+      15:30  Serve
+
+The allowance is the model's time for slowish meat, with heat spreading at 0.12 mm²/s, a surface
+transfer of 34 per meter and no evaporation. The probes are a third and a half of the way through
+it. A plan warns of a stall at the same limits as a forecast. It can't start anything before 00:00,
+so to cook overnight, name the next day, as in `serve 13:00+1`.
+
+When you take the roast out, add `out 14:50`. The rest counts from then, however often you probe it
+afterward. The roast is judged on the readings up to and including that minute, and the line is a
+mistake unless they would have had you take it out. If your latest reading since then is below the
+target, the verdict says so.
+
 ## The dinner file
 It's read from standard input if you name no file. Lines come in any order, and `#` starts a comment.
 
@@ -39,9 +70,11 @@ It's read from standard input if you name no file. Lines come in any order, and 
 | `shelves 2` | The free shelves, not counting the roast's. A side dish takes one |
 | `rest 20 min` | How long the roast rests. It's 15 minutes if you leave this out |
 | `side 50 min Roast potatoes` | A side dish and its cooking time |
-| `start 13:00 5 C` | When the roast went in, and its temperature then |
+| `start 13:00 5 C` | When the roast went in, and its temperature then. With no time, it asks for a plan |
 | `probe 13:30 7 C` | A reading from the roast's center |
 | `put 14:33 Roast potatoes` | That side dish has gone in |
+| `serve 15:30` | When you want dinner. It's optional, and later than the start |
+| `out 14:50` | When the roast came out. It's optional, and later than the start |
 
 Times are on a 24-hour clock. After midnight, write `00:30+1`. Leave out a dish that was cooked
 before the roast went in.
@@ -77,7 +110,7 @@ real ones. Those show four weak spots:
 These hold for any dinner, once it has been read from the file. They're about runs that finish, and
 don't rule out a crash.
 
-**The roast**
+**The roast.** If there's an `out` line, "your readings" here are those up to and including its minute.
 - A dinner is only answered if its start is at least 0 C, its target is above that and below both
   100 C and the oven, and its oven is at most 300 C.
 - The target is marked as reached just when your latest probe reading is at or above it, taking the
@@ -89,43 +122,60 @@ don't rule out a crash.
   - The model explains your readings, and those from before the latest minute are from two different
     times, with the latest of them (the coldest in its minute) at least 3 C above the start.
 - The readings of one minute alone never get a timetable, so they never take the roast out.
+- An `out` is only accepted if your readings would have taken the roast out, and is only called too
+  soon if they wouldn't.
 - Short of the target, you get a forecast and a timetable just when the model explains your
   readings, they're from two different times, and the latest is 3 C above the start.
 - The window opens after your latest reading. That the roast finishes inside it is only tested.
 
-**The timetable**
+**The timetable, and a plan.** "Now" is your latest reading, `put` or `out`, or 00:00 in a plan.
 - In no minute does it have more side dishes in the oven than there are free shelves. A `put` is
   called overfull only if your own dishes do overfill the oven.
 - It has every side dish once, for its full time, and done by serving.
-- A dish that has gone in isn't moved, and no other starts before your latest reading or `put`.
-- Serving is no earlier than the rest after the window's end, or after the reading at the target.
+- A dish that has gone in isn't moved, and no other starts before now.
+- Serving is never before your `serve` time, or before now.
+- Serving is no earlier than the rest after your `out`, or else after the window's end or the reading
+  at the target.
 - Each waiting dish comes out at serving, or just as another goes in that takes no longer.
-- Serving is later than the roast only if a dish that's in needs that long, or the other cooking is
-  enough to fill every shelf from now until one of the waiting dishes has to go in. That's a bound,
-  and doesn't say that serving is as soon as it could be.
+- Serving is later than the roast, your time and now only if a dish that's in needs that long, or the
+  other cooking is enough to fill every shelf from now until one of the waiting dishes has to go in.
+  That's a bound, and doesn't say that serving is as soon as it could be.
 - A waiting dish comes out before serving only if every shelf is taken in that minute.
 - If each waiting dish has a shelf free now, they all come out at serving, which is as soon as the
-  roast and the slowest dish allow.
+  roast, your time and the slowest dish allow.
+- A plan serves just at your time, and starts nothing before 00:00. The roast goes in its allowance
+  and its rest before that, and is only probed a third or a half of the allowance later, rounded up.
+  The allowance itself, and that a plan is only refused when it has to be, are only tested.
 
 **What's printed**
 - Standard output has the verdict and then one line for each step, all for the file that you gave.
   Apart from `--help`, nothing else goes there.
-- The verdict says "Target reached", "Likely to reach" or "No forecast" in just those cases, and asks
-  for another reading just when there's no timetable. If that's after a reading at the target, it
-  blames the fit when the model doesn't explain your readings, and otherwise too few earlier ones.
-- The verdict warns of a stall just when it's a forecast and the target is 80 C or more, or is
-  65 C or more in an oven of 125 C or less. That roasts which outlast their windows get the warning
-  is only tested, on four simulated ones.
+- The verdict says "Not started", "Target reached", "Likely to reach" or "No forecast" in just those
+  cases, and asks for another reading just when there's no timetable or plan. If that's after a
+  reading at the target, it blames the fit when the model doesn't explain your readings, and
+  otherwise too few earlier ones.
+- The verdict warns of a stall just when it's a forecast or a plan, and the target is 80 C or more,
+  or is 65 C or more in an oven of 125 C or less. That roasts which outlast their windows get the
+  warning is only tested, on four simulated ones.
+- With a `serve` line and a timetable, the verdict says that dinner is on time, or else how many
+  minutes late it is. It says to keep the roast warm just when the rest ends 30 minutes or more
+  before serving. What a late dinner is put down to is only tested.
+- After `out`, it says "The probe has since read" just when the latest of all your readings, the
+  coldest in its minute, is below the target.
 - The steps are in order of time, and end with "Serve". If you follow them from the top, there's
   always a shelf for the next dish, and each is taken out when its time is up.
 - "Went in" is said of just the dishes that did, at their times, and "Put in" of just the others.
-- "Take the roast out" is a step only after a reading at the target.
+- "Take the roast out" is a step only at the time of a reading at the target, and never after `out`.
+  "The roast came out" is only said at the time on your `out` line.
+- A forecast's probe is when the window opens, or now if that's later. So neither that step nor
+  taking the roast out waits for your `serve` time.
 - With no timetable, every dish that's still cooking has its time to come out.
 
 ## What's only tested
 - **Reading the file,** on examples, damaged copies, generated probe lines in any order, and times
   that have lost their `+1` or are on the 12-hour clock. That includes which line is blamed for an
-  impossible temperature, and that a possible one is accepted.
+  impossible temperature, that a possible one is accepted, and the mistakes in `serve`, `out` and a
+  `start` with no time.
 - **The model.** The series is compared with textbook values and a separate simulation. The window is
   tried on simulated roasts of 7 to 19 cm with targets from 48 to 90 C, and with the size 10% out,
   the oven 15 C out, the start 1 C out or a probe that wavers. So it's only tested that an ordinary
@@ -133,12 +183,17 @@ don't rule out a crash.
 - **The rest of the wording:** how times and temperatures are written, the figures in the verdict,
   which stray reading is named, and that the roast has a step. A generated host cooks from the
   printed words alone, and checks their dishes, shelves and times, and the request for a reading.
+  She also does so with a time to serve and with an `out` line, and checks generated plans.
 - **A probe that's off center for one minute.** On the example's roast, simulated, that doesn't take
   it out in its first 70 minutes, after up to four true readings.
 - **The wait for the next reading,** which on simulated roasts ends before the roast is done.
+  So does the wait for a plan's first probe.
+- **The allowance,** which is within a minute of a separate simulation on eight roasts.
 - **The packing.** With up to ten dishes waiting, it looks for the soonest serving there is. That's
   compared with a plain search on up to six. On up to ten, dinner doesn't slip for a host who follows
   the timetable, unless the roast is late. With more than ten, it uses a rule of thumb, and can slip.
+  With any number, naming a time that's no later than the program's own changes no step, and a later
+  one is met to the minute.
 
 ## What's checked as it runs
 Nothing is proved about the C code. Each call is checked for one answer for each number, and for
