@@ -1,13 +1,11 @@
 # Notes
 
 ## Open questions
-- **Should a plan's dishes stay in view once the roast is in?** There's no timetable until there's a
-  forecast, so a dish that's due before the second reading is only on the plan that was printed
-  earlier. And if the plan has a dish out before the roast goes in, its `put` is refused later, and
-  the host is told to leave that dish out.
-- **Should a cold reading after `out` hold up dinner?** It's reported, and the timetable still says
-  to serve, even if the roast came out on a false reading. A host who puts the roast back has to
-  delete her `out` line.
+- **What should happen when more fresh dishes are waiting than there are shelves?** They can't all
+  come out at serving without breaking rule 2 or 4, so those rules win, and the dinner isn't refused.
+  The quickest come out at serving, one to a shelf, and the slower ones cook just ahead of them, after
+  every ordinary dish. That keeps their waiting shortest, and doesn't slip as they go in, but another
+  order could sometimes serve sooner. The verdict keeps its wording, so only the steps show it.
 
 ## Rules that must always hold
 1. I'm never told that the roast has reached its target unless my probe said so.
@@ -24,6 +22,9 @@
 11. A forecast or a plan for a roast that's likely to stall always warns me.
 12. Dinner is never planned for before my time, and I'm always told when it's later.
 13. Naming a time never keeps the roast in the oven longer.
+14. A fresh dish that's waiting is never timed to come out early so that an ordinary one can cook
+    after it.
+15. A dinner with no `fresh` line gets the same timetable as it did before there were such lines.
 
 ## Other rules
 - "Now" is the latest time in the file, apart from `serve`. The computer's clock isn't read, and clock
@@ -52,8 +53,16 @@
 - A hot reading with no timetable is put down to a poor fit if the model doesn't explain the
   readings, and otherwise to too few earlier ones. The next is asked for at least a minute later.
 - If the window has passed by "now", the roast is to be probed now, and the rest is counted from then.
-- Serving waits for side dishes that can't be done sooner. On a shared shelf, the quickest cooks last.
+- Serving waits for side dishes that can't be done sooner. On a shared shelf, the ordinary dishes
+  cook first and then the fresh ones, each longest first.
+- A fresh dish that's waiting comes out just at serving, if there are no more of them than shelves.
+  Serving waits for that, even for a slow dish that's in to give up its shelf.
+- A `fresh` line ignores ASCII case, and may name a dish that has gone in, which it doesn't affect.
 - Side dishes cook at the roast's oven temperature.
+- There's no timetable between the roast going in and its first forecast, so the host keeps her plan
+  to hand. She leaves out a dish that's done before the roast goes in.
+- A cold reading after `out` doesn't hold up dinner. If she puts the roast back, she deletes her `out`
+  line.
 - With no timetable, the dishes that are still cooking are listed with the times to take them out.
 - A `put` starts the first waiting dish of that name, ignoring ASCII case. One that overfills the
   oven is a mistake in the file. So is one whose dish would be out before the roast went in, since
