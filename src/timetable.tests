@@ -1,3 +1,5 @@
+import random
+
 fn sides(minutes: [dinner.CookingTime]) -> List<Side> {
   List.filled_by(minutes.size, at => Side { name: "dish {at}", minutes: minutes[at] })
 }
@@ -199,4 +201,23 @@ test "a wanted time is met even where the rule of thumb alone would miss it" {
   timetable = plan(oven, dishes, now: 0, ready: 10, wanted: 136)
   expect timetable.serve == 136
   expect_sound(timetable, dishes + [oven.slots[0].side], shelves: 2)
+}
+
+// The checksum was recorded before a dish could be fresh. It covers each slot, and their order.
+test "with no fresh dish, a thousand timetables are just as they always were" {
+  set_time_limit(120s)
+  var rng = random.new(2027), checksum = 0
+  for _ in 0..1000 {
+    shelves = 1 + rng.below(4)
+    gone_in = List.filled_by(rng.below(shelves + 1), _ => started(5 + 5 * rng.below(18), 0))
+    dishes = sides(List.filled_by(rng.below(15), _ => 5 + 5 * rng.below(12)))
+    ready = rng.below(200)
+    timetable = plan(Oven(shelves, gone_in), dishes, now: 0, ready, wanted: rng.below(300))
+    listed = timetable.slots.map(slot => "{slot.side.name} {slot.from} ").join("")
+    for byte in "{listed}{timetable.serve}".bytes {
+      checksum = (checksum * 257 + byte) % 1_000_000_007
+    }
+  }
+
+  expect checksum == 374_786_554
 }
