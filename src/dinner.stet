@@ -17,7 +17,8 @@ pub data Roast {
   readings: List<Reading>,  // from the probe, in any order
 }
 
-pub data Side { name: Text, minutes: CookingTime }
+// A fresh dish is wanted straight from the oven. That only counts until it has gone in.
+pub data Side { name: Text, minutes: CookingTime, is_fresh: Bool = false }
 
 // A dish is in the oven from the minute `from`, and its shelf is empty again at `until()`.
 pub data Slot { side: Side, from: Int }

@@ -19,6 +19,7 @@ table Keyword | example: Str            | limits: Str {
   rest        | "20 min"                | "0 to 9999 minutes"
   shelves     | "2"                     | "0 to 99"
   side        | "50 min Roast potatoes" | "1 to 9999 minutes, and a name"
+  fresh       | "Roast potatoes"        | "a side dish's name"
   put         | "14:30 Roast potatoes"  | "a 24-hour time, and a side dish's name"
   serve       | "15:30"                 | "a 24-hour time"
   out         | "14:50"                 | "a 24-hour time"
@@ -194,6 +195,20 @@ fn read_sides(lines: [Line]) -> List<Side> {
   sides
 }
 
+// A `fresh` line covers every tray of its name.
+fn mark_fresh(lines: [Line], edit sides: List<Side>) {
+  names = Set.of(sides.map(side => side.name.lower_ascii()))
+  var fresh_names = Set<Text>()
+  for line in lines.filter(line => line.keyword == :fresh) {
+    if line.words.is_empty() { fail line.malformed() }
+    name = line.words.join(" ")
+    if not names.has(name.lower_ascii()) { fail line.mistake("no side dish is named \"{name}\"") }
+    fresh_names.add(name.lower_ascii())
+  }
+
+  for edit side in sides { side.is_fresh = fresh_names.has(side.name.lower_ascii()) }
+}
+
 // Takes each dish that has gone in out of `waiting`. Two trays of one dish have a line each.
 fn read_started(lines: [Line], edit waiting: List<Side>, start: Reading) -> List<Slot> {
   var started = List<Slot>()
@@ -232,6 +247,7 @@ pub fn parse(text: Str) -> Dinner {
   roast = read_roast(lines)
   rest = if optional_line(lines, :rest) is some(line) { line.rest() } else { default_rest }
   var waiting = read_sides(lines)
+  mark_fresh(lines, edit waiting)
   shelves_line = required_line(lines, :shelves)
   shelves = shelves_line.shelves()
   if shelves == 0 and not waiting.is_empty() {

@@ -52,6 +52,7 @@ test "a malformed line is shown what it should look like" {
     "side 0 min Peas",
     "side 5 min",
     "side 10000 min Ham",
+    "fresh",
     "serve",
     "serve 24:00",
     "serve 23:30 sharp",
@@ -179,12 +180,29 @@ test "dishes with different cooking times can't share a name" {
   expect parse(sample + "side 50 min Potatoes\nside 50 min potatoes").waiting.size == 2
 }
 
+test "a fresh line covers every tray of its name, in any case, and can be repeated" {
+  dishes = "side 50 min Roast potatoes\nside 5 min Roast\nside 50 min roast Potatoes\n"
+  fresh = "Fresh ROAST  potatoes # crisp\n".repeat(each(1, 2))
+  dinner = parse(sample + each(fresh + dishes, dishes + fresh))
+  expect dinner.waiting.map(side => side.is_fresh) == [true, false, true]
+}
+
+test "a fresh line has to name a side dish, which may have gone in" {
+  dinner = sample + "side 50 min Roast potatoes\nput 23:30 Roast potatoes\nfresh Roast potatoes\n"
+  expect complaint(dinner) == "none"
+
+  name = each("Peas", "Roast", "Roast potatoes again")
+  expect complaint(dinner + "fresh {name}") == "10: no side dish is named \"{name}\""
+}
+
 test "a name can't send codes to the terminal" {
   expect not parse(sample + "side 5 min \u{1b}[2JPeas").waiting[0].name.has(0x1b)
+  expect not complaint(sample + "fresh \u{1b}[2JPeas").has(0x1b)
 }
 
 test "damaged input is read or refused, with no panic" (position: u16, inserted: Text) {
-  text = sample + "probe 23:30 9 C\nrest 20 min\nside 50 min Potatoes\nput 23:40 Potatoes\n"
+  text = sample
+    + "probe 23:30 9 C\nrest 20 min\nside 50 min Potatoes\nput 23:40 Potatoes\nfresh Potatoes\n"
   at = Int(position) % text.size
   _ = complaint(text[..at] + inserted + text[at + 1..])
 }

@@ -508,6 +508,13 @@ test "a plan's steps for the roast come after the dishes that come out, and befo
   })
 }
 
+test "a fresh line that names no side dish is a mistake" with scenarios {
+  with_tool(() => {
+    expect run_command("", input: warming.replace("side 30 min Parsnips\n", "") + "fresh Peas")
+      == CommandResult { exit_code: 1, stderr: "roast: line 12: no side dish is named \"Peas\"\n" }
+  })
+}
+
 test "more dishes than shelves is a mistake" with scenarios {
   with_tool(() => {
     puts = "put 14:30 Roast potatoes\nput 14:30 Parsnips\nput 14:59 Yorkshire puddings"
