@@ -508,6 +508,108 @@ test "a plan's steps for the roast come after the dishes that come out, and befo
   })
 }
 
+const one_shelf = warming.replace("shelves 2", "shelves 1")
+
+test "a fresh dish cooks last on a shared shelf" with scenarios {
+  with_tool(() => {
+    expect answer("fresh ROAST potatoes\n" + one_shelf + "fresh roast potatoes") == """
+      Not ready: the probe read 31 C at 14:10.
+      Likely to reach 57 C between 14:40 and 15:03, with 14:49 the best guess.
+      The model fits 3 readings to about 0.1 C, with heat spreading at 0.13 mm²/s.
+
+      Timetable as of 14:10
+        14:10  Put in Parsnips (30 min)
+        14:40  Take out Parsnips
+        14:40  Probe the roast, and take it out to rest only once it reads 57 C
+        14:40  Put in Roast potatoes (50 min)
+        15:30  Take out Roast potatoes
+        15:30  Serve
+
+      """
+  })
+}
+
+test "in a plan too, the ordinary dishes cook ahead of a fresh one, longest first" with scenarios {
+  more = "side 40 min Stuffing\nserve 15:30\nfresh Roast potatoes"
+  with_tool(() => {
+    expect answer(unstarted.replace("shelves 2", "shelves 1") + more) == """
+      Not started: allow 135 min to reach 57 C. That's a guess, until you probe it.
+
+      Plan for serving at 15:30
+        12:55  Put the roast in, and add the time to your start line
+        13:30  Put in Stuffing (40 min)
+        13:40  Probe the roast, and run this again
+        14:03  Probe the roast, and run this again
+        14:10  Take out Stuffing
+        14:10  Put in Parsnips (30 min)
+        14:40  Take out Parsnips
+        14:40  Put in Roast potatoes (50 min)
+        15:30  Take out Roast potatoes
+        15:30  Serve
+
+      """
+  })
+}
+
+test "a fresh dish cooks last on the shelf that a slow dish has left" with scenarios {
+  more = "side 90 min Red cabbage\nput 14:00 Red cabbage\nfresh Roast potatoes"
+  with_tool(() => {
+    expect answer(warming.replace("30 min Parsnips", "20 min Carrots") + more) == """
+      Not ready: the probe read 31 C at 14:10.
+      Likely to reach 57 C between 14:40 and 15:03, with 14:49 the best guess.
+      The model fits 3 readings to about 0.1 C, with heat spreading at 0.13 mm²/s.
+
+      Timetable as of 14:10
+        14:00  Red cabbage (90 min) went in
+        14:20  Put in Carrots (20 min)
+        14:40  Take out Carrots
+        14:40  Probe the roast, and take it out to rest only once it reads 57 C
+        14:40  Put in Roast potatoes (50 min)
+        15:30  Take out Red cabbage
+        15:30  Take out Roast potatoes
+        15:30  Serve
+
+      """
+  })
+}
+
+test "fresh dishes that have a shelf each are timed as usual" with scenarios {
+  with_tool(() => {
+    expect answer(warming + "fresh Roast potatoes\nfresh Parsnips") == """
+      Not ready: the probe read 31 C at 14:10.
+      Likely to reach 57 C between 14:40 and 15:03, with 14:49 the best guess.
+      The model fits 3 readings to about 0.1 C, with heat spreading at 0.13 mm²/s.
+
+      Timetable as of 14:10
+        14:33  Put in Roast potatoes (50 min)
+        14:40  Probe the roast, and take it out to rest only once it reads 57 C
+        14:53  Put in Parsnips (30 min)
+        15:23  Take out Roast potatoes
+        15:23  Take out Parsnips
+        15:23  Serve
+
+      """
+  })
+}
+
+test "a fresh dish that has gone in is timed like any other" with scenarios {
+  more = "probe 14:49 57 C\nout 14:49\nput 14:10 Roast potatoes\nfresh Roast potatoes"
+  with_tool(() => {
+    expect answer(one_shelf + more) == """
+      Target reached: the probe read 57 C at 14:49, for a target of 57 C.
+
+      Timetable as of 14:49
+        14:10  Roast potatoes (50 min) went in
+        14:49  The roast came out
+        15:00  Take out Roast potatoes
+        15:00  Put in Parsnips (30 min)
+        15:30  Take out Parsnips
+        15:30  Serve
+
+      """
+  })
+}
+
 test "a fresh line that names no side dish is a mistake" with scenarios {
   with_tool(() => {
     expect run_command("", input: warming.replace("side 30 min Parsnips\n", "") + "fresh Peas")

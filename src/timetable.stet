@@ -18,15 +18,20 @@ pub spec fn extends(slots: [Slot], before: [Slot], now: Int) -> Bool {
     and every at in before.size..slots.size { slots[at].from >= now }
 }
 
-// From position `first` on, each dish comes out at serving, or else just as the next goes in, and
-// that one is no slower.
+// On a shelf, the ordinary dishes cook before the fresh ones, and each kind cooks longest first.
+spec fn can_precede(side: Side, next: Side) -> Bool {
+  if side.is_fresh == next.is_fresh { side.minutes >= next.minutes } else { next.is_fresh }
+}
+
+// From position `first` on, each dish comes out at serving, or else just as one that can follow it
+// goes in.
 pub spec fn runs_up_to(slots: [Slot], first: Int, serve: Int) -> Bool {
   every at in max(first, 0)..slots.size {
     out = slots[at].from + slots[at].side.minutes
     out == serve
       or (at + 1 < slots.size
         and slots[at + 1].from == out
-        and slots[at + 1].side.minutes <= slots[at].side.minutes)
+        and can_precede(slots[at].side, slots[at + 1].side))
   }
 }
 
@@ -78,8 +83,16 @@ spec fn end_of(queue: Queue) -> Int { queue.opens + queue.sides.sum(side => side
 
 spec fn total_end(queues: [Queue]) -> Int { queues.sum(queue => end_of(queue)) }
 
-spec fn is_longest_first(sides: [Side]) -> Bool {
-  every at in 1..sides.size { sides[at - 1].minutes >= sides[at].minutes }
+spec fn is_in_order(sides: [Side]) -> Bool {
+  every later, next in sides {
+    every earlier in 0..later { can_precede(sides[earlier], next) }
+  }
+}
+
+fn Queue.put_in_order(edit self) {
+  claim is_in_order(@sides) and is_permutation(@sides, old @sides) and @opens == old @opens
+
+  @sides.sort_by(side => (side.is_fresh, -side.minutes))
 }
 
 // A queue runs past `ready` only if its last dish starts no later than the average queue would end
@@ -108,8 +121,7 @@ fn share_out(edit queues: List<Queue>, sides: [Side], ready: Int) {
 
   claim total_end(queues) == total_end(old queues) + sides.sum(side => side.minutes)
   claim every queue in queues {
-    is_longest_first(queue.sides)
-      and is_fair(queue, queues.size, total_end(queues), ready)
+    is_fair(queue, queues.size, total_end(queues), ready)
       and every side in queue.sides { sides.has(side) }
   }
 
@@ -134,7 +146,6 @@ fn share_out(edit queues: List<Queue>, sides: [Side], ready: Int) {
 
     invariant total_end(queues)
       == total_end(old queues) + longest_first[..done].sum(other => other.minutes)
-    invariant every queue in queues { is_longest_first(queue.sides) }
     invariant every queue in queues {
       every other in queue.sides { longest_first[..done].has(other) }
     }
@@ -204,18 +215,12 @@ fn serving_time(queues: [Queue], ready: Int) -> Int {
 
 // Tries every way to add these dishes, and keeps the first that has them all done by `deadline`.
 fn fit_by(edit queues: List<Queue>, sides: [Side], deadline: Int) -> Bool {
-  proved require all_end_by(queues, deadline) and is_longest_first(sides)
-  proved require every queue in queues { is_longest_first(queue.sides) }
-  proved require if sides.first() is some(next) {
-    every queue in queues {
-      every side in queue.sides { side.minutes >= next.minutes }
-    }
-  }
+  proved require all_end_by(queues, deadline)
 
   claim if not result { queues == old queues }
   claim queues.size == (old queues).size
   claim every at, queue in queues { queue.opens == (old queues)[at].opens }
-  claim all_end_by(queues, deadline) and every queue in queues { is_longest_first(queue.sides) }
+  claim all_end_by(queues, deadline)
   claim if result {
     every dish: Side {
       queued(queues, dish) == queued(old queues, dish) + sides.count(side => side == dish)
@@ -246,11 +251,10 @@ fn fit_by(edit queues: List<Queue>, sides: [Side], deadline: Int) -> Bool {
 fn repack(edit queues: List<Queue>, sides: [Side], ready: Int) {
   proved require every dish: Side { queued(queues, dish) == sides.count(side => side == dish) }
   proved require every queue in queues {
-    is_longest_first(queue.sides) and every side in queue.sides { sides.has(side) }
+    every side in queue.sides { sides.has(side) }
   }
 
   claim has_same_dishes(queues, old queues)
-  claim every queue in queues { is_longest_first(queue.sides) }
   claim is_no_later(queues, old queues, ready)
   claim every now: Int {
     if (every queue in old queues { queue.opens >= now }) and one_each(old queues, now, ready) {
@@ -262,7 +266,6 @@ fn repack(edit queues: List<Queue>, sides: [Side], ready: Int) {
   longest_first = sides.sorted_by(side => -side.minutes)
   loop {
     invariant has_same_dishes(queues, old queues)
-    invariant every queue in queues { is_longest_first(queue.sides) }
     invariant is_no_later(queues, old queues, ready)
     invariant every now: Int {
       if (every queue in old queues { queue.opens >= now }) and one_each(old queues, now, ready) {
@@ -331,10 +334,10 @@ fn find_swap(queues: [Queue], serve: Int) -> Swap? {
 fn swap_ends(edit queues: List<Queue>, swap: Swap) {
   proved require swap.busy < queues.size and swap.idle < queues.size and swap.busy != swap.idle
   proved require swap.at < queues[swap.busy].sides.size
-  proved require every queue in queues { is_longest_first(queue.sides) }
+  proved require every queue in queues { is_in_order(queue.sides) }
 
   claim has_same_dishes(queues, old queues)
-  claim every queue in queues { is_longest_first(queue.sides) }
+  claim every queue in queues { is_in_order(queue.sides) }
   claim every serve: Int {
     if all_end_by(old queues, serve)
         and is_idle(
@@ -349,18 +352,16 @@ fn swap_ends(edit queues: List<Queue>, swap: Swap) {
   ending = queues[swap.busy].sides.split_off(swap.at)
   shorter = replace(edit queues[swap.idle].sides, ending)
   queues[swap.busy].sides.append(shorter)
-  queues[swap.busy].sides.sort_by(side => -side.minutes)
+  queues[swap.busy].put_in_order()
 }
 
 // Moves dishes until none comes out early while a shelf stands empty, and returns the serving time.
 // Each swap brings two queues closer in length, so this ends, and none makes serving later.
 fn even_out(edit queues: List<Queue>, ready: Int) -> Int {
-  proved require every queue in queues { is_longest_first(queue.sides) }
+  proved require every queue in queues { is_in_order(queue.sides) }
 
   claim has_same_dishes(queues, old queues)
-  claim every queue in queues {
-    is_longest_first(queue.sides) and is_snug(queue, queues, result)
-  }
+  claim every queue in queues { is_in_order(queue.sides) and is_snug(queue, queues, result) }
 
   claim result >= ready and all_end_by(queues, result)
   claim every latest: Int {
@@ -371,7 +372,7 @@ fn even_out(edit queues: List<Queue>, ready: Int) -> Int {
 
   loop {
     invariant has_same_dishes(queues, old queues)
-    invariant every queue in queues { is_longest_first(queue.sides) }
+    invariant every queue in queues { is_in_order(queue.sides) }
     invariant is_no_later(queues, old queues, ready)
     invariant if every queue in old queues { queue.sides.size <= 1 } { queues == old queues }
 
@@ -384,9 +385,7 @@ fn even_out(edit queues: List<Queue>, ready: Int) -> Int {
 spec fn is_packed(queues: [Queue], sides: [Side], serve: Int) -> Bool {
   all_end_by(queues, serve)
     and (every dish: Side { queued(queues, dish) == sides.count(side => side == dish) })
-    and every queue in queues {
-      is_longest_first(queue.sides) and is_snug(queue, queues, serve)
-    }
+    and every queue in queues { is_in_order(queue.sides) and is_snug(queue, queues, serve) }
 }
 
 // Fills these empty queues, and returns the serving time.
@@ -416,6 +415,7 @@ fn pack(edit queues: List<Queue>, sides: [Side], ready: Int) -> Int {
   share_out(edit queues, sides, ready)
   spec dealt = queues
   repack(edit queues, sides, ready)
+  for edit queue in queues { queue.put_in_order() }
   serve = even_out(edit queues, ready)
   prove if serve > ready { not all_end_by(dealt, serve - 1) }
   serve
@@ -424,8 +424,7 @@ fn pack(edit queues: List<Queue>, sides: [Side], ready: Int) -> Int {
 // Packs the dishes again for a later serving, which may leave each more room. The rule of thumb can
 // miss a time that it has already beaten, and then the packing that did is kept.
 fn postpone(edit queues: List<Queue>, sides: [Side], serve: Int) {
-  proved require all_end_by(queues, serve)
-    and every queue in queues { is_longest_first(queue.sides) }
+  proved require all_end_by(queues, serve) and every queue in queues { is_in_order(queue.sides) }
   proved require every dish: Side { queued(queues, dish) == sides.count(side => side == dish) }
 
   claim queues.size == (old queues).size
@@ -470,7 +469,7 @@ fn book_queue(edit oven: Oven, shelf: Size, queue: Queue, serve: Int) {
   proved require shelf < oven.empty_from.size
   proved require oven.empty_from[shelf] <= queue.opens
   proved require queue.opens + queue.sides.sum(side => side.minutes) <= serve
-  proved require is_longest_first(queue.sides)
+  proved require is_in_order(queue.sides)
 
   claim runs_up_to(oven.slots, (old oven).slots.size, serve)
   claim every minute: Int {
