@@ -592,6 +592,39 @@ test "fresh dishes that have a shelf each are timed as usual" with scenarios {
   })
 }
 
+test "two fresh trays come out together, even if that makes dinner late" with scenarios {
+  input = warming.replace("side", "# side")
+    + "side 60 min Stuffing\n"
+    + "side 25 min Yorkshire puddings\n".repeat(2)
+  with_tool(() => {
+    expect answer(input + "serve 15:30\nfresh Yorkshire puddings") == """
+      Not ready: the probe read 31 C at 14:10.
+      Likely to reach 57 C between 14:40 and 15:03, with 14:49 the best guess.
+      The model fits 3 readings to about 0.1 C, with heat spreading at 0.13 mm²/s.
+      Dinner is 5 min late for 15:30, to wait for the side dishes.
+
+      Timetable as of 14:10
+        14:10  Put in Stuffing (60 min)
+        14:40  Probe the roast, and take it out to rest only once it reads 57 C
+        15:10  Take out Stuffing
+        15:10  Put in Yorkshire puddings (25 min)
+        15:10  Put in Yorkshire puddings (25 min)
+        15:35  Take out Yorkshire puddings
+        15:35  Take out Yorkshire puddings
+        15:35  Serve
+
+      """
+  })
+}
+
+test "a plan that fresh dishes would push before 00:00 is refused" with scenarios {
+  input = unstarted + "side 180 min Red cabbage\nfresh Parsnips\nfresh Roast potatoes\n"
+  with_tool(() => {
+    expect answer(input + "serve 03:30").contains("00:00  Put in Red cabbage")
+    expect run_command("", input: input + "serve 03:29").stderr.contains("a start before 00:00")
+  })
+}
+
 test "a fresh dish that has gone in is timed like any other" with scenarios {
   more = "probe 14:49 57 C\nout 14:49\nput 14:10 Roast potatoes\nfresh Roast potatoes"
   with_tool(() => {

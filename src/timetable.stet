@@ -75,6 +75,11 @@ fn Queue.minutes(self) -> Int { @sides.sum(side => side.minutes) }
 
 fn Queue.soonest_end(self) -> Int { @opens + @minutes() }
 
+// Only one dish on a shelf can come out at serving.
+fn Queue.clashes_with(self, side: Side) -> Bool {
+  side.is_fresh and @sides.any(other => other.is_fresh)
+}
+
 spec fn queued(queues: [Queue], dish: Side) -> Int {
   queues.sum(queue => queue.sides.count(side => side == dish))
 }
@@ -163,7 +168,11 @@ fn share_out(edit queues: List<Queue>, sides: [Side], ready: Int) {
     }
 
     shelf = queues.find_min_by(
-      queue => (max(queue.soonest_end() + side.minutes, ready), queue.minutes())
+      queue => (
+        queue.clashes_with(side),
+        max(queue.soonest_end() + side.minutes, ready),
+        queue.minutes(),
+      )
     ) else panic("a dinner with side dishes has a shelf")
     spec end = end_of(queues[shelf])
     prove if end + side.minutes > ready { queues.size * end <= total_end(queues) } by {
@@ -238,6 +247,7 @@ fn fit_by(edit queues: List<Queue>, sides: [Side], deadline: Int) -> Bool {
     invariant queues == old queues
 
     if queues[shelf].soonest_end() + side.minutes > deadline { continue }
+    if queues[shelf].clashes_with(side) { continue }
     queues[shelf].sides.push(side)
     if fit_by(edit queues, sides[1..], deadline) { return true }
     _ = queues[shelf].sides.pop()

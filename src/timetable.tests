@@ -221,3 +221,89 @@ test "with no fresh dish, a thousand timetables are just as they always were" {
 
   expect checksum == 374_786_554
 }
+
+fn fresh(minutes: [dinner.CookingTime]) -> List<Side> {
+  List.filled_by(minutes.size, at => Side {
+    name: "fresh {at}",
+    minutes: minutes[at],
+    is_fresh: true,
+  })
+}
+
+test "serving waits until each fresh dish has a shelf" {
+  expect summary(plan(Oven(2, [started(90, 0)]), fresh([20, 10]), now: 0, ready: 30))
+    == "90 at 0, 20 at 80, 10 at 90, serve at 100"
+}
+
+test "an ordinary dish moves to the shelf where it waits least for a fresh one" {
+  expect summary(plan(Oven(2, []), sides([30, 20]) + fresh([50, 10]), now: 0, ready: 200))
+    == "30 at 140, 50 at 150, 20 at 170, 10 at 190, serve at 200"
+}
+
+// Each dish's cooking time, and whether it's fresh.
+type Wishes = List<(Short, Bool)>
+type FewWishes = Wishes where it.size <= 6
+type TenWishes = Wishes where it.size <= 10
+
+// Only the first `most` of the dishes that are wanted fresh are so.
+fn menu(wishes: [(Short, Bool)], most: Int) -> List<Side> {
+  List.filled_by(wishes.size, at => Side {
+    name: "dish {at}",
+    minutes: wishes[at].0,
+    is_fresh: wishes[at].1 and wishes[..at].count(wish => wish.1) < most,
+  })
+}
+
+// Tries every way to give each fresh dish a shelf of its own, and to share out the others.
+fn soonest_with_fresh(free_from: [Int], taken: [Int], last: [Short], others: [Short]) -> Int {
+  first = last.first() else return soonest_possible(free_from, others)
+  var soonest = Int.max_value()
+  for shelf in 0..free_from.size {
+    if taken.has(shelf) { continue }
+    var tried = copy free_from
+    tried[shelf] += first
+    soonest = min(soonest, soonest_with_fresh(tried, taken + [shelf], last[1..], others))
+  }
+
+  soonest
+}
+
+fn minutes_of(dishes: [Side], is_fresh: Bool) -> List<Short> {
+  dishes.filter(dish => dish.is_fresh == is_fresh).map(dish => Short(dish.minutes))
+}
+
+test "no way of ending a shelf with each fresh dish would serve sooner" (
+  cooking: Cooking,
+  wishes: FewWishes,
+  ready: Short,
+) {
+  dishes = menu(wishes, most: cooking.size)
+  free_from = cooking.map(left => Int(left else 0))
+  best = soonest_with_fresh(free_from, [], minutes_of(dishes, true), minutes_of(dishes, false))
+  timetable = plan(Oven(cooking.size, on_the_shelves(cooking)), dishes, now: 0, ready)
+  expect timetable.serve == max(best, ready)
+}
+
+test "fresh dishes come out just at serving, however many others there are" (
+  cooking: Cooking,
+  wishes: Wishes,
+  ready: Short,
+  offset: Offset,
+) {
+  oven = Oven(cooking.size, on_the_shelves(cooking))
+  dishes = menu(wishes, most: cooking.size)
+  unasked = plan(oven, dishes, now: 0, ready)
+  timetable = plan(oven, dishes, now: 0, ready, wanted: unasked.serve + offset)
+  expect timetable.serve == unasked.serve + max(offset, 0)
+  for slot in timetable.slots.filter(slot => slot.side.is_fresh) {
+    expect slot.until() == timetable.serve
+  }
+}
+
+test "dinner never slips for a host who follows a timetable with fresh dishes" (
+  cooking: Cooking,
+  wishes: TenWishes,
+  ready: Short,
+) {
+  expect_no_slip(on_the_shelves(cooking), cooking.size, menu(wishes, most: cooking.size), ready)
+}
