@@ -617,6 +617,24 @@ test "two fresh trays come out together, even if that makes dinner late" with sc
   })
 }
 
+test "more fresh dishes than shelves take turns, after the ordinary ones" with scenarios {
+  with_tool(() => {
+    expect answer(one_shelf + "side 10 min Stuffing\nfresh Parsnips\nfresh Roast potatoes")
+      .ends_with("""
+        Timetable as of 14:10
+          14:10  Put in Stuffing (10 min)
+          14:20  Take out Stuffing
+          14:20  Put in Roast potatoes (50 min)
+          14:40  Probe the roast, and take it out to rest only once it reads 57 C
+          15:10  Take out Roast potatoes
+          15:10  Put in Parsnips (30 min)
+          15:40  Take out Parsnips
+          15:40  Serve
+
+        """)
+  })
+}
+
 test "a plan that fresh dishes would push before 00:00 is refused" with scenarios {
   input = unstarted + "side 180 min Red cabbage\nfresh Parsnips\nfresh Roast potatoes\n"
   with_tool(() => {

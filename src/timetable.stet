@@ -1,5 +1,6 @@
 // Works out when each side dish goes in, backward from serving.
 
+import ./batches { Batch, batched, total_minutes }
 import ./dinner { Side, Slot }
 import ./oven { Oven, dishes_in, minutes_to_go }
 
@@ -75,9 +76,9 @@ fn Queue.minutes(self) -> Int { @sides.sum(side => side.minutes) }
 
 fn Queue.soonest_end(self) -> Int { @opens + @minutes() }
 
-// Only one dish on a shelf can come out at serving.
-fn Queue.clashes_with(self, side: Side) -> Bool {
-  side.is_fresh and @sides.any(other => other.is_fresh)
+// A shelf can only end with one batch.
+fn Queue.clashes_with(self, batch: Batch) -> Bool {
+  batch.is_fresh() and @sides.any(side => side.is_fresh)
 }
 
 spec fn queued(queues: [Queue], dish: Side) -> Int {
@@ -118,9 +119,8 @@ spec fn one_each(queues: [Queue], now: Int, ready: Int) -> Bool {
   }
 }
 
-// Deals out the longest dish first, so that the quick ones cook last and nothing waits for long.
-// Each goes where it delays serving least, and then to the shortest queue. That's a rule of thumb,
-// which `repack` can sometimes beat.
+// Deals out the longest batch first. Each goes where it delays serving least, and then to the
+// shortest queue. That's a rule of thumb, which `repack` can sometimes beat.
 fn share_out(edit queues: List<Queue>, sides: [Side], ready: Int) {
   proved require every queue in queues { queue.sides.is_empty() }
 
@@ -142,17 +142,15 @@ fn share_out(edit queues: List<Queue>, sides: [Side], ready: Int) {
     queued(queues, dish) == queued(old queues, dish) + sides.count(side => side == dish)
   }
 
-  longest_first = sides.sorted_by(side => -side.minutes)
-  for done, side in longest_first {
+  longest_first = batches.longest_first(sides, queues.size)
+  for done, batch in longest_first {
     invariant every dish: Side {
-      queued(queues, dish)
-        == queued(old queues, dish) + longest_first[..done].count(other => other == dish)
+      queued(queues, dish) == queued(old queues, dish) + batched(longest_first[..done], dish)
     }
 
-    invariant total_end(queues)
-      == total_end(old queues) + longest_first[..done].sum(other => other.minutes)
+    invariant total_end(queues) == total_end(old queues) + total_minutes(longest_first[..done])
     invariant every queue in queues {
-      every other in queue.sides { longest_first[..done].has(other) }
+      every side in queue.sides { sides.has(side) }
     }
 
     invariant every queue in queues { is_fair(queue, queues.size, total_end(queues), ready) }
@@ -169,13 +167,15 @@ fn share_out(edit queues: List<Queue>, sides: [Side], ready: Int) {
 
     shelf = queues.find_min_by(
       queue => (
-        queue.clashes_with(side),
-        max(queue.soonest_end() + side.minutes, ready),
+        queue.clashes_with(batch),
+        max(queue.soonest_end() + batch.minutes(), ready),
         queue.minutes(),
       )
     ) else panic("a dinner with side dishes has a shelf")
     spec end = end_of(queues[shelf])
-    prove if end + side.minutes > ready { queues.size * end <= total_end(queues) } by {
+    prove if not batch.is_fresh() and end + batch.minutes() > ready {
+      queues.size * end <= total_end(queues)
+    } by {
       prove every queue in queues { end <= end_of(queue) }
     }
 
@@ -183,7 +183,7 @@ fn share_out(edit queues: List<Queue>, sides: [Side], ready: Int) {
       if (every queue in old queues { queue.opens >= now })
           and spare(old queues, now) >= sides.size {
         queues[shelf].sides.is_empty()
-          and (queues[shelf].opens == now or end + side.minutes <= ready)
+          and (queues[shelf].opens == now or end + batch.minutes() <= ready)
       }
     } by {
       prove any queue in queues { queue.opens == now and queue.sides.is_empty() }
@@ -191,7 +191,7 @@ fn share_out(edit queues: List<Queue>, sides: [Side], ready: Int) {
       prove queues[shelf].sides.sum(other => other.minutes) == 0
     }
 
-    queues[shelf].sides.push(side)
+    queues[shelf].sides.extend(batch.sides)
   }
 }
 
@@ -222,8 +222,9 @@ fn serving_time(queues: [Queue], ready: Int) -> Int {
   serve
 }
 
-// Tries every way to add these dishes, and keeps the first that has them all done by `deadline`.
-fn fit_by(edit queues: List<Queue>, sides: [Side], deadline: Int) -> Bool {
+// Tries every way to add these batches, and keeps the first that has them all done by `deadline`.
+// The longest come first, so that a dead end is met before there are many ways to reach it.
+fn fit_by(edit queues: List<Queue>, left: [Batch], deadline: Int) -> Bool {
   proved require all_end_by(queues, deadline)
 
   claim if not result { queues == old queues }
@@ -232,25 +233,26 @@ fn fit_by(edit queues: List<Queue>, sides: [Side], deadline: Int) -> Bool {
   claim all_end_by(queues, deadline)
   claim if result {
     every dish: Side {
-      queued(queues, dish) == queued(old queues, dish) + sides.count(side => side == dish)
+      queued(queues, dish) == queued(old queues, dish) + batched(left, dish)
     }
   }
 
   claim if result {
-    every side in sides {
-      any queue in queues { queue.opens + side.minutes <= deadline }
+    every batch in left {
+      any queue in queues { queue.opens + batch.minutes() <= deadline }
     }
   }
 
-  side = sides.first() else return true
+  batch = left.first() else return true
+  latest_start = deadline - batch.minutes()
   for shelf in 0..queues.size {
     invariant queues == old queues
 
-    if queues[shelf].soonest_end() + side.minutes > deadline { continue }
-    if queues[shelf].clashes_with(side) { continue }
-    queues[shelf].sides.push(side)
-    if fit_by(edit queues, sides[1..], deadline) { return true }
-    _ = queues[shelf].sides.pop()
+    if queues[shelf].soonest_end() > latest_start or queues[shelf].clashes_with(batch) { continue }
+    size = queues[shelf].sides.size
+    queues[shelf].sides.extend(batch.sides)
+    if fit_by(edit queues, left[1..], deadline) { return true }
+    queues[shelf].sides.truncate(size)
   }
 
   false
@@ -273,7 +275,7 @@ fn repack(edit queues: List<Queue>, sides: [Side], ready: Int) {
   }
 
   if sides.size > max_searched_dishes { return }
-  longest_first = sides.sorted_by(side => -side.minutes)
+  longest_first = batches.longest_first(sides, queues.size)
   loop {
     invariant has_same_dishes(queues, old queues)
     invariant is_no_later(queues, old queues, ready)

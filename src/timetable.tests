@@ -305,5 +305,47 @@ test "dinner never slips for a host who follows a timetable with fresh dishes" (
   wishes: TenWishes,
   ready: Short,
 ) {
-  expect_no_slip(on_the_shelves(cooking), cooking.size, menu(wishes, most: cooking.size), ready)
+  expect_no_slip(
+    on_the_shelves(cooking),
+    cooking.size,
+    menu(wishes, most: each(cooking.size, 10)),
+    ready,
+  )
+}
+
+test "with too few shelves, the slowest fresh dishes come out early, after every ordinary one" {
+  expect summary(plan(Oven(1, []), fresh([20, 50]) + sides([10]), now: 0, ready: 100))
+    == "10 at 20, 50 at 30, 20 at 80, serve at 100"
+
+  // Serving could be at 110, if a fresh dish made way while the ordinary one was still cooking.
+  expect summary(plan(Oven(2, []), fresh([30, 30, 10]) + sides([100]), now: 0, ready: 0))
+    == "100 at 0, 30 at 90, 30 at 100, 10 at 120, serve at 130"
+}
+
+// The two quick dishes could share a shelf, but would each want one once the slow dish was in.
+test "dinner doesn't slip when a fresh dish goes in and leaves a shelf for each of the others" {
+  expect_no_slip([], shelves: 2, fresh([60, 20, 20]), ready: 0)
+}
+
+test "a dish only comes out early for a full oven, and a fresh one for an oven of fresh ones" (
+  cooking: Cooking,
+  wishes: Wishes,
+  ready: Short,
+  wanted: Short?,
+) {
+  oven = Oven(cooking.size, on_the_shelves(cooking))
+  dishes = menu(wishes, most: wishes.size)
+  timetable = plan(oven, dishes, now: 0, ready, wanted: wanted.map(time => 5 * time))
+  waiting = timetable.slots[oven.slots.size..]
+  expect waiting.map(slot => slot.side).sorted_by(side => side.name)
+    == dishes.sorted_by(side => side.name)
+
+  for early in waiting.filter(slot => slot.until() < timetable.serve) {
+    inside = timetable.slots.filter(slot => slot.from <= early.until() < slot.until())
+    expect inside.size == cooking.size
+    if early.side.is_fresh {
+      expect inside.all(slot => slot.side.is_fresh)
+      expect waiting.all(slot => slot.side.is_fresh or slot.until() <= early.until())
+    }
+  }
 }
