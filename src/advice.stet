@@ -1,12 +1,16 @@
 // Joins the roast's outlook to the timetable.
 
+import ./batches { fresh_minutes }
 import ./dinner { Dinner, Side, speaks_for }
 import ./fit
 import ./outlook {
   Outlook, earns_forecast, earns_taking_out, follows_readings, has_two_times, is_due,
 }
 import ./oven { Oven, Overfull, dishes_in }
-import ./timetable { Timetable, bookings, dishes_need, finish_together, makes_way, runs_up_to }
+import ./timetable {
+  Timetable, bookings, dishes_need, finish_together, keeps_fresh_for_last, makes_way, runs_up_to,
+  serves_fresh,
+}
 
 pub data Advice { outlook: Outlook, timetable: Timetable? }
 
@@ -88,11 +92,12 @@ pub spec fn is_sound(planned: Timetable, dinner: Dinner, outlook: Outlook) -> Bo
 // The waiting dishes run up to serving with no gap, and only they can hold it up.
 spec fn works_backward(planned: Timetable, dinner: Dinner, outlook: Outlook) -> Bool {
   now = dinner.now()
+  less_fresh = planned.serve - fresh_minutes(dinner.waiting)
   runs_up_to(planned.slots, dinner.started.size, planned.serve)
     and makes_way(planned, dinner.started.size, dinner.shelves)
     and rested_at(dinner, outlook) is some(rested)
-    and (planned.serve <= earliest_serving(dinner, rested)
-      or dishes_need(planned.serve, now, dinner.shelves, dinner.started, dinner.waiting))
+    and (less_fresh <= earliest_serving(dinner, rested)
+      or dishes_need(less_fresh, now, dinner.shelves, dinner.started, dinner.waiting))
 }
 
 spec fn uses_spare_shelves(planned: Timetable, dinner: Dinner, outlook: Outlook) -> Bool {
@@ -177,6 +182,15 @@ pub fn advise(dinner: Dinner) -> Advice {
   claim if succeeds and result.timetable is some(planned) {
     works_backward(planned, dinner, result.outlook)
       and uses_spare_shelves(planned, dinner, result.outlook)
+  }
+
+  // A fresh dish that's waiting never comes out ahead of an ordinary one. It comes out just at
+  // serving, unless there are more fresh dishes than shelves.
+  claim if succeeds and result.timetable is some(planned) {
+    keeps_fresh_for_last(planned.slots, dinner.started.size)
+      and if dinner.waiting.count(side => side.is_fresh) <= dinner.shelves {
+        serves_fresh(planned, dinner.started.size)
+      }
   }
 
   oven = Oven(dinner.shelves, dinner.started)

@@ -1,6 +1,9 @@
 // Works out when each side dish goes in, backward from serving.
 
-import ./batches { Batch, batched, total_minutes }
+import ./batches {
+  Batch, batched, fresh_batches, fresh_minutes, has_shelf_for_each_fresh, is_staggered,
+  total_minutes, waits_at_most,
+}
 import ./dinner { Side, Slot }
 import ./oven { Oven, dishes_in, minutes_to_go }
 
@@ -44,7 +47,26 @@ pub spec fn makes_way(planned: Timetable, first: Int, shelves: Int) -> Bool {
   }
 }
 
-// The dishes need this long. Either one that's in comes out at `serve`, or the rest of the cooking
+// From position `first` on, every fresh dish comes out at serving.
+pub spec fn serves_fresh(planned: Timetable, first: Int) -> Bool {
+  every at in max(first, 0)..planned.slots.size {
+    slot = planned.slots[at]
+    if slot.side.is_fresh { slot.from + slot.side.minutes == planned.serve }
+  }
+}
+
+// From position `first` on, no ordinary dish is still to cook once a fresh one has come out.
+pub spec fn keeps_fresh_for_last(slots: [Slot], first: Int) -> Bool {
+  every at in max(first, 0)..slots.size {
+    every other in max(first, 0)..slots.size {
+      if slots[at].side.is_fresh and not slots[other].side.is_fresh {
+        slots[other].from + slots[other].side.minutes <= slots[at].from + slots[at].side.minutes
+      }
+    }
+  }
+}
+
+// The dishes need this long. Either one that's in cooks until `serve`, or the rest of the cooking
 // is enough to fill every shelf from now until some waiting dish has to go in.
 pub spec fn dishes_need(
   serve: Int,
@@ -54,7 +76,7 @@ pub spec fn dishes_need(
   sides: [Side],
 ) -> Bool {
   cooking = minutes_to_go(started, now) + sides.sum(side => side.minutes)
-  (any slot in started { slot.from + slot.side.minutes == serve }) or any side in sides {
+  (any slot in started { slot.from + slot.side.minutes >= serve }) or any side in sides {
     shelves * (serve - side.minutes - now) <= cooking - side.minutes
   }
 }
@@ -78,6 +100,8 @@ fn Queue.soonest_end(self) -> Int { @opens + @minutes() }
 
 // A shelf can only end with one batch.
 fn Queue.clashes_with(self, batch: Batch) -> Bool {
+  claim result == (fresh_minutes(batch.sides) > 0 and fresh_minutes(@sides) > 0)
+
   batch.is_fresh() and @sides.any(side => side.is_fresh)
 }
 
@@ -101,11 +125,78 @@ fn Queue.put_in_order(edit self) {
   @sides.sort_by(side => (side.is_fresh, -side.minutes))
 }
 
-// A queue runs past `ready` only if its last dish starts no later than the average queue would end
-// without that dish.
+// Leaving out its fresh dishes, a queue runs past `ready` only if its last dish starts no later
+// than the average queue would end without that dish.
 spec fn is_fair(queue: Queue, shelves: Int, total: Int, ready: Int) -> Bool {
-  final = queue.sides.last() else return true
-  end_of(queue) <= ready or shelves * (end_of(queue) - final.minutes) <= total - final.minutes
+  end = end_of(queue) - fresh_minutes(queue.sides)
+  end <= max(ready, queue.opens)
+    or any side in queue.sides { shelves * (end - side.minutes) <= total - side.minutes }
+}
+
+spec fn fresh_queues(queues: [Queue], at_least: Int) -> Int {
+  queues.count(queue => fresh_minutes(queue.sides) >= at_least)
+}
+
+spec fn all_wait_at_most(queues: [Queue], wait: Int) -> Bool {
+  every queue in queues { waits_at_most(queue.sides, wait) }
+}
+
+// For this long before serving, every shelf has a fresh dish, and none comes out before then.
+spec fn ends_fresh(queue: Queue, wait: Int) -> Bool {
+  0 <= wait <= fresh_minutes(queue.sides) and waits_at_most(queue.sides, wait)
+}
+
+spec fn all_end_fresh(queues: [Queue], wait: Int) -> Bool {
+  every queue in queues { ends_fresh(queue, wait) }
+}
+
+// There's such a time, and it's 0 if each fresh dish can have a shelf.
+spec fn suits_fresh(queues: [Queue], sides: [Side]) -> Bool {
+  (any wait: Int { all_end_fresh(queues, wait) })
+    and if has_shelf_for_each_fresh(sides, queues.size) { all_end_fresh(queues, 0) }
+}
+
+// The queues are those of `before` with these batches added, and no two fresh ones together.
+spec fn keeps_apart(queues: [Queue], before: [Queue], added: [Batch]) -> Bool {
+  (every at_least: Int {
+    if at_least >= 1 {
+      fresh_queues(queues, at_least)
+        == fresh_queues(before, at_least) + fresh_batches(added, at_least)
+    }
+  })
+    and every wait: Int {
+      if all_wait_at_most(before, wait)
+          and every batch in added { waits_at_most(batch.sides, wait) } {
+        all_wait_at_most(queues, wait)
+      }
+    }
+}
+
+proof fn staggered_batches_end_fresh(queues: [Queue], before: [Queue], added: [Batch]) {
+  require keeps_apart(queues, before, added), every queue in before { queue.sides.is_empty() }
+
+  claim every wait: Int {
+    if is_staggered(added, queues.size, wait) { all_end_fresh(queues, wait) }
+  }
+}
+
+spec fn has_added(queues: [Queue], before: [Queue], shelf: Int, batch: Batch) -> Bool {
+  queues.size == before.size and every at, queue in queues {
+    if at == shelf {
+      queue.opens == before[at].opens and queue.sides == before[at].sides + batch.sides
+    } else {
+      queue == before[at]
+    }
+  }
+}
+
+fn add_batch(edit queues: List<Queue>, shelf: Size, batch: Batch) {
+  proved require shelf < queues.size
+  proved require fresh_minutes(batch.sides) == 0 or fresh_minutes(queues[shelf].sides) == 0
+
+  claim has_added(queues, old queues, shelf, batch) and keeps_apart(queues, old queues, [batch])
+
+  queues[shelf].sides.extend(batch.sides)
 }
 
 spec fn spare(queues: [Queue], now: Int) -> Int {
@@ -119,14 +210,93 @@ spec fn one_each(queues: [Queue], now: Int, ready: Int) -> Bool {
   }
 }
 
-// Deals out the longest batch first. Each goes where it delays serving least, and then to the
-// shortest queue. That's a rule of thumb, which `repack` can sometimes beat.
+// Of the shelves that can take it, a batch goes where it delays serving least, and then to the
+// shortest queue.
+fn best_shelf(queues: [Queue], batch: Batch, ready: Int) -> Size {
+  claim result < queues.size
+  claim if fresh_queues(queues, 1) < queues.size {
+    fresh_minutes(batch.sides) == 0 or fresh_minutes(queues[result].sides) == 0
+  }
+
+  spec minutes = batch.sides.sum(side => side.minutes)
+  claim if fresh_minutes(batch.sides) == 0 and end_of(queues[result]) + minutes > ready {
+    queues.size * end_of(queues[result]) <= total_end(queues)
+  }
+
+  claim every now: Int {
+    if (every queue in queues { queue.opens >= now }) and spare(queues, now) > 0 {
+      queues[result].sides.is_empty()
+        and (queues[result].opens == now or queues[result].opens + minutes <= ready)
+    }
+  }
+
+  shelf = queues.find_min_by(
+    queue => (
+      queue.clashes_with(batch),
+      max(queue.soonest_end() + batch.minutes(), ready),
+      queue.minutes(),
+    )
+  ) else panic("a dinner with side dishes has a shelf")
+  spec end = end_of(queues[shelf])
+  prove if fresh_minutes(batch.sides) == 0 and end + minutes > ready {
+    queues.size * end <= total_end(queues)
+  } by {
+    prove every queue in queues { end <= end_of(queue) }
+  }
+
+  prove every now: Int {
+    if (every queue in queues { queue.opens >= now }) and spare(queues, now) > 0 {
+      queues[shelf].sides.is_empty() and (queues[shelf].opens == now or end + minutes <= ready)
+    }
+  } by {
+    prove any queue in queues { queue.opens == now and queue.sides.is_empty() }
+    prove queues[shelf].opens >= now
+    prove queues[shelf].sides.sum(other => other.minutes) == 0
+  }
+
+  shelf
+}
+
+proof fn stays_fair(queues: [Queue], before: [Queue], shelf: Int, batch: Batch, ready: Int) {
+  require 0 <= shelf < before.size, has_added(queues, before, shelf, batch)
+  require every queue in before { is_fair(queue, before.size, total_end(before), ready) }
+  require batch.sides.size == 1 or every side in batch.sides { side.is_fresh }
+
+  spec minutes = batch.sides.sum(side => side.minutes)
+
+  require if fresh_minutes(batch.sides) == 0 and end_of(before[shelf]) + minutes > ready {
+    before.size * end_of(before[shelf]) <= total_end(before)
+  }
+
+  claim every queue in queues { is_fair(queue, queues.size, total_end(queues), ready) }
+
+  prove total_end(queues) == total_end(before) + minutes
+  prove every queue in before { is_fair(queue, queues.size, total_end(queues), ready) }
+  longer = queues[shelf]
+  prove end_of(longer) == end_of(before[shelf]) + minutes
+  prove fresh_minutes(longer.sides)
+    == fresh_minutes(before[shelf].sides) + fresh_minutes(batch.sides)
+  if batch.sides is [side] and not side.is_fresh {
+    prove longer.sides.has(side)
+    prove queues.size * (end_of(longer) - fresh_minutes(longer.sides) - side.minutes)
+      <= queues.size * end_of(before[shelf])
+  } else {
+    prove fresh_minutes(batch.sides) == minutes
+    prove every side in before[shelf].sides { longer.sides.has(side) }
+  }
+
+  prove is_fair(longer, queues.size, total_end(queues), ready)
+}
+
+// Deals out the longest batch first. That's a rule of thumb, which `repack` can sometimes beat.
 fn share_out(edit queues: List<Queue>, sides: [Side], ready: Int) {
   proved require every queue in queues { queue.sides.is_empty() }
 
   claim total_end(queues) == total_end(old queues) + sides.sum(side => side.minutes)
+  claim suits_fresh(queues, sides)
   claim every queue in queues {
     is_fair(queue, queues.size, total_end(queues), ready)
+      and fresh_minutes(queue.sides) <= fresh_minutes(sides)
       and every side in queue.sides { sides.has(side) }
   }
 
@@ -153,6 +323,8 @@ fn share_out(edit queues: List<Queue>, sides: [Side], ready: Int) {
       every side in queue.sides { sides.has(side) }
     }
 
+    invariant keeps_apart(queues, old queues, longest_first[..done])
+    invariant every queue in queues { fresh_minutes(queue.sides) <= fresh_minutes(sides) }
     invariant every queue in queues { is_fair(queue, queues.size, total_end(queues), ready) }
 
     invariant queues.size == (old queues).size
@@ -165,34 +337,19 @@ fn share_out(edit queues: List<Queue>, sides: [Side], ready: Int) {
       }
     }
 
-    shelf = queues.find_min_by(
-      queue => (
-        queue.clashes_with(batch),
-        max(queue.soonest_end() + batch.minutes(), ready),
-        queue.minutes(),
-      )
-    ) else panic("a dinner with side dishes has a shelf")
-    spec end = end_of(queues[shelf])
-    prove if not batch.is_fresh() and end + batch.minutes() > ready {
-      queues.size * end <= total_end(queues)
-    } by {
-      prove every queue in queues { end <= end_of(queue) }
+    prove if fresh_minutes(batch.sides) > 0 { fresh_queues(queues, 1) < queues.size } by {
+      prove fresh_queues(old queues, 1) == 0
+      prove fresh_batches(longest_first[done..], 1) >= 1
+      prove fresh_batches(longest_first[..done], 1) < queues.size
     }
 
-    prove every now: Int {
-      if (every queue in old queues { queue.opens >= now })
-          and spare(old queues, now) >= sides.size {
-        queues[shelf].sides.is_empty()
-          and (queues[shelf].opens == now or end + batch.minutes() <= ready)
-      }
-    } by {
-      prove any queue in queues { queue.opens == now and queue.sides.is_empty() }
-      prove queues[shelf].opens >= now
-      prove queues[shelf].sides.sum(other => other.minutes) == 0
-    }
-
-    queues[shelf].sides.extend(batch.sides)
+    shelf = best_shelf(queues, batch, ready)
+    spec before = queues
+    add_batch(edit queues, shelf, batch)
+    proof stays_fair(queues, before, shelf, batch, ready)
   }
+
+  proof staggered_batches_end_fresh(queues, old queues, longest_first)
 }
 
 spec fn all_end_by(queues: [Queue], serve: Int) -> Bool {
@@ -237,9 +394,10 @@ fn fit_by(edit queues: List<Queue>, left: [Batch], deadline: Int) -> Bool {
     }
   }
 
-  claim if result {
-    every batch in left {
-      any queue in queues { queue.opens + batch.minutes() <= deadline }
+  claim if result { keeps_apart(queues, old queues, left) }
+  claim every dish: Side {
+    if result and batched(left, dish) > 0 {
+      any queue in queues { queue.opens + dish.minutes <= deadline }
     }
   }
 
@@ -250,7 +408,7 @@ fn fit_by(edit queues: List<Queue>, left: [Batch], deadline: Int) -> Bool {
 
     if queues[shelf].soonest_end() > latest_start or queues[shelf].clashes_with(batch) { continue }
     size = queues[shelf].sides.size
-    queues[shelf].sides.extend(batch.sides)
+    add_batch(edit queues, shelf, batch)
     if fit_by(edit queues, left[1..], deadline) { return true }
     queues[shelf].sides.truncate(size)
   }
@@ -268,6 +426,7 @@ fn repack(edit queues: List<Queue>, sides: [Side], ready: Int) {
 
   claim has_same_dishes(queues, old queues)
   claim is_no_later(queues, old queues, ready)
+  claim if suits_fresh(old queues, sides) { suits_fresh(queues, sides) }
   claim every now: Int {
     if (every queue in old queues { queue.opens >= now }) and one_each(old queues, now, ready) {
       queues == old queues
@@ -279,6 +438,7 @@ fn repack(edit queues: List<Queue>, sides: [Side], ready: Int) {
   loop {
     invariant has_same_dishes(queues, old queues)
     invariant is_no_later(queues, old queues, ready)
+    invariant if suits_fresh(old queues, sides) { suits_fresh(queues, sides) }
     invariant every now: Int {
       if (every queue in old queues { queue.opens >= now }) and one_each(old queues, now, ready) {
         queues == old queues
@@ -286,10 +446,24 @@ fn repack(edit queues: List<Queue>, sides: [Side], ready: Int) {
     }
 
     sooner = serving_time(queues, ready) - 1
-    var fresh = queues.map(queue => Queue { opens: queue.opens, sides: [] })
-    if sooner < serving_time(fresh, ready) { return }
-    if not fit_by(edit fresh, longest_first, sooner) { return }
-    queues = fresh
+    var repacked = queues.map(queue => Queue { opens: queue.opens, sides: [] })
+    if sooner < serving_time(repacked, ready) { return }
+    spec empty = repacked
+    if not fit_by(edit repacked, longest_first, sooner) { return }
+    proof staggered_batches_end_fresh(repacked, empty, longest_first)
+    prove every side in sides { batched(longest_first, side) > 0 }
+    prove every side in sides {
+      any queue in empty { queue.opens + side.minutes <= sooner }
+    }
+
+    prove every now: Int {
+      if every queue in old queues { queue.opens >= now } { not one_each(old queues, now, ready) }
+    } by {
+      prove every side in sides { now + side.minutes <= sooner }
+      prove any queue in queues { end_of(queue) == sooner + 1 and queue.opens <= sooner }
+    }
+
+    queues = repacked
   }
 }
 
@@ -342,6 +516,48 @@ fn find_swap(queues: [Queue], serve: Int) -> Swap? {
   none
 }
 
+proof fn fresh_dishes_are_last(queue: Queue, at: Int, wait: Int) {
+  require is_in_order(queue.sides), ends_fresh(queue, wait), 0 <= at < queue.sides.size
+
+  spec after = queue.sides[at + 1..].sum(side => side.minutes)
+  claim if queue.sides[at].is_fresh { after <= wait } else { after >= wait }
+
+  sides = queue.sides
+  if sides[at].is_fresh {
+    prove every side in sides[at..] { side.is_fresh }
+    prove fresh_minutes(sides[at..]) == sides[at].minutes + after
+    prove every earlier in 0..at {
+      if sides[earlier].is_fresh { sides[earlier].minutes <= fresh_minutes(sides[..at]) }
+    }
+  } else {
+    prove fresh_minutes(sides[..at + 1]) == 0
+    prove fresh_minutes(sides[at + 1..]) <= after
+  }
+}
+
+// If `idle` is shorter than the ending from `at` on, that ending has all of `busy`'s fresh dishes.
+proof fn ending_has_the_fresh(busy: Queue, at: Int, idle: Queue, wait: Int) {
+  require is_in_order(busy.sides), 0 <= at < busy.sides.size
+
+  claim if ends_fresh(busy, wait)
+      and ends_fresh(idle, wait)
+      and idle.sides.sum(side => side.minutes) < busy.sides[at..].sum(side => side.minutes) {
+    fresh_minutes(busy.sides[..at]) == 0
+  }
+
+  if at > 0 and ends_fresh(busy, wait) {
+    fresh_dishes_are_last(busy, at - 1, wait)
+    prove fresh_minutes(idle.sides) <= idle.sides.sum(side => side.minutes)
+  }
+}
+
+// These have the same fresh dishes.
+spec fn ends_alike(queue: Queue, other: Queue) -> Bool {
+  fresh_minutes(queue.sides) == fresh_minutes(other.sides) and every side in other.sides {
+    if side.is_fresh { queue.sides.has(side) }
+  }
+}
+
 // The idle shelf takes the busy one's dishes from `at` on, and gives its own, which take less time.
 fn swap_ends(edit queues: List<Queue>, swap: Swap) {
   proved require swap.busy < queues.size and swap.idle < queues.size and swap.busy != swap.idle
@@ -361,10 +577,44 @@ fn swap_ends(edit queues: List<Queue>, swap: Swap) {
     }
   }
 
+  claim every serve: Int {
+    every wait: Int {
+      if all_end_fresh(old queues, wait)
+          and is_idle(
+            (old queues)[swap.idle],
+            start_of((old queues)[swap.busy], swap.at, serve),
+            serve,
+          ) {
+        all_end_fresh(queues, wait)
+      }
+    }
+  }
+
   ending = queues[swap.busy].sides.split_off(swap.at)
   shorter = replace(edit queues[swap.idle].sides, ending)
   queues[swap.busy].sides.append(shorter)
   queues[swap.busy].put_in_order()
+
+  spec busy = (old queues)[swap.busy]
+  spec idle = (old queues)[swap.idle]
+  prove if fresh_minutes(busy.sides[..swap.at]) == 0 {
+    ends_alike(queues[swap.idle], busy) and ends_alike(queues[swap.busy], idle)
+  } by {
+    prove every side in busy.sides[..swap.at] { not side.is_fresh }
+    prove fresh_minutes(queues[swap.busy].sides)
+      == fresh_minutes(busy.sides[..swap.at] + idle.sides)
+  }
+
+  prove every wait: Int {
+    if all_end_fresh(old queues, wait)
+        and idle.sides.sum(side => side.minutes) < busy.sides[swap.at..].sum(side => side.minutes) {
+      all_end_fresh(queues, wait)
+    }
+  } by {
+    ending_has_the_fresh(busy, swap.at, idle, wait)
+    prove ends_fresh(queues[swap.idle], wait)
+    prove ends_fresh(queues[swap.busy], wait)
+  }
 }
 
 // Moves dishes until none comes out early while a shelf stands empty, and returns the serving time.
@@ -381,23 +631,69 @@ fn even_out(edit queues: List<Queue>, ready: Int) -> Int {
   }
 
   claim if every queue in old queues { queue.sides.size <= 1 } { queues == old queues }
+  claim every wait: Int {
+    if all_end_fresh(old queues, wait) { all_end_fresh(queues, wait) }
+  }
 
   loop {
     invariant has_same_dishes(queues, old queues)
     invariant every queue in queues { is_in_order(queue.sides) }
     invariant is_no_later(queues, old queues, ready)
     invariant if every queue in old queues { queue.sides.size <= 1 } { queues == old queues }
+    invariant every wait: Int {
+      if all_end_fresh(old queues, wait) { all_end_fresh(queues, wait) }
+    }
 
     serve = serving_time(queues, ready)
     swap_ends(edit queues, find_swap(queues, serve) else return serve)
   }
 }
 
+fn put_in_order(edit queues: List<Queue>) {
+  claim has_same_dishes(queues, old queues)
+  claim every at, queue in queues {
+    is_in_order(queue.sides)
+      and end_of(queue) == end_of((old queues)[at])
+      and queue.sides.size == (old queues)[at].sides.size
+  }
+
+  claim every wait: Int {
+    if all_end_fresh(old queues, wait) { all_end_fresh(queues, wait) }
+  }
+
+  for edit queue in queues { queue.put_in_order() }
+}
+
 // The queues hold just these dishes, and can be booked backward from `serve`.
 spec fn is_packed(queues: [Queue], sides: [Side], serve: Int) -> Bool {
   all_end_by(queues, serve)
+    and suits_fresh(queues, sides)
     and (every dish: Side { queued(queues, dish) == sides.count(side => side == dish) })
     and every queue in queues { is_in_order(queue.sides) and is_snug(queue, queues, serve) }
+}
+
+// The queue that runs until `serve` is a fair one.
+proof fn fair_bound(queues: [Queue], sides: [Side], serve: Int, ready: Int) {
+  require if serve > ready { not all_end_by(queues, serve - 1) }
+  require every queue in queues {
+    is_fair(queue, queues.size, total_end(queues), ready)
+      and fresh_minutes(queue.sides) <= fresh_minutes(sides)
+      and every side in queue.sides { sides.has(side) }
+  }
+
+  spec end = serve - fresh_minutes(sides)
+  claim if end > ready {
+    (any queue in queues { queue.opens >= end }) or any side in sides {
+      queues.size * (end - side.minutes) <= total_end(queues) - side.minutes
+    }
+  }
+
+  if end > ready and queues.first_where(queue => end_of(queue) >= serve) is some(longest) {
+    own_end = end_of(longest) - fresh_minutes(longest.sides)
+    prove every side in longest.sides {
+      queues.size * (end - side.minutes) <= queues.size * (own_end - side.minutes)
+    }
+  }
 }
 
 // Fills these empty queues, and returns the serving time.
@@ -408,11 +704,12 @@ fn pack(edit queues: List<Queue>, sides: [Side], ready: Int) -> Int {
   claim every at, queue in queues { queue.opens == (old queues)[at].opens }
   claim result >= ready and is_packed(queues, sides, result)
 
-  // Serving is later only for a shelf that opens then, or for a dish that had no room to go in
-  // sooner.
-  claim if result > ready {
-    (any queue in old queues { queue.opens == result }) or any side in sides {
-      queues.size * (result - side.minutes)
+  // Serving is later only for the fresh dishes, a shelf that opens then, or a dish that had no room
+  // to go in sooner.
+  claim if result - fresh_minutes(sides) > ready {
+    end = result - fresh_minutes(sides)
+    (any queue in old queues { queue.opens >= end }) or any side in sides {
+      queues.size * (end - side.minutes)
         <= total_end(old queues) + sides.sum(other => other.minutes) - side.minutes
     }
   }
@@ -427,9 +724,10 @@ fn pack(edit queues: List<Queue>, sides: [Side], ready: Int) -> Int {
   share_out(edit queues, sides, ready)
   spec dealt = queues
   repack(edit queues, sides, ready)
-  for edit queue in queues { queue.put_in_order() }
+  put_in_order(edit queues)
   serve = even_out(edit queues, ready)
   prove if serve > ready { not all_end_by(dealt, serve - 1) }
+  proof fair_bound(dealt, sides, serve, ready)
   serve
 }
 
@@ -438,6 +736,7 @@ fn pack(edit queues: List<Queue>, sides: [Side], ready: Int) -> Int {
 fn postpone(edit queues: List<Queue>, sides: [Side], serve: Int) {
   proved require all_end_by(queues, serve) and every queue in queues { is_in_order(queue.sides) }
   proved require every dish: Side { queued(queues, dish) == sides.count(side => side == dish) }
+  proved require suits_fresh(queues, sides)
 
   claim queues.size == (old queues).size
   claim every at, queue in queues { queue.opens == (old queues)[at].opens }
@@ -449,9 +748,9 @@ fn postpone(edit queues: List<Queue>, sides: [Side], serve: Int) {
     }
   }
 
-  var fresh = queues.map(queue => Queue { opens: queue.opens, sides: [] })
-  if pack(edit fresh, sides, serve) == serve {
-    queues = fresh
+  var repacked = queues.map(queue => Queue { opens: queue.opens, sides: [] })
+  if pack(edit repacked, sides, serve) == serve {
+    queues = repacked
   } else {
     _ = even_out(edit queues, serve)
   }
@@ -476,6 +775,14 @@ proof fn none_idle(queues: [Queue], empty_from: [Int], now: Int, minute: Int, se
   if queues.size > 0 { none_idle(queues[1..], empty_from[1..], now, minute, serve) }
 }
 
+// From position `first` on, the ordinary dishes are out by this minute, and no fresh one before it.
+spec fn turns_fresh_at(slots: [Slot], first: Int, minute: Int) -> Bool {
+  every at in max(first, 0)..slots.size {
+    out = slots[at].from + slots[at].side.minutes
+    if slots[at].side.is_fresh { out >= minute } else { out <= minute }
+  }
+}
+
 // Books the queue so that its last dish comes out at `serve`.
 fn book_queue(edit oven: Oven, shelf: Size, queue: Queue, serve: Int) {
   proved require shelf < oven.empty_from.size
@@ -484,6 +791,12 @@ fn book_queue(edit oven: Oven, shelf: Size, queue: Queue, serve: Int) {
   proved require is_in_order(queue.sides)
 
   claim runs_up_to(oven.slots, (old oven).slots.size, serve)
+  claim every wait: Int {
+    if ends_fresh(queue, wait) {
+      turns_fresh_at(oven.slots, (old oven).slots.size, serve - wait)
+    }
+  }
+
   claim every minute: Int {
     dishes_in(oven.slots, minute)
       == dishes_in((old oven).slots, minute) + cooking_in(queue, minute, serve)
@@ -531,6 +844,24 @@ fn book_queue(edit oven: Oven, shelf: Size, queue: Queue, serve: Int) {
     oven.book(shelf, Slot { side, from })
     from += side.minutes
   }
+
+  spec first = (old oven).slots.size
+  prove every at in first..oven.slots.size {
+    oven.slots[at].side == queue.sides[at - first]
+      and oven.slots[at].from + oven.slots[at].side.minutes
+        == start_of(queue, at - first + 1, serve)
+  }
+
+  prove every wait: Int {
+    if ends_fresh(queue, wait) { turns_fresh_at(oven.slots, first, serve - wait) }
+  } by {
+    prove every at in first..oven.slots.size {
+      out = oven.slots[at].from + oven.slots[at].side.minutes
+      if oven.slots[at].side.is_fresh { out >= serve - wait } else { out <= serve - wait }
+    } by {
+      fresh_dishes_are_last(queue, at - first, wait)
+    }
+  }
 }
 
 // `ready` is when the roast will have rested, and `wanted` is the host's own time. Serving is later
@@ -555,8 +886,20 @@ pub fn plan(
   }
 
   claim runs_up_to(result.slots, (old oven).slots.size, result.serve)
-  claim if now >= 0 and result.serve > max(earliest, now) {
-    dishes_need(result.serve, now, (old oven).empty_from.size, (old oven).slots, sides)
+  claim keeps_fresh_for_last(result.slots, (old oven).slots.size)
+  claim if has_shelf_for_each_fresh(sides, (old oven).empty_from.size) {
+    serves_fresh(result, (old oven).slots.size)
+  }
+
+  // The fresh dishes can hold serving up, but by no more than their own cooking.
+  claim if now >= 0 and result.serve - fresh_minutes(sides) > max(earliest, now) {
+    dishes_need(
+      result.serve - fresh_minutes(sides),
+      now,
+      (old oven).empty_from.size,
+      (old oven).slots,
+      sides,
+    )
   }
 
   claim if now >= 0
@@ -592,12 +935,18 @@ pub fn plan(
     every queue in queues { queue.sides.size <= 1 }
   }
 
-  prove if now >= 0 and serve > max(earliest, now) {
-    dishes_need(serve, now, oven.empty_from.size, oven.slots, sides)
+  prove if now >= 0 and serve - fresh_minutes(sides) > max(earliest, now) {
+    dishes_need(serve - fresh_minutes(sides), now, oven.empty_from.size, oven.slots, sides)
   }
 
   for shelf, queue in queues {
     invariant runs_up_to(oven.slots, (old oven).slots.size, serve)
+    invariant every wait: Int {
+      if all_end_fresh(queues, wait) {
+        turns_fresh_at(oven.slots, (old oven).slots.size, serve - wait)
+      }
+    }
+
     invariant if has_room {
       every at in (old oven).slots.size..oven.slots.size {
         oven.slots[at].from + oven.slots[at].side.minutes == serve
