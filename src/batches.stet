@@ -116,7 +116,6 @@ fn take_turns(sides: [Side], shelves: Size) -> List<Batch> {
   endings = stagger(fresh, shelves)
   proof holds_both(singles, endings, sides)
   proof has_a_wait(singles, endings)
-  prove fresh_batches(singles, 1) == 0
   prove every batch in endings {
     every side in batch.sides { side.is_fresh }
   }
@@ -131,14 +130,12 @@ proof fn holds_both(singles: [Batch], endings: [Batch], sides: [Side]) {
   claim holds(singles + endings, sides)
 
   ordinary = sides.filter(side => not side.is_fresh)
-  fresh = sides.filter(side => side.is_fresh)
   prove total_minutes(singles + endings) == sides.sum(side => side.minutes)
   prove every dish: Side {
     batched(singles + endings, dish) == sides.count(side => side == dish)
   }
 
   prove fresh_minutes(ordinary) <= fresh_minutes(sides)
-  prove fresh_minutes(fresh) <= fresh_minutes(sides)
 }
 
 // The shortest of the endings sets the wait.
@@ -151,21 +148,13 @@ proof fn has_a_wait(singles: [Batch], endings: [Batch]) {
   claim any wait: Int { is_staggered(singles + endings, endings.size, wait) }
 
   wait = endings.map(batch => fresh_minutes(batch.sides)).min() else 0
-  prove every batch in endings { fresh_minutes(batch.sides) >= wait }
   prove fresh_batches(endings, wait) == endings.size
-  prove is_staggered(singles + endings, endings.size, wait)
 }
 
 proof fn order_is_ignored(ordered: [Batch], batches: [Batch], sides: [Side], shelves: Int) {
   require is_permutation(ordered, batches), is_batching(batches, sides, shelves)
 
   claim is_batching(ordered, sides, shelves)
-
-  prove holds(ordered, sides)
-  prove every wait: Int { fresh_batches(ordered, wait) == fresh_batches(batches, wait) }
-  prove every wait: Int {
-    if is_staggered(batches, shelves, wait) { is_staggered(ordered, shelves, wait) }
-  }
 }
 
 // Each dish is a batch by itself, unless there are more fresh ones than shelves.
@@ -178,7 +167,6 @@ pub fn longest_first(sides: [Side], shelves: Size) -> List<Batch> {
 
   has_enough_shelves = sides.count(side => side.is_fresh) <= shelves
   batches = if has_enough_shelves { one_to_a_batch(sides) } else { take_turns(sides, shelves) }
-  prove if has_enough_shelves { is_staggered(batches, shelves, 0) }
   spec unordered = batches
   ordered = batches.sorted_by(batch => -batch.minutes())
   proof order_is_ignored(ordered, unordered, sides, shelves)

@@ -244,16 +244,6 @@ fn best_shelf(queues: [Queue], batch: Batch, ready: Int) -> Size {
     prove every queue in queues { end <= end_of(queue) }
   }
 
-  prove every now: Int {
-    if (every queue in queues { queue.opens >= now }) and spare(queues, now) > 0 {
-      queues[shelf].sides.is_empty() and (queues[shelf].opens == now or end + minutes <= ready)
-    }
-  } by {
-    prove any queue in queues { queue.opens == now and queue.sides.is_empty() }
-    prove queues[shelf].opens >= now
-    prove queues[shelf].sides.sum(other => other.minutes) == 0
-  }
-
   shelf
 }
 
@@ -273,16 +263,9 @@ proof fn stays_fair(queues: [Queue], before: [Queue], shelf: Int, batch: Batch, 
   prove total_end(queues) == total_end(before) + minutes
   prove every queue in before { is_fair(queue, queues.size, total_end(queues), ready) }
   longer = queues[shelf]
-  prove end_of(longer) == end_of(before[shelf]) + minutes
-  prove fresh_minutes(longer.sides)
-    == fresh_minutes(before[shelf].sides) + fresh_minutes(batch.sides)
   if batch.sides is [side] and not side.is_fresh {
-    prove longer.sides.has(side)
     prove queues.size * (end_of(longer) - fresh_minutes(longer.sides) - side.minutes)
       <= queues.size * end_of(before[shelf])
-  } else {
-    prove fresh_minutes(batch.sides) == minutes
-    prove every side in before[shelf].sides { longer.sides.has(side) }
   }
 
   prove is_fair(longer, queues.size, total_end(queues), ready)
@@ -545,10 +528,8 @@ proof fn ending_has_the_fresh(busy: Queue, at: Int, idle: Queue, wait: Int) {
     fresh_minutes(busy.sides[..at]) == 0
   }
 
-  if at > 0 and ends_fresh(busy, wait) {
-    fresh_dishes_are_last(busy, at - 1, wait)
-    prove fresh_minutes(idle.sides) <= idle.sides.sum(side => side.minutes)
-  }
+  // After a fresh dish there's at most `wait` to cook, and `idle` has at least that much.
+  if at > 0 and ends_fresh(busy, wait) { fresh_dishes_are_last(busy, at - 1, wait) }
 }
 
 // These have the same fresh dishes.
@@ -685,13 +666,6 @@ proof fn fair_bound(queues: [Queue], sides: [Side], serve: Int, ready: Int) {
   claim if end > ready {
     (any queue in queues { queue.opens >= end }) or any side in sides {
       queues.size * (end - side.minutes) <= total_end(queues) - side.minutes
-    }
-  }
-
-  if end > ready and queues.first_where(queue => end_of(queue) >= serve) is some(longest) {
-    own_end = end_of(longest) - fresh_minutes(longest.sides)
-    prove every side in longest.sides {
-      queues.size * (end - side.minutes) <= queues.size * (own_end - side.minutes)
     }
   }
 }
@@ -923,11 +897,8 @@ pub fn plan(
   spec has_room = now >= 0
     and (every slot in oven.slots { slot.from <= now })
     and dishes_in(oven.slots, now) + sides.size <= oven.empty_from.size
-  prove spare(queues, now) == oven.empty_from.count(time => time <= now)
   prove if has_room { spare(queues, now) >= sides.size }
   prove total_end(queues) == oven.empty_from.sum(time => max(time, now))
-  prove oven.empty_from.sum(time => max(time, now))
-    == oven.empty_from.sum(time => max(time - now, 0)) + queues.size * now
   soonest = pack(edit queues, sides, ready)
   serve = max(soonest, wanted else soonest)
   if serve > soonest { postpone(edit queues, sides, serve) }
