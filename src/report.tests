@@ -33,6 +33,7 @@ type Kitchen {
   probes: List<(Int, Int)> = [(start + 30, 7), (start + 50, 17)],
   puts: List<(Int, Dish)> = [],
   serve: Int? = none,
+  fresh: List<Dish> = [],
 
   // Whether she writes it down when she takes the roast out, and the time if she has.
   notes_out: Bool = false,
@@ -53,6 +54,7 @@ fn Kitchen.file(self) -> Text {
   if @serve is some(time) { file.add("serve {written(time)}\n") }
   for (time, dish) in reverse @puts { file.add("put {written(time)} {dish.title}\n") }
   for (time, degrees) in reverse @probes { file.add("probe {written(time)} {degrees} C\n") }
+  for dish in @fresh { file.add("fresh {dish.title.upper_ascii()}\n") }
   for dish in @menu { file.add("side {dish.minutes} min {dish.title}\n") }
   file
     + "diameter 12 cm\nlength 25 cm\noven 160 C\ntarget 134.6 F\nstart 22:30 5 C\n"
@@ -136,6 +138,15 @@ fn expect_shelf_for_each_dish(page: Page, shelves: Int) {
   }
 }
 
+fn expect_fresh_dishes_last(kitchen: Kitchen, page: Page, serve: Int) {
+  waiting = when_done(page.to_put_in())
+  fresh = waiting.filter(((_, dish)) => kitchen.fresh.has(dish))
+  expect fresh.count(done => done.0 == serve) == min(fresh.size, kitchen.shelves)
+  for (time, dish) in waiting {
+    expect kitchen.fresh.has(dish) or fresh.all(done => done.0 >= time)
+  }
+}
+
 fn expect_workable_timetable(kitchen: Kitchen, page: Page) {
   (serve, last_words) = page.lines.last() else panic("a timetable has lines")
   expect last_words == "Serve" and page.lines.map(line => line.0).is_sorted()
@@ -149,6 +160,7 @@ fn expect_workable_timetable(kitchen: Kitchen, page: Page) {
   expect tally(page.to_take_out()) == tally(when_done(going_in))
   expect page.lines.size == 2 * kitchen.menu.size + 2
   expect_shelf_for_each_dish(page, kitchen.shelves)
+  expect_fresh_dishes_last(kitchen, page, serve)
 
   // Dinner follows the roast and her own time, unless a dish is cooking or has to go in right now.
   rested = expect_roast_step(kitchen, page) + kitchen.rest
@@ -269,6 +281,34 @@ test "once the roast is out, no reading moves its rest or takes the timetable aw
     [until_ready, until_ready] + visits,
   )
   expect page.lines.any(line => line.1 == "The roast came out") == not visits.is_empty()
+}
+
+type FewVisits = List<Visit> where it.size <= 2
+
+test "a host who wants some dishes fresh gets as many at serving as her shelves allow" (
+  menu: Menu,
+  wishes: Menu,
+  shelves: Shelves,
+  visits: FewVisits,
+  wanted: Afterward?,
+) {
+  set_time_limit(120s)
+  fresh = wishes.filter(dish => menu.has(dish))
+  serve = wanted.map(minutes => start + minutes)
+  _ = cook(Kitchen { menu, shelves, rest: 15, serve, fresh }, visits)
+}
+
+test "a plan has as many fresh dishes at serving as the shelves allow" (
+  menu: Menu,
+  wishes: Menu,
+  shelves: Shelves,
+) {
+  fresh = wishes.filter(dish => menu.has(dish))
+  kitchen = Kitchen { menu, shelves, rest: 15, probes: [], serve: start, fresh }
+  page = page_for(dinner_file.parse(kitchen.file().replace("22:30 ", "")))
+  expect page.lines.last() == (start, "Serve") and page.to_put_in().size == menu.size
+  expect_shelf_for_each_dish(page, shelves)
+  expect_fresh_dishes_last(kitchen, page, start)
 }
 
 test "a host who does as she's told is left with nothing to put in" {

@@ -29,3 +29,19 @@ sed 's/200 cm/20 cm/; s/9999 min/99 min/' plan | "$PROGRAM" > out
 test "$(grep -c 'Put in dish' out)" = 10000
 test "$(tail -1 out)" = '  23:59+9  Serve'
 awk '/Put in/ && ++inside > 99 { exit 1 } /Take out/ { inside-- }' out
+
+# Every other dish is fresh. Once the first of those is out, no ordinary one is still to come out.
+awk '{ print } /^side/ && $5 % 2 { print "fresh dish", $5 }' plan > fresh
+sed 's/200 cm/20 cm/; s/9999 min/99 min/' fresh | "$PROGRAM" > out
+test "$(grep -c 'Put in dish' out)" = 10000
+test "$(grep -c '23:59+9  Take out dish [0-9]*[13579]$' out)" = 99
+awk '/Put in/ && ++inside > 99 { exit 1 } /Take out/ { inside-- }' out
+awk '/Take out/ { if ($5 % 2) { if (!first) first = $1 } else if (first && $1 != first) exit 1 }' out
+
+# Ten dishes are searched, and many shelves for the quick fresh ones don't make that any longer.
+{
+  printf 'diameter 5 cm\nlength 5 cm\noven 160 C\ntarget 57 C\nshelves 99\nstart 5 C\nserve 12:00\n'
+  echo 'side 600 min Ham'
+  for tray in 1 2 3 4 5 6 7 8 9; do printf 'side 5 min Toast\nfresh Toast\n'; done
+} | "$PROGRAM" > out
+test "$(grep -c '12:00  Take out' out)" = 10
