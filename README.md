@@ -55,10 +55,25 @@ transfer of 34 per meter and no evaporation. The probes are a third and a half o
 it. A plan warns of a stall at the same limits as a forecast. It can't start anything before 00:00,
 so to cook overnight, name the next day, as in `serve 13:00+1`.
 
+Keep your plan to hand. There's no timetable between the roast going in and its first forecast, so a
+dish that's due by then is only on the plan. If a dish is done before the roast goes in, leave it out
+of the file from then on, with any `fresh` line that names it.
+
 When you take the roast out, add `out 14:50`. The rest counts from then, however often you probe it
 afterward. The roast is judged on the readings up to and including that minute, and the line is a
 mistake unless they would have had you take it out. If your latest reading since then is below the
-target, the verdict says so.
+target, the verdict says so, but that doesn't hold up dinner. If you put the roast back in, delete
+your `out` line.
+
+## Straight from the oven
+On a shared shelf the quickest dish cooks last, so a slower one waits. Add `fresh Roast potatoes`, and
+every waiting tray of that name comes out just at serving, in a timetable and in a plan. The ordinary
+dishes on its shelf cook ahead of it, longest first. Each fresh dish needs a shelf of its own at the
+end, so dinner can be later than it would have been. Once it has gone in, it's timed like any other.
+
+If more fresh dishes are waiting than you have shelves, they can't all come out at serving. The
+quickest do, one to a shelf. The slower ones cook just ahead of them, and none comes out until every
+ordinary dish is done.
 
 ## The dinner file
 It's read from standard input if you name no file. Lines come in any order, and `#` starts a comment.
@@ -70,6 +85,7 @@ It's read from standard input if you name no file. Lines come in any order, and 
 | `shelves 2` | The free shelves, not counting the roast's. A side dish takes one |
 | `rest 20 min` | How long the roast rests. It's 15 minutes if you leave this out |
 | `side 50 min Roast potatoes` | A side dish and its cooking time |
+| `fresh Roast potatoes` | That side dish should come out just at serving. Case is ignored, as in `put` |
 | `start 13:00 5 C` | When the roast went in, and its temperature then. With no time, it asks for a plan |
 | `probe 13:30 7 C` | A reading from the roast's center |
 | `put 14:33 Roast potatoes` | That side dish has gone in |
@@ -136,10 +152,14 @@ don't rule out a crash.
 - Serving is never before your `serve` time, or before now.
 - Serving is no earlier than the rest after your `out`, or else after the window's end or the reading
   at the target.
-- Each waiting dish comes out at serving, or just as another goes in that takes no longer.
+- If no more fresh dishes are waiting than there are shelves, they all come out just at serving.
+- However many there are, no waiting fresh dish comes out before a waiting ordinary one does.
+- Each waiting dish comes out at serving, or just as another goes in. An ordinary one makes way for a
+  fresh one or for one that takes no longer, and a fresh one only for a fresh one that takes no longer.
 - Serving is later than the roast, your time and now only if a dish that's in needs that long, or the
   other cooking is enough to fill every shelf from now until one of the waiting dishes has to go in.
-  That's a bound, and doesn't say that serving is as soon as it could be.
+  Waiting fresh dishes can add to that, by no more than their total cooking time. That's a bound, and
+  doesn't say that serving is as soon as it could be.
 - A waiting dish comes out before serving only if every shelf is taken in that minute.
 - If each waiting dish has a shelf free now, they all come out at serving, which is as soon as the
   roast, your time and the slowest dish allow.
@@ -175,7 +195,7 @@ don't rule out a crash.
 - **Reading the file,** on examples, damaged copies, generated probe lines in any order, and times
   that have lost their `+1` or are on the 12-hour clock. That includes which line is blamed for an
   impossible temperature, that a possible one is accepted, and the mistakes in `serve`, `out` and a
-  `start` with no time.
+  `start` with no time. It also includes which dishes a `fresh` line covers, and its mistakes.
 - **The model.** The series is compared with textbook values and a separate simulation. The window is
   tried on simulated roasts of 7 to 19 cm with targets from 48 to 90 C, and with the size 10% out,
   the oven 15 C out, the start 1 C out or a probe that wavers. So it's only tested that an ordinary
@@ -183,7 +203,7 @@ don't rule out a crash.
 - **The rest of the wording:** how times and temperatures are written, the figures in the verdict,
   which stray reading is named, and that the roast has a step. A generated host cooks from the
   printed words alone, and checks their dishes, shelves and times, and the request for a reading.
-  She also does so with a time to serve and with an `out` line, and checks generated plans.
+  She also does so with a time to serve, an `out` line and fresh dishes, and checks generated plans.
 - **A probe that's off center for one minute.** On the example's roast, simulated, that doesn't take
   it out in its first 70 minutes, after up to four true readings.
 - **The wait for the next reading,** which on simulated roasts ends before the roast is done.
@@ -194,6 +214,10 @@ don't rule out a crash.
   the timetable, unless the roast is late. With more than ten, it uses a rule of thumb, and can slip.
   With any number, naming a time that's no later than the program's own changes no step, and a later
   one is met to the minute.
+- **The packing of fresh dishes.** If each can have a shelf, it's tested in the same ways. With more of
+  them than shelves, it's tested that every shelf ends with one, that the slowest are the early ones,
+  and that dinner doesn't slip on up to ten dishes. Serving then isn't always the soonest there is.
+- **That a dinner with no `fresh` line is timed as it always was,** on a thousand recorded timetables.
 
 ## What's checked as it runs
 Nothing is proved about the C code. Each call is checked for one answer for each number, and for

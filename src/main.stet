@@ -21,13 +21,15 @@ import ./report
 //   rest 20 min
 //   shelves 2
 //   side 50 min Roast potatoes
+//   fresh Roast potatoes
 //   serve 15:30
 //   start 13:00 5 C
 //   probe 13:30 7 C
 //   put 14:30 Roast potatoes
 //
-// To plan before the roast goes in, leave the time out of the start line, and have no probe or put
-// lines. Once the roast is out, add a line like "out 14:50".
+// A fresh line is optional, and has that side dish come out just at serving. To plan before the
+// roast goes in, leave the time out of the start line, and have no probe or put lines. Once the
+// roast is out, add a line like "out 14:50".
 data Options { file: cli.File? }
 
 Options is cli.Cli { file as "FILE" }
