@@ -123,8 +123,9 @@ real ones. Those show four weak spots:
   25 and 8 C at 33. So keep probing as it cooks.
 
 ## What's proved
-These hold for any dinner, once it has been read from the file. They're about runs that finish, and
-don't rule out a crash.
+These hold for any dinner, once it has been read from the file. Reading it is only tested, and so is
+how times and temperatures are printed. The proofs are about runs that finish, and don't rule out a
+crash.
 
 **The roast.** If there's an `out` line, "your readings" here are those up to and including its minute.
 - A dinner is only answered if its start is at least 0 C, its target is above that and below both
@@ -132,40 +133,44 @@ don't rule out a crash.
 - The target is marked as reached just when your latest probe reading is at or above it, taking the
   coldest of those in that minute. Comparing Celsius with Fahrenheit is exact.
 - The model *explains* your readings if their typical miss (the root mean square) is within 1.5 C,
-  and the latest one's is within 3 C. The model's own temperatures are only tested.
+  and the latest one's is within 3 C. The model's own temperatures are only tested, as is turning
+  your readings into Celsius to compare with them.
 - A reading at the target gets a timetable just when one of these holds:
   - Readings from two different minutes show the target, both later than every one that falls short.
+    That's enough however poorly they fit the model.
   - The model explains your readings, and those from before the latest minute are from two different
     times, with the latest of them (the coldest in its minute) at least 3 C above the start.
-- The readings of one minute alone never get a timetable, so they never take the roast out.
+- If all your readings are from one minute, you get no timetable, and aren't told to take the roast
+  out. A single false reading after earlier ones can still take it out, as "The model" shows.
 - An `out` is only accepted if your readings would have taken the roast out, and is only called too
   soon if they wouldn't.
 - Short of the target, you get a forecast and a timetable just when the model explains your
   readings, they're from two different times, and the latest is 3 C above the start.
 - The window opens after your latest reading. That the roast finishes inside it is only tested.
 
-**The timetable, and a plan.** "Now" is your latest reading, `put` or `out`, or 00:00 in a plan.
+**The timetable, and a plan.** "Now" is your latest reading, `put` or `out`, or 00:00 in a plan. A dish
+is "waiting" until it has a `put` line, and "ordinary" if it isn't fresh.
 - In no minute does it have more side dishes in the oven than there are free shelves. A `put` is
   called overfull only if your own dishes do overfill the oven.
 - It has every side dish once, for its full time, and done by serving.
 - A dish that has gone in isn't moved, and no other starts before now.
 - Serving is never before your `serve` time, or before now.
-- Serving is no earlier than the rest after your `out`, or else after the window's end or the reading
-  at the target.
-- If no more fresh dishes are waiting than there are shelves, they all come out just at serving.
-- However many there are, no waiting fresh dish comes out before a waiting ordinary one does.
+- The roast gets its full rest before serving. That's counted from your `out`, or else from the latest
+  reading if it's at the target, or else from the window's end.
+- The waiting fresh dishes all come out just at serving, unless there are more of them than shelves.
+- Even then, no waiting fresh dish comes out before a waiting ordinary one does.
 - Each waiting dish comes out at serving, or just as another goes in. An ordinary one makes way for a
   fresh one or for one that takes no longer, and a fresh one only for a fresh one that takes no longer.
-- Serving is later than the roast, your time and now only if a dish that's in needs that long, or the
-  other cooking is enough to fill every shelf from now until one of the waiting dishes has to go in.
-  Waiting fresh dishes can add to that, by no more than their total cooking time. That's a bound, and
-  doesn't say that serving is as soon as it could be.
 - A waiting dish comes out before serving only if every shelf is taken in that minute.
 - If each waiting dish has a shelf free now, they all come out at serving, which is as soon as the
   roast, your time and the slowest dish allow.
-- A plan serves just at your time, and starts nothing before 00:00. The roast goes in its allowance
-  and its rest before that, and is only probed a third or a half of the allowance later, rounded up.
-  The allowance itself, and that a plan is only refused when it has to be, are only tested.
+- If dishes have to share shelves, it isn't proved that serving is as soon as it could be, but there's
+  a limit. They hold dinner up only if one that's in needs that long, or there's enough other cooking
+  to fill every shelf from now until some waiting dish has to go in. Waiting fresh dishes can make it
+  later still, by at most their total cooking time.
+- A plan serves just at your time, and starts nothing before 00:00. The roast goes in with just
+  enough time for its allowance and its rest. Its probes are a third or a half of the way through the
+  allowance, rounded up. The allowance itself is only tested, and so is when a plan is refused.
 
 **What's printed**
 - Standard output has the verdict and then one line for each step, all for the file that you gave.
@@ -178,13 +183,14 @@ don't rule out a crash.
   or is 65 C or more in an oven of 125 C or less. That roasts which outlast their windows get the
   warning is only tested, on four simulated ones.
 - With a `serve` line and a timetable, the verdict says that dinner is on time, or else how many
-  minutes late it is. It says to keep the roast warm just when the rest ends 30 minutes or more
-  before serving. What a late dinner is put down to is only tested.
+  minutes late it is. What a late dinner is put down to is only tested.
+- It says to keep the roast warm just when you have a `serve` line and a timetable, and the rest ends
+  30 minutes or more before serving.
 - After `out`, it says "The probe has since read" just when the latest of all your readings, the
   coldest in its minute, is below the target.
-- The steps are in order of time, and end with "Serve". If you follow them from the top, there's
-  always a shelf for the next dish, and each is taken out when its time is up.
-- "Went in" is said of just the dishes that did, at their times, and "Put in" of just the others.
+- The steps of a timetable or a plan are in order of time, and end with "Serve". If you follow them
+  from the top, there's always a shelf for the next dish, and each is taken out when its time is up.
+- They say "went in" of just the dishes that did, at their times, and "Put in" of just the others.
 - "Take the roast out" is a step only at the time of a reading at the target, and never after `out`.
   "The roast came out" is only said at the time on your `out` line.
 - A forecast's probe is when the window opens, or now if that's later. So neither that step nor
