@@ -217,6 +217,59 @@ test "two earlier readings of a warming roast back up a hot one" with scenarios 
   })
 }
 
+const no_sides = unprobed.replace("side", "# side")
+const unconfirmed = "The model can't confirm that, so check the thermometer's scale and that the probe is in the center."
+
+test "two hot minutes that the model can't confirm get their timetable, and a warning"
+    with scenarios {
+  (first, second) = each(("58 C", "63 C"), ("500 C", "900 C"))
+  with_tool(() => {
+    expect answer(no_sides + "probe 13:45 {first}\nprobe 13:50 {second}") == """
+      Target reached: the probe read {second} at 13:50, for a target of 57 C.
+      {unconfirmed}
+
+      Timetable as of 13:50
+        13:50  Take the roast out to rest
+        14:10  Serve
+
+      """
+  })
+}
+
+test "that warning stays once the roast is out, ahead of the rest of the verdict" with scenarios {
+  probes = "probe 13:30 45 C\nprobe 13:45 58 C\nprobe 13:50 63 C\n"
+  with_tool(() => {
+    expect answer(no_sides + probes + "out 13:50\nprobe 14:00 22 C\nserve 14:10") == """
+      Target reached: the probe read 63 C at 13:50, for a target of 57 C.
+      {unconfirmed}
+      The probe has since read 22 C at 14:00, which is below the target.
+      Dinner is on time for 14:10.
+
+      Timetable as of 14:00
+        13:50  The roast came out
+        14:10  Serve
+
+      """
+  })
+}
+
+test "the model has to explain the readings until the roast is out, and earlier ones back them up"
+    with scenarios {
+  (lines, is_warned) = each(
+    ("probe 13:50 17 C\nprobe 14:49 57 C\nprobe 14:51 58 C", false),
+    ("probe 14:49 57 C\nprobe 14:51 58 C", true),
+    ("probe 13:50 17 C\nprobe 14:10 31 C\nprobe 14:15 70 C\nprobe 14:16 69 C", true),
+    ("probe 13:50 17 C\nprobe 14:49 57 C\nprobe 14:51 58 C\nout 14:51\nprobe 14:52 90 C", false),
+    ("probe 14:49 57 C\nprobe 14:51 58 C\nout 14:51\nprobe 14:52 59 C", true),
+    ("probe 14:49 57 C\nprobe 14:51 58 C\nout 14:52\nprobe 14:52 59 C", false),
+  )
+
+  with_tool(() => {
+    printed = answer(no_sides + lines)
+    expect printed.contains("Timetable") and printed.contains(unconfirmed) == is_warned
+  })
+}
+
 test "a revision plans around the dishes that are in" with scenarios {
   with_tool(() => {
     expect after("probe 14:30 44 C\nput 14:25 Roast potatoes\nput 14:25 Parsnips") == """
