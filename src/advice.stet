@@ -5,6 +5,7 @@ import ./dinner { Dinner, Side, speaks_for }
 import ./fit
 import ./outlook {
   Outlook, earns_forecast, earns_taking_out, follows_readings, has_two_times, is_due,
+  model_confirms,
 }
 import ./oven { Oven, Overfull, dishes_in }
 import ./timetable {
@@ -147,6 +148,11 @@ pub fn advise(dinner: Dinner) -> Advice {
 
   claim if succeeds and result.outlook is :reached(reading, trust) {
     is_due(trust, reading, judged)
+  }
+
+  // The only verdict that takes the roast out with no doubt raised is one that the model confirms.
+  claim if succeeds and result.outlook is :reached(reading, :believed) {
+    model_confirms(reading, judged)
   }
 
   // Only a timetable takes the roast out, and the readings of one minute alone never get one.

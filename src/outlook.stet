@@ -90,8 +90,12 @@ spec fn warmed_before(minute: Int, roast: Roast) -> Bool {
   }
 }
 
+pub spec fn model_confirms(hot: Reading, roast: Roast) -> Bool {
+  model_explains(roast) and warmed_before(hot.at, roast)
+}
+
 spec fn earns_belief(hot: Reading, roast: Roast) -> Bool {
-  two_minutes_agree(roast) or (model_explains(roast) and warmed_before(hot.at, roast))
+  two_minutes_agree(roast) or model_confirms(hot, roast)
 }
 
 pub spec fn earns_taking_out(roast: Roast) -> Bool {
