@@ -25,6 +25,7 @@
 14. A fresh dish that's waiting is never timed to come out early so that an ordinary one can cook
     after it.
 15. A dinner with no `fresh` line gets the same timetable as it did before there were such lines.
+16. When I'm told to take the roast out and the model can't confirm it, I'm always warned.
 
 ## Other rules
 - "Now" is the latest time in the file, apart from `serve`. The computer's clock isn't read, and clock

@@ -29,6 +29,15 @@ A forecast warns that the roast may stall, and finish well after its window, if 
 exact in either scale. The window and the timetable don't allow for a stall, so probe again before
 each side dish goes in.
 
+A reading at the target takes the roast out if the model confirms it, or if readings from two minutes
+agree. Where that agreement is the only ground, you still get your timetable, but this comes just after
+"Target reached", even once the roast is out:
+
+    The model can't confirm that, so check the thermometer's scale and that the probe is in the center.
+
+A wrong scale can't always be noticed. In the example, 13:50, 13:55 and 14:00 might read 63, 69 and 75
+in Fahrenheit. Written as `C`, they pass for quick meat, and a raw roast comes out with no warning.
+
 ## Dinner at your time
 Add `serve 15:30`, and a timetable serves then, or as soon after as the roast and the dishes allow.
 The waiting dishes are worked backward from serving, and the roast's step doesn't move. The verdict
@@ -138,8 +147,9 @@ crash.
 - A reading at the target gets a timetable just when one of these holds:
   - Readings from two different minutes show the target, both later than every one that falls short.
     That's enough however poorly they fit the model.
-  - The model explains your readings, and those from before the latest minute are from two different
-    times, with the latest of them (the coldest in its minute) at least 3 C above the start.
+  - The model *confirms* it. That is, it explains your readings, and those from before the latest
+    minute are from two different times, with the latest of them (the coldest in its minute) at least
+    3 C above the start.
 - If all your readings are from one minute, you get no timetable, and aren't told to take the roast
   out. A single false reading after earlier ones can still take it out, as "The model" shows.
 - An `out` is only accepted if your readings would have taken the roast out, and is only called too
@@ -179,6 +189,8 @@ is "waiting" until it has a `put` line, and "ordinary" if it isn't fresh.
   cases, and asks for another reading just when there's no timetable or plan. If that's after a
   reading at the target, it blames the fit when the model doesn't explain your readings, and
   otherwise too few earlier ones.
+- It says "The model can't confirm that" just when a reading at the target gets a timetable, and the
+  model doesn't confirm it. That this comes just after "Target reached" is only tested.
 - The verdict warns of a stall just when it's a forecast or a plan, and the target is 80 C or more,
   or is 65 C or more in an oven of 125 C or less. That roasts which outlast their windows get the
   warning is only tested, on four simulated ones.

@@ -26,7 +26,7 @@ pub fn end_of_rest(dinner: Dinner, outlook: Outlook) -> Int? {
   if dinner.stage is :out(out) { return out.at + dinner.rest }
   match outlook {
     :not_started(allowance) => dinner.now() + allowance + dinner.rest
-    :reached(reading, :believed) => reading.at + dinner.rest
+    :reached(reading, :confirmed | :unconfirmed) => reading.at + dinner.rest
     :forecast(forecast) => max(forecast.window.closes, dinner.now()) + dinner.rest
     :reached(_, :unexplained | :unsupported) | :withheld(_) => none
   }
@@ -122,7 +122,7 @@ pub fn advise(dinner: Dinner) -> Advice {
 
   claim if succeeds {
     (result.timetable is not none)
-      == (result.outlook is :not_started(_) | :forecast(_) | :reached(_, :believed))
+      == (result.outlook is :not_started(_) | :forecast(_) | :reached(_, :confirmed | :unconfirmed))
   }
 
   spec judged = dinner.judged_roast()
@@ -151,7 +151,7 @@ pub fn advise(dinner: Dinner) -> Advice {
   }
 
   // The only verdict that takes the roast out with no doubt raised is one that the model confirms.
-  claim if succeeds and result.outlook is :reached(reading, :believed) {
+  claim if succeeds and result.outlook is :reached(reading, :confirmed) {
     model_confirms(reading, judged)
   }
 
@@ -176,7 +176,10 @@ pub fn advise(dinner: Dinner) -> Advice {
   }
 
   // An `out` is accepted just when the readings until then would have taken the roast out.
-  claim if succeeds and dinner.stage is :out(_) { result.outlook is :reached(_, :believed) }
+  claim if succeeds and dinner.stage is :out(_) {
+    result.outlook is :reached(_, :confirmed | :unconfirmed)
+  }
+
   claim if fails OutTooSoon { line } {
     dinner.stage is :out(out) and out.line == line and not earns_taking_out(judged)
   }
@@ -206,7 +209,7 @@ pub fn advise(dinner: Dinner) -> Advice {
     :in_oven | :out(_) => outlook.assess(dinner.judged_roast())
   }
 
-  if dinner.stage is :out(out) and outlook is not :reached(_, :believed) {
+  if dinner.stage is :out(out) and outlook is not :reached(_, :confirmed | :unconfirmed) {
     fail OutTooSoon { line: out.line }
   }
 

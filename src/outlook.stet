@@ -18,9 +18,9 @@ pub type Doubt =
   | barely_warming(probe_by: Int)
   | poor_fit(stray: Reading, miss: F64)
 
-// A reading at the target is believed if one from another minute agrees, or if the model explains
-// it and earlier readings back it up.
-pub type Trust = believed | unexplained | unsupported
+// A reading at the target is confirmed if the model explains it and earlier readings back it up.
+// Failing that, it's unconfirmed if one from another minute agrees. Only those take the roast out.
+pub type Trust = confirmed | unconfirmed | unexplained | unsupported
 
 pub type Outlook =
   | not_started(Allowance)
@@ -108,7 +108,8 @@ pub spec fn earns_taking_out(roast: Roast) -> Bool {
 
 pub spec fn is_due(trust: Trust, hot: Reading, roast: Roast) -> Bool {
   match trust {
-    :believed => earns_belief(hot, roast)
+    :confirmed => model_confirms(hot, roast)
+    :unconfirmed => two_minutes_agree(roast) and not model_confirms(hot, roast)
     :unexplained => not earns_belief(hot, roast) and not model_explains(roast)
     :unsupported => not earns_belief(hot, roast) and model_explains(roast)
   }
@@ -136,7 +137,7 @@ fn spans_two_minutes(readings: [Reading]) -> Bool {
 }
 
 // Whether the probe has shown the target in two different minutes since it last fell short.
-fn is_confirmed(roast: Roast) -> Bool {
+fn has_two_hot_minutes(roast: Roast) -> Bool {
   claim result == two_minutes_agree(roast)
 
   cold = roast.readings.filter(reading => not reading.temperature.is_at_least(roast.target))
@@ -165,12 +166,15 @@ fn judge(roast: Roast, latest_at: Size, fit: Fit) -> Outlook {
   claim (result is :reached(..)) == roast.readings[latest_at].temperature.is_at_least(roast.target)
   claim if result is :reached(reading, _) { reading == roast.readings[latest_at] }
   claim if result is :reached(reading, trust) {
-    (trust == :believed)
-      == (two_minutes_agree(roast)
-        or (is_close(roast.readings, fit.modeled) and warmed_before(reading.at, roast)))
+    (trust == :confirmed)
+      == (is_close(roast.readings, fit.modeled) and warmed_before(reading.at, roast))
   }
 
-  claim if result is :reached(_, trust) and trust != :believed {
+  claim if result is :reached(_, trust) and trust != :confirmed {
+    (trust == :unconfirmed) == two_minutes_agree(roast)
+  }
+
+  claim if result is :reached(_, trust) and trust is :unexplained | :unsupported {
     (trust == :unsupported) == is_close(roast.readings, fit.modeled)
   }
 
@@ -184,9 +188,9 @@ fn judge(roast: Roast, latest_at: Size, fit: Fit) -> Outlook {
   latest = roast.readings[latest_at]
   is_good_fit = fits_well(fit, latest_at)
   if latest.temperature.is_at_least(roast.target) {
-    if is_confirmed(roast) { return :reached(latest, :believed) }
-    if not is_good_fit { return :reached(latest, :unexplained) }
-    return :reached(latest, if was_warming(roast, latest.at) { :believed } else { :unsupported })
+    if is_good_fit and was_warming(roast, latest.at) { return :reached(latest, :confirmed) }
+    if has_two_hot_minutes(roast) { return :reached(latest, :unconfirmed) }
+    return :reached(latest, if is_good_fit { :unsupported } else { :unexplained })
   }
 
   // Some curve passes through nearly any one point, so a lone reading tests nothing.
@@ -245,7 +249,9 @@ pub fn assess(roast: Roast) -> Outlook {
   claim (result is :forecast(_)) == earns_forecast(roast)
 
   claim if result is :reached(reading, trust) { is_due(trust, reading, roast) }
-  claim if result is :forecast(_) | :reached(_, :believed) { has_two_times(roast.readings) }
+  claim if result is :forecast(_) | :reached(_, :confirmed | :unconfirmed) {
+    has_two_times(roast.readings)
+  }
 
   claim if result is :forecast(forecast) { follows_readings(forecast.window, roast) }
 

@@ -54,13 +54,13 @@ test "a long run of good readings doesn't hide a bad latest one" {
 
 test "the target is reached at the target, and not a hundredth before" {
   expect outlook([(50, 17.0), (70, 31.0), (110, 57.0)])
-    is :reached(Reading { at: 110, .. }, :believed)
+    is :reached(Reading { at: 110, .. }, :confirmed)
   expect outlook([(50, 17.0), (70, 31.0), (110, 56.99)]) is :forecast(_)
 }
 
 test "a hot reading that the model can't explain is believed once a second one agrees" {
   expect outlook([(30, 7.0), (50, 17.0), (55, 75.0)]) is :reached(_, :unexplained)
-  expect outlook([(30, 7.0), (50, 17.0), (55, 75.0), (56, 74.0)]) is :reached(_, :believed)
+  expect outlook([(30, 7.0), (50, 17.0), (55, 75.0), (56, 74.0)]) is :reached(_, :unconfirmed)
   expect outlook([(30, 70.0), (50, 17.0), (55, 75.0)]) is :reached(_, :unexplained)
 }
 
@@ -71,18 +71,18 @@ test "a lone hot reading isn't believed, even if meat could have warmed that fas
 
 test "a second reading has to be from another minute, and not from one with a cold reading" {
   expect outlook([(10, 57.0), (10, 58.0)]) is :reached(_, :unexplained)
-  expect outlook([(11, 57.0), (10, 58.0)]) is :reached(_, :believed)
+  expect outlook([(11, 57.0), (10, 58.0)]) is :reached(_, :unconfirmed)
   expect outlook([(11, 57.0), (10, 58.0), (10, 20.0)]) is :reached(_, :unexplained)
 }
 
 test "the readings that back up a hot one are from two earlier minutes" {
   expect outlook([(70, 31.0), (110, 57.0)]) is :reached(_, :unsupported)
   expect outlook([(70, 31.0), (70, 31.5), (110, 57.0), (110, 57.5)]) is :reached(_, :unsupported)
-  expect outlook([(110, 57.0), (70, 31.0), (69, 30.5)]) is :reached(_, :believed)
+  expect outlook([(110, 57.0), (70, 31.0), (69, 30.5)]) is :reached(_, :confirmed)
 }
 
 test "the latest of those, and the coldest in its minute, has to be 3 C above the start" {
-  expect outlook([(25, 6.0), (33, 8.0), (109, 57.0)]) is :reached(_, :believed)
+  expect outlook([(25, 6.0), (33, 8.0), (109, 57.0)]) is :reached(_, :confirmed)
   expect outlook([(25, 6.0), (33, 7.99), (109, 57.0)]) is :reached(_, :unsupported)
   expect outlook([(25, 6.0), (33, 8.0), (33, 7.99), (109, 57.0)]) is :reached(_, :unsupported)
   expect outlook([(33, 7.99), (32, 8.0), (109, 57.0)]) is :reached(_, :unsupported)

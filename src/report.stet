@@ -24,6 +24,7 @@ spec fn tells(lines: [Text], outlook: Outlook) -> Bool {
     and says(lines, "Target reached") == (outlook is :reached(..))
     and says(lines, "Likely to reach") == (outlook is :forecast(_))
     and says(lines, "No forecast") == (outlook is :withheld(_))
+    and says(lines, "The model can't confirm that") == (outlook is :reached(_, :unconfirmed))
     and says(lines, "The readings fit the model poorly") == (outlook is :reached(_, :unexplained))
     and says(lines, "There are too few earlier readings") == (outlook is :reached(_, :unsupported))
     and says(lines, "Please take another reading")
@@ -79,12 +80,16 @@ fn cooled_lines(roast: Roast) -> List<Text> {
 
 fn reached_lines(roast: Roast, reading: Reading, trust: Trust) -> List<Text> {
   claim tells(result, :reached(reading, trust)) and not warns_of_stall(result)
-  claim if trust == :believed { warns_of_cooling(result) == has_cooled(roast) }
+  claim if trust is :confirmed | :unconfirmed { warns_of_cooling(result) == has_cooled(roast) }
 
   reached =
     "Target reached: the probe read {reading_text(reading)}, for a target of {roast.target}."
   doubt = match trust {
-    :believed => return [reached] + cooled_lines(roast)
+    :confirmed => return [reached] + cooled_lines(roast)
+    :unconfirmed => {
+      warning = "The model can't confirm that, so check the thermometer's scale and that the probe is in the center."
+      return [reached, warning] + cooled_lines(roast)
+    }
     :unexplained => "The readings fit the model poorly, though"
     :unsupported => "There are too few earlier readings to back that up"
   }
@@ -148,7 +153,7 @@ fn withheld_lines(roast: Roast, doubt: Doubt, now: Int) -> List<Text> {
 
 fn outlook_lines(dinner: Dinner, advice: Advice) -> List<Text> {
   claim tells(result, advice.outlook)
-  claim if advice.outlook is :reached(_, :believed) {
+  claim if advice.outlook is :reached(_, :confirmed | :unconfirmed) {
     warns_of_cooling(result) == has_cooled(dinner.roast)
   }
 
