@@ -753,6 +753,16 @@ test "a target meant as Fahrenheit, too hot an oven and a frozen roast are mista
   })
 }
 
+test "a target below 40 C is a mistake, in a plan too" with scenarios {
+  input = each(warming, unstarted + "serve 15:30").replace("57 C", each("57 F", "39.99 C"))
+  with_tool(() => {
+    expect run_command("", input: input) == CommandResult {
+      exit_code: 1,
+      stderr: "roast: line 4: the target has to be at least 40 C (104 F)\n",
+    }
+  })
+}
+
 test "a dinner can run past midnight, in inches and Fahrenheit" with scenarios {
   input = """
     diameter 4.75 in
