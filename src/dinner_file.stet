@@ -233,10 +233,12 @@ fn read_started(lines: [Line], edit waiting: List<Side>, start: Reading) -> List
   started
 }
 
-// The meat is thawed and stays below boiling, in an oven that's above the target and at most 572 F.
+// The meat is thawed, and is cooked to at least 104 F but stays below boiling. The oven is above
+// the target, and at most 572 F.
 spec fn is_possible(roast: Roast) -> Bool {
   target = exact_fahrenheit(roast.target)
-  32_000 <= exact_fahrenheit(roast.start.temperature) < target < 212_000
+  32_000 <= exact_fahrenheit(roast.start.temperature) < target
+    and 104_000 <= target < 212_000
     and target < exact_fahrenheit(roast.oven) <= 572_000
 }
 
