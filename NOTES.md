@@ -69,6 +69,6 @@
   oven is a mistake in the file. So is one whose dish would be out before the roast went in, since
   that's how a 12-hour time or a missing `+1` looks.
 - The target has to be above the starting temperature and below the oven's. A target that's also
-  100 C or more is refused with the message about 100 C.
+  below 40 C, or 100 C or more, is refused with the message about that limit.
 - Numbers outside these ranges are refused as slips: 1 to 200 cm, -100 to 1000 degrees, 9999 minutes,
   99 shelves, and times up to `+9`.

@@ -104,8 +104,9 @@ It's read from standard input if you name no file. Lines come in any order, and 
 Times are on a 24-hour clock. After midnight, write `00:30+1`. Leave out a dish that was cooked
 before the roast went in.
 
-The target has to be below 100 C (212 F), and the oven can't be above 300 C (572 F). The roast has
-to be thawed, so it can't start below 0 C (32 F). A line that breaks one of these is a mistake.
+The target has to be at least 40 C (104 F) and below 100 C (212 F), and the oven can't be above 300 C
+(572 F). The roast has to be thawed, so it can't start below 0 C (32 F). A line that breaks one of
+these is a mistake.
 
 It exits with 0 for any answer, even "no forecast", with 1 for a mistake in the dinner, with 2 for a
 wrong option or a file that it can't read, and with 3 if its output was lost.
@@ -137,8 +138,8 @@ how times and temperatures are printed. The proofs are about runs that finish, a
 crash.
 
 **The roast.** If there's an `out` line, "your readings" here are those up to and including its minute.
-- A dinner is only answered if its start is at least 0 C, its target is above that and below both
-  100 C and the oven, and its oven is at most 300 C.
+- A dinner is only answered if its start is at least 0 C, its target is at least 40 C, above the start
+  and below both 100 C and the oven, and its oven is at most 300 C.
 - The target is marked as reached just when your latest probe reading is at or above it, taking the
   coldest of those in that minute. Comparing Celsius with Fahrenheit is exact.
 - The model *explains* your readings if their typical miss (the root mean square) is within 1.5 C,

@@ -162,6 +162,10 @@ fn read_roast(lines: [Line]) -> Roast {
 
   target_line = required_line(lines, :target)
   target = target_line.temperature()
+  if not target.is_at_least(Temperature.of_celsius(40)) {
+    fail target_line.mistake("the target has to be at least 40 C (104 F)")
+  }
+
   if target.is_at_least(Temperature.of_celsius(100)) {
     fail target_line.mistake("the target has to be below 100 C (212 F)")
   }

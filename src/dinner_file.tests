@@ -66,18 +66,21 @@ test "a dinner that can't be cooked is refused" {
   expect complaint(sample.replace("57 C", "163 C")) == boiling
   expect complaint(sample.replace("325 F", "134.6 F"))
     == "4: the target has to be below the oven's 134.6 F"
-  expect complaint(sample.replace("57 C", "41 F"))
-    == "4: the target has to be above the starting 5 C"
+  expect complaint(sample.replace("57 C", "113 F").replace(" 5 C", " 45 C"))
+    == "4: the target has to be above the starting 45 C"
   expect complaint(sample.replace("shelves 2", "shelves 0\nside 5 min Peas"))
     == "6: side dishes need at least one free shelf"
 }
 
+const raw = "4: the target has to be at least 40 C (104 F)"
 const boiling = "4: the target has to be below 100 C (212 F)"
 const scorching = "3: the oven can't be above 300 C (572 F)"
 const frozen = "5: the roast has to be thawed, so it can't start below 0 C (32 F)"
 
 test "the limits on the target, the oven and the start are exact in either scale" {
   (usual, allowed, refused, problem) = each(
+    ("57 C", "40 C", "39.99 C", raw),
+    ("57 C", "104 F", "103.99 F", raw),
     ("57 C", "99.99 C", "100 C", boiling),
     ("57 C", "211.99 F", "212 F", boiling),
     ("325 F", "300 C", "300.01 C", scorching),
@@ -90,10 +93,16 @@ test "the limits on the target, the oven and the start are exact in either scale
   expect complaint(sample.replace(usual, refused)) == problem
 }
 
+test "a target below 40 C is called that, even if it's below the start or above the oven" {
+  expect complaint(sample.replace("57 C", "41 F")) == raw
+  expect complaint(sample.replace("57 C", "39 C").replace("325 F", "30 C")) == raw
+}
+
 test "a dinner is read just when its temperatures are possible" (drawn: Temperature) {
   degrees = drawn.celsius()
   as_target = complaint(sample.replace("325 F", "300 C").replace("57 C", "{drawn}"))
-  expect (as_target == "none") == (5.0 < degrees < 100.0)
+  expect (as_target == "none") == (40.0 <= degrees < 100.0)
+  expect (as_target == raw) == (degrees < 40.0)
   expect (as_target == boiling) == (degrees >= 100.0)
 
   as_oven = complaint(sample.replace("325 F", "{drawn}"))
