@@ -5,7 +5,7 @@ import ./dinner { Dinner, Reading, Roast, Side, Slot, speaks_for }
 import ./fit { Allowance }
 import ./measures { Scale, Temperature, clock_text, exact_fahrenheit }
 import ./outlook { Doubt, Forecast, Outlook, Trust, is_likely_to_stall }
-import ./steps { Action, Step }
+import ./steps { Action, Step, takes_out_started }
 import ./timetable { Timetable }
 
 // In minutes. Readings that are this far apart say enough about the curve.
@@ -298,6 +298,9 @@ pub fn text(dinner: Dinner, advice: Advice) -> Text {
           }
       }
   }
+
+  // Whatever the verdict is, no dish is left in the oven to burn.
+  claim any step_lines(_, listed, _) returned _ { takes_out_started(listed, dinner) }
 
   (heading, listed): (Text, List<Step>) = if advice.timetable is some(timetable) {
     (timetable_heading(dinner, timetable), steps.of_timetable(dinner, advice.outlook, timetable))

@@ -235,8 +235,8 @@ fn cook(take kitchen: Kitchen, visits: [Visit]) -> Page {
       expect_workable_timetable(kitchen, page)
     } else {
       expect kitchen.out is none
-      cooking = when_done(kitchen.puts).filter(done => done.0 >= kitchen.now())
-      expect tally(page.to_take_out()) == tally(cooking) and page.lines.size == cooking.size
+      expect tally(page.to_take_out()) == tally(when_done(kitchen.puts))
+      expect page.lines.size == kitchen.puts.size
     }
   }
 

@@ -70,6 +70,14 @@ spec fn has_every_dish(steps: [Step], dinner: Dinner) -> Bool {
     }
 }
 
+// Every dish that has gone in has its time to come out, with a step for each tray.
+pub spec fn takes_out_started(steps: [Step], dinner: Dinner) -> Bool {
+  every slot: Slot {
+    times(steps, slot.from + slot.side.minutes, :take_out(slot.side))
+      >= dinner.started.count(other => other == slot)
+  }
+}
+
 proof fn never_overfull(steps: [Step], shelves: Int, done: Int) {
   require is_in_order(steps), 0 <= done <= steps.size, shelves >= 0
   require every minute: Int { shelves_used_at(steps, minute) <= shelves }
