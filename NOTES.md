@@ -26,6 +26,7 @@
     after it.
 15. A dinner with no `fresh` line gets the same timetable as it did before there were such lines.
 16. When I'm told to take the roast out and the model can't confirm it, I'm always warned.
+17. Every dish that has gone in has its time to come out, in every answer.
 
 ## Other rules
 - "Now" is the latest time in the file, apart from `serve`. The computer's clock isn't read, and clock
@@ -64,7 +65,8 @@
   to hand. She leaves out a dish that's done before the roast goes in.
 - A cold reading after `out` doesn't hold up dinner. If she puts the roast back, she deletes her `out`
   line.
-- With no timetable, the dishes that are still cooking are listed with the times to take them out.
+- With no timetable, every dish that has gone in is listed under "Already in the oven", even if it
+  came out long ago. The file doesn't say whether it did.
 - A `put` starts the first waiting dish of that name, ignoring ASCII case. One that overfills the
   oven is a mistake in the file. So is one whose dish would be out before the roast went in, since
   that's how a 12-hour time or a missing `+1` looks.

@@ -208,7 +208,8 @@ is "waiting" until it has a `put` line, and "ordinary" if it isn't fresh.
   "The roast came out" is only said at the time on your `out` line.
 - A forecast's probe is when the window opens, or now if that's later. So neither that step nor
   taking the roast out waits for your `serve` time.
-- With no timetable, every dish that's still cooking has its time to come out.
+- In every answer, each tray that has gone in has its time to come out, even if that has passed. With
+  no timetable, those are the only steps, and they're in order of time.
 
 ## What's only tested
 - **Reading the file,** on examples, damaged copies, generated probe lines in any order, and times

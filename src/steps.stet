@@ -271,15 +271,11 @@ pub fn of_timetable(dinner: Dinner, outlook: Outlook, timetable: Timetable) -> L
   ordered
 }
 
-// Whatever is unknown about the roast, these dishes mustn't burn.
+// Whatever is unknown about the roast, these dishes mustn't burn. One whose time has passed may
+// still be in.
 pub fn without_timetable(dinner: Dinner) -> List<Step> {
   claim is_in_order(result) and every step in result { step.action is :take_out(_) }
-  claim every slot in dinner.started {
-    out = slot.from + slot.side.minutes
-    (out >= dinner.now())
-      == any step in result { step.at == out and step.action == :take_out(slot.side) }
-  }
+  claim takes_out_started(result, dinner) and result.size == dinner.started.size
 
-  now = dinner.now()
-  in_order(dinner.started.filter(slot => slot.until() >= now).map(slot => take_out_step(slot)))
+  in_order(dinner.started.map(slot => take_out_step(slot)))
 }
