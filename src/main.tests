@@ -705,6 +705,89 @@ test "more fresh dishes than shelves take turns, after the ordinary ones" with s
   })
 }
 
+const not_all_fresh = "There are more fresh dishes than shelves, so some have to come out early."
+const three_fresh_trays = """
+  side 50 min Roast potatoes
+  side 50 min Roast potatoes
+  side 20 min Yorkshire puddings
+  fresh Roast potatoes
+  fresh Yorkshire puddings
+
+  """
+
+test "the verdict ends with a warning if there are more fresh trays than shelves" with scenarios {
+  with_tool(() => {
+    expect answer(warming.replace("side", "# side") + three_fresh_trays + "serve 16:00") == """
+      Not ready: the probe read 31 C at 14:10.
+      Likely to reach 57 C between 14:40 and 15:03, with 14:49 the best guess.
+      The model fits 3 readings to about 0.1 C, with heat spreading at 0.13 mm²/s.
+      Dinner is on time for 16:00.
+      Keep the roast warm: it's due to wait 37 min beyond its rest.
+      {not_all_fresh}
+
+      Timetable as of 14:10
+        14:40  Probe the roast, and take it out to rest only once it reads 57 C
+        14:50  Put in Roast potatoes (50 min)
+        15:10  Put in Roast potatoes (50 min)
+        15:40  Take out Roast potatoes
+        15:40  Put in Yorkshire puddings (20 min)
+        16:00  Take out Yorkshire puddings
+        16:00  Take out Roast potatoes
+        16:00  Serve
+
+      """
+  })
+}
+
+test "a plan has that warning too" with scenarios {
+  input = unstarted
+    .replace("shelves 2", "shelves 1")
+    .replace("57 C", "104 F")
+    .replace("30 min Parsnips", "20 min Yorkshire puddings")
+  with_tool(() => {
+    expect answer(input + "fresh Roast potatoes\nfresh Yorkshire puddings\nserve 15:30") == """
+      Not started: allow 104 min to reach 104 F. That's a guess, until you probe it.
+      {not_all_fresh}
+
+      Plan for serving at 15:30
+        13:26  Put the roast in, and add the time to your start line
+        14:01  Probe the roast, and run this again
+        14:18  Probe the roast, and run this again
+        14:20  Put in Roast potatoes (50 min)
+        15:10  Take out Roast potatoes
+        15:10  Put in Yorkshire puddings (20 min)
+        15:30  Take out Yorkshire puddings
+        15:30  Serve
+
+      """
+  })
+}
+
+test "a fresh tray that has gone in doesn't count toward that warning" with scenarios {
+  more = "probe 14:51 58 C\nput 14:20 Roast potatoes"
+  with_tool(() => {
+    expect answer(ready.replace("side", "# side") + three_fresh_trays + more) == """
+      Target reached: the probe read 58 C at 14:51, for a target of 57 C.
+
+      Timetable as of 14:51
+        14:20  Roast potatoes (50 min) went in
+        14:51  Take the roast out to rest
+        14:51  Put in Roast potatoes (50 min)
+        15:10  Take out Roast potatoes
+        15:21  Put in Yorkshire puddings (20 min)
+        15:41  Take out Yorkshire puddings
+        15:41  Take out Roast potatoes
+        15:41  Serve
+
+      """
+  })
+}
+
+test "with no timetable, there's no word of fresh dishes" with scenarios {
+  input = no_sides + each("", "probe 14:15 70 C\n")
+  with_tool(() => { expect answer(input + three_fresh_trays) == answer(input) })
+}
+
 test "a plan that fresh dishes would push before 00:00 is refused" with scenarios {
   input = unstarted + "side 180 min Red cabbage\nfresh Parsnips\nfresh Roast potatoes\n"
   with_tool(() => {
