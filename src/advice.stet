@@ -108,6 +108,12 @@ spec fn uses_spare_shelves(planned: Timetable, dinner: Dinner, outlook: Outlook)
     and finish_together(planned, dinner.started.size, now, earliest_serving(dinner, rested))
 }
 
+pub spec fn serves_fresh_if_it_can(planned: Timetable, dinner: Dinner) -> Bool {
+  if dinner.waiting.count(side => side.is_fresh) <= dinner.shelves {
+    serves_fresh(planned, dinner.started.size)
+  }
+}
+
 pub fn advise(dinner: Dinner) -> Advice {
   // The oven is called overfull only if the host's own dishes overfill it. No file has a time
   // below 0.
@@ -197,9 +203,7 @@ pub fn advise(dinner: Dinner) -> Advice {
   // serving, unless there are more fresh dishes than shelves.
   claim if succeeds and result.timetable is some(planned) {
     keeps_fresh_for_last(planned.slots, dinner.started.size)
-      and if dinner.waiting.count(side => side.is_fresh) <= dinner.shelves {
-        serves_fresh(planned, dinner.started.size)
-      }
+      and serves_fresh_if_it_can(planned, dinner)
   }
 
   oven = Oven(dinner.shelves, dinner.started)

@@ -1,12 +1,14 @@
 // Puts the advice into words.
 
-import ./advice { Advice, OutTooSoon, ServeTooSoon, end_of_rest, is_sound, rested_at }
+import ./advice {
+  Advice, OutTooSoon, ServeTooSoon, end_of_rest, is_sound, rested_at, serves_fresh_if_it_can,
+}
 import ./dinner { Dinner, Reading, Roast, Side, Slot, speaks_for }
 import ./fit { Allowance }
 import ./measures { Scale, Temperature, clock_text, exact_fahrenheit }
 import ./outlook { Doubt, Forecast, Outlook, Trust, is_likely_to_stall }
 import ./steps { Action, Step, takes_out_started }
-import ./timetable { Timetable }
+import ./timetable { Timetable, serves_fresh }
 
 // In minutes. Readings that are this far apart say enough about the curve.
 const longest_wait = 20
@@ -223,6 +225,17 @@ fn serving_lines(dinner: Dinner, advice: Advice) -> List<Text> {
   lines
 }
 
+fn verdict_lines(dinner: Dinner, advice: Advice) -> List<Text> {
+  proved require if advice.timetable is some(planned) { serves_fresh_if_it_can(planned, dinner) }
+
+  // The host is always told if a waiting fresh dish is timed to come out before serving.
+  claim if advice.timetable is some(planned) and not serves_fresh(planned, dinner.started.size) {
+    result.last() is some(line) and line.ends_with("some have to come out early.")
+  }
+
+  outlook_lines(dinner, advice) + serving_lines(dinner, advice)
+}
+
 fn dish_text(side: Side) -> Text { "{side.name} ({side.minutes} min)" }
 
 fn action_text(action: Action, target: Temperature) -> Text {
@@ -283,7 +296,9 @@ fn timetable_heading(dinner: Dinner, planned: Timetable) -> Text {
 }
 
 pub fn text(dinner: Dinner, advice: Advice) -> Text {
-  proved require if advice.timetable is some(planned) { is_sound(planned, dinner, advice.outlook) }
+  proved require if advice.timetable is some(planned) {
+    is_sound(planned, dinner, advice.outlook) and serves_fresh_if_it_can(planned, dinner)
+  }
 
   // The report is the verdict and then a line for each step, with nothing added or left out.
   claim any outlook_lines(described, told) returned verdict {
@@ -308,9 +323,7 @@ pub fn text(dinner: Dinner, advice: Advice) -> Text {
     ("Already in the oven", steps.without_timetable(dinner))
   }
 
-  lines = outlook_lines(dinner, advice)
-    + serving_lines(dinner, advice)
-    + step_lines(heading, listed, dinner.roast.target)
+  lines = verdict_lines(dinner, advice) + step_lines(heading, listed, dinner.roast.target)
   lines.join("\n") + "\n"
 }
 

@@ -138,10 +138,14 @@ fn expect_shelf_for_each_dish(page: Page, shelves: Int) {
   }
 }
 
+const not_all_fresh = "There are more fresh dishes than shelves, so some have to come out early."
+
 fn expect_fresh_dishes_last(kitchen: Kitchen, page: Page, serve: Int) {
   waiting = when_done(page.to_put_in())
   fresh = waiting.filter(((_, dish)) => kitchen.fresh.has(dish))
   expect fresh.count(done => done.0 == serve) == min(fresh.size, kitchen.shelves)
+  expect page.says(not_all_fresh) == fresh.any(done => done.0 < serve)
+  expect page.says(not_all_fresh) == (page.verdict.last() == not_all_fresh)
   for (time, dish) in waiting {
     expect kitchen.fresh.has(dish) or fresh.all(done => done.0 >= time)
   }
@@ -172,7 +176,7 @@ fn expect_workable_timetable(kitchen: Kitchen, page: Page) {
 }
 
 fn expect_word_on_dinner(page: Page, wanted: Int, rested: Int, serve: Int) {
-  var verdict = copy page.verdict
+  var verdict = page.verdict.filter(line => line != not_all_fresh)
   if serve - rested >= 30 {
     expect verdict.pop()
       == "Keep the roast warm: it's due to wait {serve - rested} min beyond its rest."
@@ -234,7 +238,7 @@ fn cook(take kitchen: Kitchen, visits: [Visit]) -> Page {
     if page.heading.starts_with("Timetable") {
       expect_workable_timetable(kitchen, page)
     } else {
-      expect kitchen.out is none
+      expect kitchen.out is none and not page.says(not_all_fresh)
       expect tally(page.to_take_out()) == tally(when_done(kitchen.puts))
       expect page.lines.size == kitchen.puts.size
     }
