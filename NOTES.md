@@ -1,11 +1,7 @@
 # Notes
 
 ## Open questions
-- **What should happen when more fresh dishes are waiting than there are shelves?** They can't all
-  come out at serving without breaking rule 2 or 4, so those rules win, and the dinner isn't refused.
-  The quickest come out at serving, one to a shelf, and the slower ones cook just ahead of them, after
-  every ordinary dish. That keeps their waiting shortest, and doesn't slip as they go in, but another
-  order could sometimes serve sooner. The verdict keeps its wording, so only the steps show it.
+None.
 
 ## Rules that must always hold
 1. I'm never told that the roast has reached its target unless my probe said so.
@@ -27,6 +23,7 @@
 15. A dinner with no `fresh` line gets the same timetable as it did before there were such lines.
 16. When I'm told to take the roast out and the model can't confirm it, I'm always warned.
 17. Every dish that has gone in has its time to come out, in every answer.
+18. I'm always told when a waiting fresh dish is timed to come out before serving.
 
 ## Other rules
 - "Now" is the latest time in the file, apart from `serve`. The computer's clock isn't read, and clock
@@ -59,6 +56,10 @@
   cook first and then the fresh ones, each longest first.
 - A fresh dish that's waiting comes out just at serving, if there are no more of them than shelves.
   Serving waits for that, even for a slow dish that's in to give up its shelf.
+- If more fresh dishes are waiting than there are shelves, the shelves win, and the dinner isn't
+  refused. The quickest come out at serving, one to a shelf, and the slower ones cook just ahead of
+  them, after every ordinary dish. That order is kept even where another would serve sooner, since it
+  doesn't slip as they go in.
 - A `fresh` line ignores ASCII case, and may name a dish that has gone in, which it doesn't affect.
 - Side dishes cook at the roast's oven temperature.
 - There's no timetable between the roast going in and its first forecast, so the host keeps her plan

@@ -80,9 +80,14 @@ every waiting tray of that name comes out just at serving, in a timetable and in
 dishes on its shelf cook ahead of it, longest first. Each fresh dish needs a shelf of its own at the
 end, so dinner can be later than it would have been. Once it has gone in, it's timed like any other.
 
-If more fresh dishes are waiting than you have shelves, they can't all come out at serving. The
-quickest do, one to a shelf. The slower ones cook just ahead of them, and none comes out until every
-ordinary dish is done.
+If more fresh dishes are waiting than you have shelves, counting each tray, they can't all come out at
+serving. The quickest do, one to a shelf. The slower ones cook just ahead of them, and none comes out
+until every ordinary dish is done. The verdict of such a timetable or plan ends with:
+
+    There are more fresh dishes than shelves, so some have to come out early.
+
+That order can make dinner much later, even with a shelf standing empty. Deleting a `fresh` line may
+bring it sooner.
 
 ## The dinner file
 It's read from standard input if you name no file. Lines come in any order, and `#` starts a comment.
@@ -201,6 +206,9 @@ is "waiting" until it has a `put` line, and "ordinary" if it isn't fresh.
   30 minutes or more before serving.
 - After `out`, it says "The probe has since read" just when the latest of all your readings, the
   coldest in its minute, is below the target.
+- The verdict's last line says "There are more fresh dishes than shelves" if you get a timetable or a
+  plan, and more fresh trays are waiting than you have shelves. So you're told whenever a waiting fresh
+  dish is timed to come out before serving. That no other verdict says so is only tested.
 - The steps of a timetable or a plan are in order of time, and end with "Serve". If you follow them
   from the top, there's always a shelf for the next dish, and each is taken out when its time is up.
 - They say "went in" of just the dishes that did, at their times, and "Put in" of just the others.

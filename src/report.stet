@@ -3,6 +3,7 @@
 import ./advice {
   Advice, OutTooSoon, ServeTooSoon, end_of_rest, is_sound, rested_at, serves_fresh_if_it_can,
 }
+import ./batches { has_shelf_for_each_fresh }
 import ./dinner { Dinner, Reading, Roast, Side, Slot, speaks_for }
 import ./fit { Allowance }
 import ./measures { Scale, Temperature, clock_text, exact_fahrenheit }
@@ -225,6 +226,18 @@ fn serving_lines(dinner: Dinner, advice: Advice) -> List<Text> {
   lines
 }
 
+fn fresh_lines(dinner: Dinner, advice: Advice) -> List<Text> {
+  claim if advice.timetable is none or has_shelf_for_each_fresh(dinner.waiting, dinner.shelves) {
+    result.is_empty()
+  } else {
+    result is [line] and line.starts_with("There are more fresh dishes than shelves")
+  }
+
+  fresh = dinner.waiting.count(side => side.is_fresh)
+  if advice.timetable is none or fresh <= dinner.shelves { return [] }
+  ["There are more fresh dishes than shelves, so some have to come out early."]
+}
+
 fn verdict_lines(dinner: Dinner, advice: Advice) -> List<Text> {
   proved require if advice.timetable is some(planned) { serves_fresh_if_it_can(planned, dinner) }
 
@@ -233,7 +246,7 @@ fn verdict_lines(dinner: Dinner, advice: Advice) -> List<Text> {
     result.last() is some(line) and line.ends_with("some have to come out early.")
   }
 
-  outlook_lines(dinner, advice) + serving_lines(dinner, advice)
+  outlook_lines(dinner, advice) + serving_lines(dinner, advice) + fresh_lines(dinner, advice)
 }
 
 fn dish_text(side: Side) -> Text { "{side.name} ({side.minutes} min)" }
@@ -305,7 +318,10 @@ pub fn text(dinner: Dinner, advice: Advice) -> Text {
     identical(described, dinner)
       and identical(told, advice)
       and any step_lines(_, listed, _) returned rest {
-        result == (verdict + serving_lines(dinner, advice) + rest).join("\n") + "\n"
+        result
+            == (verdict + serving_lines(dinner, advice) + fresh_lines(dinner, advice) + rest).join(
+              "\n"
+            ) + "\n"
           and if advice.timetable is some(planned) {
             listed == steps.of_timetable(dinner, advice.outlook, planned)
           } else {
