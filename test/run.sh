@@ -28,7 +28,9 @@ printf 'put 14:28 Potatoes\nprobe 14:51 57 C\n' >> dinner
 expect_text 'Target reached'
 expect_text '15:18  Serve'
 
-code=0
-"$PROGRAM" dinner > /dev/full 2> out || code=$?
-test "$code" = 3
-expect_text 'the output is incomplete'
+for argument in dinner --help -h; do
+  code=0
+  "$PROGRAM" "$argument" > /dev/full 2> out || code=$?
+  test "$code" = 3 || { echo "losing the output of '$argument' exited with $code"; exit 1; }
+  expect_text 'the output is incomplete'
+done
