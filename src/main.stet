@@ -49,6 +49,10 @@ claim before io.write_stdout(printed) {
 
 claim never uses Stdout except [io.write_stdout, cli.read, cli.report]
 
+// The library prints help in a way that can't report a loss, so it's never left to.
+claim before cli.read<Options>(_, _, _, _, prints_help) { not prints_help }
+claim before cli.report(e) { e.reason != :help }
+
 fn complain(exit_code: u8, message: Str) -> u8 {
   io.report(exit_code, "roast: {system.unquoted_line(message)}")
 }
@@ -60,6 +64,7 @@ fn read_input(file: cli.File?) -> List<u8> {
 
 fn main() -> u8 {
   claim io.write_stdout.calls.size <= 1
+  claim (result == 3) == (io.write_stdout failed _)
   claim if result == 0 {
     after dinner_file.parse(_) returned _ { io.write_stdout returned _ }
   }
