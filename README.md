@@ -114,7 +114,7 @@ The target has to be at least 40 C (104 F) and below 100 C (212 F), and the oven
 these is a mistake.
 
 It exits with 0 for any answer, even "no forecast", with 1 for a mistake in the dinner, with 2 for a
-wrong option or a file that it can't read, and with 3 if its output was lost.
+wrong option or a file that it can't read, and with 3 if its output was lost, even that of `--help`.
 
 ## The model
 The roast is a solid cylinder that's heated through its side and its ends. The series for that uses
@@ -191,6 +191,7 @@ is "waiting" until it has a `put` line, and "ordinary" if it isn't fresh.
 **What's printed**
 - Standard output has the verdict and then one line for each step, all for the file that you gave.
   Apart from `--help`, nothing else goes there.
+- It exits with 0 just when the answer or the help was written, and with 3 just when that failed.
 - The verdict says "Not started", "Target reached", "Likely to reach" or "No forecast" in just those
   cases, and asks for another reading just when there's no timetable or plan. If that's after a
   reading at the target, it blames the fit when the model doesn't explain your readings, and

@@ -34,17 +34,22 @@ data Options { file: cli.File? }
 
 Options is cli.Cli { file as "FILE" }
 
-// What's printed is the report of the advice on the dinner in the host's file, and nothing else.
+// What's printed is the help that was asked for, or else the report of the advice on the dinner in
+// the host's file, and nothing else.
 claim before io.write_stdout(printed) {
-  last read_input returned input
-    and last dinner_file.parse(text) returned dinner
-    and text.bytes == input
-    and last advice.advise(advised) returned given
-    and identical(advised, dinner)
-    and last report.text(described, reported) returned words
-    and identical(described, dinner)
-    and identical(reported, given)
-    and printed == words.bytes
+  if cli.read<Options>(_, _, _, _, _) failed cli.Error { reason: :help, .. } {
+    last help_text returned help and printed == help.bytes
+  } else {
+    last read_input returned input
+      and last dinner_file.parse(text) returned dinner
+      and text.bytes == input
+      and last advice.advise(advised) returned given
+      and identical(advised, dinner)
+      and last report.text(described, reported) returned words
+      and identical(described, dinner)
+      and identical(reported, given)
+      and printed == words.bytes
+  }
 }
 
 claim never uses Stdout except [io.write_stdout, cli.read, cli.report]
@@ -57,6 +62,14 @@ fn complain(exit_code: u8, message: Str) -> u8 {
   io.report(exit_code, "roast: {system.unquoted_line(message)}")
 }
 
+// Returns the exit code.
+fn print(text: Str) -> u8 {
+  io.write_stdout(text) catch e { return complain(3, "the output is incomplete: {e}") }
+  0
+}
+
+fn help_text(request: cli.Error) -> Text { request.help.map(line => "{line}\n").join("") }
+
 fn read_input(file: cli.File?) -> List<u8> {
   reader = io.reader_or_stdin(file?.path())
   reader.read_all()
@@ -65,11 +78,12 @@ fn read_input(file: cli.File?) -> List<u8> {
 fn main() -> u8 {
   claim io.write_stdout.calls.size <= 1
   claim (result == 3) == (io.write_stdout failed _)
-  claim if result == 0 {
-    after dinner_file.parse(_) returned _ { io.write_stdout returned _ }
+  claim (result == 0) == (io.write_stdout returned _)
+
+  options = cli.read<Options>("roast", prints_help: false) catch e {
+    return if e.reason == :help { print(help_text(e)) } else { cli.report(e) }
   }
 
-  options = cli.read<Options>("roast") catch e { return cli.report(e) }
   input = read_input(options.file) catch e { return complain(2, "{e}") }
   text = input.utf8() else return complain(1, "the dinner isn't UTF-8 text")
   dinner = dinner_file.parse(text) catch mistake {
@@ -85,9 +99,5 @@ fn main() -> u8 {
     })
   }
 
-  io.write_stdout(report.text(dinner, advice)) catch e {
-    return complain(3, "the output is incomplete: {e}")
-  }
-
-  0
+  print(report.text(dinner, advice))
 }

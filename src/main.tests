@@ -907,3 +907,12 @@ test "each kind of failure has its exit code" with scenarios {
     expect run_command("--help").stdout.contains("probe 13:30 7 C")
   })
 }
+
+test "help is printed in full, a line at a time" with scenarios {
+  with_tool(() => {
+    result = run_command(each("--help", "-h"))
+    expect result.exit_code == 0 and result.stderr == ""
+    expect result.stdout.starts_with("usage: roast [FILE]\nForecasts when")
+    expect result.stdout.ends_with("\n  -h, --help\n")
+  })
+}
