@@ -119,6 +119,10 @@ fn expect_true_verdict(kitchen: Kitchen, page: Page) {
   expect page.verdict[0].contains("the probe read {degrees} C at {clock_text(time)}")
   expect page.says("No forecast") == (degrees < 57 and not page.says("Likely"))
   expect page.says("Please take another reading") == not page.heading.starts_with("Timetable")
+  if page.verdict.find_where(line => line.starts_with("The model can't confirm")) is some(at) {
+    expect at == 1 and degrees >= 57 and page.heading.starts_with("Timetable")
+  }
+
   expect page.says("Dinner is")
     == (kitchen.serve is not none and page.heading.starts_with("Timetable"))
   expect page.says("Dinner is") or not page.says("Keep the roast warm")

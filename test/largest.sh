@@ -14,6 +14,7 @@ awk 'BEGIN {
 
 "$PROGRAM" dinner > out
 grep -q '^Target reached' out
+grep -q "^The model can't confirm" out
 test "$(grep -c 'Put in dish' out)" = 10000
 awk '/Put in/ && ++inside > 99 { exit 1 } /Take out/ { inside-- }' out
 
@@ -34,9 +35,23 @@ awk '/Put in/ && ++inside > 99 { exit 1 } /Take out/ { inside-- }' out
 awk '{ print } /^side/ && $5 % 2 { print "fresh dish", $5 }' plan > fresh
 sed 's/200 cm/20 cm/; s/9999 min/99 min/' fresh | "$PROGRAM" > out
 test "$(grep -c 'Put in dish' out)" = 10000
+grep -q '^There are more fresh dishes than shelves' out
 test "$(grep -c '23:59+9  Take out dish [0-9]*[13579]$' out)" = 99
 awk '/Put in/ && ++inside > 99 { exit 1 } /Take out/ { inside-- }' out
 awk '/Take out/ { if ($5 % 2) { if (!first) first = $1 } else if (first && $1 != first) exit 1 }' out
+
+# With no timetable, all of ten thousand dishes that have gone in are listed, though most are overdue.
+{
+  grep -v -e '^probe' -e '^side' dinner
+  awk 'BEGIN {
+    for (dish = 1; dish <= 10000; dish++) {
+      print "side 1 min dish", dish
+      printf "put %d:%02d+%d dish %d\n", dish / 60 % 24, dish % 60, dish / 1440, dish
+    }
+  }'
+} | "$PROGRAM" > out
+grep -q '^No forecast' out
+test "$(grep -c 'Take out dish' out)" = 10000
 
 # Ten dishes are searched, and many shelves for the quick fresh ones don't make that any longer.
 {
