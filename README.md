@@ -22,7 +22,12 @@ tmp/main.foreign beside the program.
       15:23  Serve
 
 As you cook, add a `probe` line for each reading and a `put` line for each dish that goes in, and
-run it again. The window narrows, and the timetable is revised around what's already in the oven.
+run it again. The window narrows, and the timetable is revised around what's already in the oven. If
+there's no timetable, each dish that has gone in is still listed with its time to come out, even if
+that has passed.
+
+Only write a `put` once the dish is in. One that's written ahead moves "now", and so the probe. In the
+example, `put 16:10 Roast potatoes` puts the probe off from 14:40 to 16:10, with no warning.
 
 A forecast warns that the roast may stall, and finish well after its window, if the target is 80 C
 (176 F) or more, or is 65 C (149 F) or more in an oven of 125 C (257 F) or less. These limits are
@@ -123,11 +128,13 @@ combinations of how fast heat travels inward, how readily it enters, and how muc
 the surface. The window is the spread of those that explain your readings, with a margin.
 
 It assumes thawed, boneless meat and a steady oven, and has been compared with simulated roasts, not
-real ones. Those show four weak spots:
+real ones. Those show five weak spots:
 - A wet roast tends to finish later than it predicts, and far later with a high target or an oven of
   120 C or less. One with a target of 90 C took 333 minutes, though at halfway its window closed at
   279. One with a target of 74 C in an oven of 100 C took 650, and an early window closed at 470.
-  Both get the warning of a stall, but a wet roast that's outside its limits can be late too.
+  Both get the warning of a stall, but a wet roast that's outside its limits can be late too. In an
+  oven that's close to its target, it can be hours late with no warning. One with a target of 63 C in
+  an oven of 80 C finished nearly two hours after its window closed.
 - The starting temperature matters. If it's 2 C out, an early window can miss, and if it's 5 C out,
   there's usually no forecast. So measure it.
 - A badly wrong size or oven temperature can pass for unusual meat, and get a wrong window, until
@@ -136,6 +143,8 @@ real ones. Those show four weak spots:
   wrong one. A reading at the target can pass in the same way. In the example, where it really takes
   110 minutes, a false 57 C is believed from 95, or from 80 if the only readings before it are 6 C at
   25 and 8 C at 33. So keep probing as it cooks.
+- A latest reading that's 8 C too cold can put off the next probe until the roast is overcooked. In
+  the example, 23 C in place of 31 C moves it from 14:40 to 15:14, when the center is near 77 C.
 
 ## What's proved
 These hold for any dinner, once it has been read from the file. Reading it is only tested, and so is
