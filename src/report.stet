@@ -318,10 +318,8 @@ pub fn text(dinner: Dinner, advice: Advice) -> Text {
     identical(described, dinner)
       and identical(told, advice)
       and any step_lines(_, listed, _) returned rest {
-        result
-            == (verdict + serving_lines(dinner, advice) + fresh_lines(dinner, advice) + rest).join(
-              "\n"
-            ) + "\n"
+        lines = verdict + serving_lines(dinner, advice) + fresh_lines(dinner, advice) + rest
+        result == lines.join("\n") + "\n"
           and if advice.timetable is some(planned) {
             listed == steps.of_timetable(dinner, advice.outlook, planned)
           } else {
