@@ -916,3 +916,110 @@ test "help is printed in full, a line at a time" with scenarios {
     expect result.stdout.ends_with("\n  -h, --help\n")
   })
 }
+
+test "there's no forecast until the heat reaches the center" with scenarios {
+  with_tool(() => {
+    expect answer(no_sides + "probe 13:10 5 C\nprobe 13:20 5.5 C") == """
+      Not ready: the probe read 5.5 C at 13:20.
+      No forecast yet: the heat has barely reached the center.
+      Please take another reading in about 20 minutes.
+
+      """
+  })
+}
+
+test "a dish that went in ahead of the roast has its time before there are readings"
+    with scenarios {
+  with_tool(() => {
+    expect answer(no_sides + "side 180 min Red cabbage\nput 12:30 red CABBAGE") == """
+      No forecast yet: it takes probe readings at two different times.
+      Please take another reading in about 20 minutes.
+
+      Already in the oven
+        15:30  Take out Red cabbage
+
+      """
+  })
+}
+
+test "the times line up in a timetable that crosses midnight" with scenarios {
+  input = """
+    diameter 4.75 in
+    length 10 in
+    oven 320 F
+    target 135 F
+    shelves 1
+    side 10 min Peas # frozen
+    start 22:00 41 F
+    probe 23:48 135 F
+    probe 23:50 136 F
+    """
+
+  with_tool(() => {
+    expect answer(input) == """
+      Target reached: the probe read 136 F at 23:50, for a target of 135 F.
+      {unconfirmed}
+
+      Timetable as of 23:50
+        23:50    Take the roast out to rest
+        23:55    Put in Peas (10 min)
+        00:05+1  Take out Peas
+        00:05+1  Serve
+
+      """
+  })
+}
+
+test "once the window has passed, the roast is probed now and its rest is counted from now"
+    with scenarios {
+  input = warming.replace("side 50 min Roast potatoes\n", "")
+  with_tool(() => {
+    expect answer(input + "put 15:10 Parsnips") == """
+      Not ready: the probe read 31 C at 14:10.
+      Likely to reach 57 C between 14:40 and 15:03, with 14:49 the best guess.
+      The model fits 3 readings to about 0.1 C, with heat spreading at 0.13 mm²/s.
+
+      Timetable as of 15:10
+        15:10  Probe the roast, and take it out to rest only once it reads 57 C
+        15:10  Parsnips (30 min) went in
+        15:40  Take out Parsnips
+        15:40  Serve
+
+      """
+  })
+}
+
+test "trays share the shelves in the way that serves soonest" with scenarios {
+  trays = "side 30 min Parsnips\n".repeat(2) + "side 20 min Yorkshire puddings\n".repeat(3)
+  with_tool(() => {
+    expect answer(ready.replace("side", "# side") + "out 14:50\n" + trays) == """
+      Target reached: the probe read 57 C at 14:49, for a target of 57 C.
+
+      Timetable as of 14:50
+        14:50  The roast came out
+        14:50  Put in Parsnips (30 min)
+        14:50  Put in Yorkshire puddings (20 min)
+        15:10  Take out Yorkshire puddings
+        15:10  Put in Yorkshire puddings (20 min)
+        15:20  Take out Parsnips
+        15:20  Put in Parsnips (30 min)
+        15:30  Take out Yorkshire puddings
+        15:30  Put in Yorkshire puddings (20 min)
+        15:50  Take out Parsnips
+        15:50  Take out Yorkshire puddings
+        15:50  Serve
+
+      """
+  })
+}
+
+test "dishes with different cooking times can't share a name" with scenarios {
+  input = unprobed.replace("side 50 min Roast potatoes\nside 30 min Parsnips\n", "")
+  with_tool(() => {
+    expect run_command("", input: input + "side 20 min Potatoes\nside 50 min potatoes")
+      == CommandResult {
+        exit_code: 1,
+        stderr: "roast: line 9: another \"potatoes\" takes 20 min, so give this one its own name\n",
+      }
+  })
+}
