@@ -32,21 +32,21 @@ pub fn end_of_rest(dinner: Dinner, outlook: Outlook) -> Int? {
   }
 }
 
-spec fn fits_oven(planned: Timetable, dinner: Dinner) -> Bool {
-  every minute: Int { dishes_in(planned.slots, minute) <= dinner.shelves }
+spec fn fits_oven(timetable: Timetable, dinner: Dinner) -> Bool {
+  every minute: Int { dishes_in(timetable.slots, minute) <= dinner.shelves }
 }
 
-spec fn cooks_every_dish(planned: Timetable, dinner: Dinner) -> Bool {
-  (every slot in planned.slots { slot.from + slot.side.minutes <= planned.serve })
+spec fn cooks_every_dish(timetable: Timetable, dinner: Dinner) -> Bool {
+  (every slot in timetable.slots { slot.from + slot.side.minutes <= timetable.serve })
     and every dish: Side {
-      bookings(planned.slots, dish)
+      bookings(timetable.slots, dish)
         == bookings(dinner.started, dish) + dinner.waiting.count(side => side == dish)
     }
 }
 
-spec fn keeps_the_past(planned: Timetable, dinner: Dinner) -> Bool {
+spec fn keeps_the_past(timetable: Timetable, dinner: Dinner) -> Bool {
   opaque
-  (every slot in dinner.started { planned.slots.has(slot) }) and every slot in planned.slots {
+  (every slot in dinner.started { timetable.slots.has(slot) }) and every slot in timetable.slots {
     dinner.started.has(slot)
       or ((every reading in dinner.roast.readings { reading.at <= slot.from })
         and every other in dinner.started { other.from <= slot.from })
@@ -63,8 +63,8 @@ pub spec fn rested_at(dinner: Dinner, outlook: Outlook) -> Int? {
   }
 }
 
-spec fn lets_roast_rest(planned: Timetable, dinner: Dinner, outlook: Outlook) -> Bool {
-  rested_at(dinner, outlook) is some(rested) and planned.serve >= rested
+spec fn lets_roast_rest(timetable: Timetable, dinner: Dinner, outlook: Outlook) -> Bool {
+  rested_at(dinner, outlook) is some(rested) and timetable.serve >= rested
 }
 
 // Dinner can't be before the roast has rested, in the past, or before the host's time.
@@ -73,44 +73,44 @@ spec fn earliest_serving(dinner: Dinner, rested: Int) -> Int {
 }
 
 // The dishes that have gone in are listed first, and the others are still to come.
-spec fn lists_started_first(planned: Timetable, dinner: Dinner) -> Bool {
+spec fn lists_started_first(timetable: Timetable, dinner: Dinner) -> Bool {
   count = dinner.started.size
-  count <= planned.slots.size
-    and is_permutation(planned.slots[..count], dinner.started)
-    and every at in count..planned.slots.size { planned.slots[at].from >= dinner.now() }
+  count <= timetable.slots.size
+    and is_permutation(timetable.slots[..count], dinner.started)
+    and every at in count..timetable.slots.size { timetable.slots[at].from >= dinner.now() }
 }
 
-pub spec fn is_sound(planned: Timetable, dinner: Dinner, outlook: Outlook) -> Bool {
-  fits_oven(planned, dinner)
-    and cooks_every_dish(planned, dinner)
-    and keeps_the_past(planned, dinner)
-    and lists_started_first(planned, dinner)
-    and lets_roast_rest(planned, dinner, outlook)
-    and planned.serve >= dinner.now()
-    and if dinner.serve is some(wanted) { planned.serve >= wanted.at }
+pub spec fn is_sound(timetable: Timetable, dinner: Dinner, outlook: Outlook) -> Bool {
+  fits_oven(timetable, dinner)
+    and cooks_every_dish(timetable, dinner)
+    and keeps_the_past(timetable, dinner)
+    and lists_started_first(timetable, dinner)
+    and lets_roast_rest(timetable, dinner, outlook)
+    and timetable.serve >= dinner.now()
+    and if dinner.serve is some(wanted) { timetable.serve >= wanted.at }
 }
 
 // The waiting dishes run up to serving with no gap, and only they can hold it up.
-spec fn works_backward(planned: Timetable, dinner: Dinner, outlook: Outlook) -> Bool {
+spec fn works_backward(timetable: Timetable, dinner: Dinner, outlook: Outlook) -> Bool {
   now = dinner.now()
-  less_fresh = planned.serve - fresh_minutes(dinner.waiting)
-  runs_up_to(planned.slots, dinner.started.size, planned.serve)
-    and makes_way(planned, dinner.started.size, dinner.shelves)
+  less_fresh = timetable.serve - fresh_minutes(dinner.waiting)
+  runs_up_to(timetable.slots, dinner.started.size, timetable.serve)
+    and makes_way(timetable, dinner.started.size, dinner.shelves)
     and rested_at(dinner, outlook) is some(rested)
     and (less_fresh <= earliest_serving(dinner, rested)
       or dishes_need(less_fresh, now, dinner.shelves, dinner.started, dinner.waiting))
 }
 
-spec fn uses_spare_shelves(planned: Timetable, dinner: Dinner, outlook: Outlook) -> Bool {
+spec fn uses_spare_shelves(timetable: Timetable, dinner: Dinner, outlook: Outlook) -> Bool {
   now = dinner.now()
   if dishes_in(dinner.started, now) + dinner.waiting.size > dinner.shelves { return true }
   rested_at(dinner, outlook) is some(rested)
-    and finish_together(planned, dinner.started.size, now, earliest_serving(dinner, rested))
+    and finish_together(timetable, dinner.started.size, now, earliest_serving(dinner, rested))
 }
 
-pub spec fn serves_fresh_if_it_can(planned: Timetable, dinner: Dinner) -> Bool {
+pub spec fn serves_fresh_if_it_can(timetable: Timetable, dinner: Dinner) -> Bool {
   if dinner.waiting.count(side => side.is_fresh) <= dinner.shelves {
-    serves_fresh(planned, dinner.started.size)
+    serves_fresh(timetable, dinner.started.size)
   }
 }
 
@@ -172,9 +172,9 @@ pub fn advise(dinner: Dinner) -> Advice {
   }
 
   claim if succeeds and dinner.stage == :planned {
-    result.timetable is some(planned)
+    result.timetable is some(timetable)
       and dinner.serve is some(wanted)
-      and planned.serve == wanted.at
+      and timetable.serve == wanted.at
   }
 
   claim if fails ServeTooSoon { line } {
@@ -190,20 +190,20 @@ pub fn advise(dinner: Dinner) -> Advice {
     dinner.stage is :out(out) and out.line == line and not earns_taking_out(judged)
   }
 
-  claim if succeeds and result.timetable is some(planned) {
-    is_sound(planned, dinner, result.outlook)
+  claim if succeeds and result.timetable is some(timetable) {
+    is_sound(timetable, dinner, result.outlook)
   }
 
-  claim if succeeds and result.timetable is some(planned) {
-    works_backward(planned, dinner, result.outlook)
-      and uses_spare_shelves(planned, dinner, result.outlook)
+  claim if succeeds and result.timetable is some(timetable) {
+    works_backward(timetable, dinner, result.outlook)
+      and uses_spare_shelves(timetable, dinner, result.outlook)
   }
 
   // A fresh dish that's waiting never comes out ahead of an ordinary one. It comes out just at
   // serving, unless there are more fresh dishes than shelves.
-  claim if succeeds and result.timetable is some(planned) {
-    keeps_fresh_for_last(planned.slots, dinner.started.size)
-      and serves_fresh_if_it_can(planned, dinner)
+  claim if succeeds and result.timetable is some(timetable) {
+    keeps_fresh_for_last(timetable.slots, dinner.started.size)
+      and serves_fresh_if_it_can(timetable, dinner)
   }
 
   oven = Oven(dinner.shelves, dinner.started)
@@ -222,12 +222,12 @@ pub fn advise(dinner: Dinner) -> Advice {
   // The rest can be over already, and with no free shelves, nothing else keeps serving from the
   // past.
   ready = max(rested, now)
-  planned = timetable.plan(oven, dinner.waiting, now, ready, wanted: dinner.serve?.at)
+  timetable = timetable.schedule(oven, dinner.waiting, now, ready, wanted: dinner.serve?.at)
 
   // A plan is made as of 00:00, so it's late just when something would have to start before then.
-  if dinner.stage == :planned and dinner.serve is some(wanted) and planned.serve > wanted.at {
+  if dinner.stage == :planned and dinner.serve is some(wanted) and timetable.serve > wanted.at {
     fail ServeTooSoon { line: wanted.line }
   }
 
-  Advice { outlook, timetable: planned }
+  Advice { outlook, timetable }
 }

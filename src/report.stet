@@ -177,19 +177,19 @@ fn outlook_lines(dinner: Dinner, advice: Advice) -> List<Text> {
   }
 }
 
-fn lateness_line(wanted: Int, rested: Int, planned: Timetable) -> Text {
-  claim if planned.serve == wanted { result.starts_with("Dinner is on time") }
+fn lateness_line(wanted: Int, rested: Int, timetable: Timetable) -> Text {
+  claim if timetable.serve == wanted { result.starts_with("Dinner is on time") }
 
   // A dinner that's later than her time is always called late, by just as much as it is.
-  claim if planned.serve > wanted {
-    result.starts_with("Dinner is {planned.serve - wanted} min late")
+  claim if timetable.serve > wanted {
+    result.starts_with("Dinner is {timetable.serve - wanted} min late")
   }
 
-  if planned.serve == wanted { return "Dinner is on time for {clock_text(wanted)}." }
-  late = "Dinner is {planned.serve - wanted} min late for {clock_text(wanted)}"
-  if rested == planned.serve {
+  if timetable.serve == wanted { return "Dinner is on time for {clock_text(wanted)}." }
+  late = "Dinner is {timetable.serve - wanted} min late for {clock_text(wanted)}"
+  if rested == timetable.serve {
     "{late}, to wait for the roast."
-  } else if planned.slots.any(slot => slot.until() == planned.serve) {
+  } else if timetable.slots.any(slot => slot.until() == timetable.serve) {
     "{late}, to wait for the side dishes."
   } else {
     "{late}."
@@ -203,10 +203,10 @@ fn serving_lines(dinner: Dinner, advice: Advice) -> List<Text> {
 
   claim if not result.is_empty()
       and dinner.serve is some(wanted)
-      and advice.timetable is some(planned)
+      and advice.timetable is some(timetable)
       and rested_at(dinner, advice.outlook) is some(rested) {
-    result[0] == lateness_line(wanted.at, rested, planned)
-      and if planned.serve - rested >= 30 {
+    result[0] == lateness_line(wanted.at, rested, timetable)
+      and if timetable.serve - rested >= 30 {
         result.size == 2 and result[1].starts_with("Keep the roast warm")
       } else {
         result.size == 1
@@ -215,10 +215,10 @@ fn serving_lines(dinner: Dinner, advice: Advice) -> List<Text> {
 
   if dinner.stage == :planned { return [] }
   wanted = dinner.serve else return []
-  planned = advice.timetable else return []
+  timetable = advice.timetable else return []
   rested = end_of_rest(dinner, advice.outlook) else panic("a timetable follows the roast's rest")
-  var lines: List<Text> = [lateness_line(wanted.at, rested, planned)]
-  wait = planned.serve - rested
+  var lines: List<Text> = [lateness_line(wanted.at, rested, timetable)]
+  wait = timetable.serve - rested
   if wait >= cooling_wait {
     lines.push("Keep the roast warm: it's due to wait {wait} min beyond its rest.")
   }
@@ -239,10 +239,13 @@ fn fresh_lines(dinner: Dinner, advice: Advice) -> List<Text> {
 }
 
 fn verdict_lines(dinner: Dinner, advice: Advice) -> List<Text> {
-  proved require if advice.timetable is some(planned) { serves_fresh_if_it_can(planned, dinner) }
+  proved require if advice.timetable is some(timetable) {
+    serves_fresh_if_it_can(timetable, dinner)
+  }
 
   // The host is always told if a waiting fresh dish is timed to come out before serving.
-  claim if advice.timetable is some(planned) and not serves_fresh(planned, dinner.started.size) {
+  claim if advice.timetable is some(timetable)
+      and not serves_fresh(timetable, dinner.started.size) {
     result.last() is some(line) and line.ends_with("some have to come out early.")
   }
 
@@ -301,16 +304,16 @@ fn step_lines(heading: Str, steps: [Step], target: Temperature) -> List<Text> {
   lines
 }
 
-fn timetable_heading(dinner: Dinner, planned: Timetable) -> Text {
+fn timetable_heading(dinner: Dinner, timetable: Timetable) -> Text {
   match dinner.stage {
-    :planned => "Plan for serving at {clock_text(planned.serve)}"
+    :planned => "Plan for serving at {clock_text(timetable.serve)}"
     :in_oven | :out(_) => "Timetable as of {clock_text(dinner.now())}"
   }
 }
 
 pub fn text(dinner: Dinner, advice: Advice) -> Text {
-  proved require if advice.timetable is some(planned) {
-    is_sound(planned, dinner, advice.outlook) and serves_fresh_if_it_can(planned, dinner)
+  proved require if advice.timetable is some(timetable) {
+    is_sound(timetable, dinner, advice.outlook) and serves_fresh_if_it_can(timetable, dinner)
   }
 
   // The report is the verdict and then a line for each step, with nothing added or left out.
@@ -320,8 +323,8 @@ pub fn text(dinner: Dinner, advice: Advice) -> Text {
       and any step_lines(_, listed, _) returned rest {
         lines = verdict + serving_lines(dinner, advice) + fresh_lines(dinner, advice) + rest
         result == lines.join("\n") + "\n"
-          and if advice.timetable is some(planned) {
-            listed == steps.of_timetable(dinner, advice.outlook, planned)
+          and if advice.timetable is some(timetable) {
+            listed == steps.of_timetable(dinner, advice.outlook, timetable)
           } else {
             listed == steps.without_timetable(dinner)
           }

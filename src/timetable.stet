@@ -40,18 +40,18 @@ pub spec fn runs_up_to(slots: [Slot], first: Int, serve: Int) -> Bool {
 }
 
 // From position `first` on, a dish comes out before serving only if no shelf is left for it.
-pub spec fn makes_way(planned: Timetable, first: Int, shelves: Int) -> Bool {
-  every at in max(first, 0)..planned.slots.size {
-    out = planned.slots[at].from + planned.slots[at].side.minutes
-    out == planned.serve or dishes_in(planned.slots, out) >= shelves
+pub spec fn makes_way(timetable: Timetable, first: Int, shelves: Int) -> Bool {
+  every at in max(first, 0)..timetable.slots.size {
+    out = timetable.slots[at].from + timetable.slots[at].side.minutes
+    out == timetable.serve or dishes_in(timetable.slots, out) >= shelves
   }
 }
 
 // From position `first` on, every fresh dish comes out at serving.
-pub spec fn serves_fresh(planned: Timetable, first: Int) -> Bool {
-  every at in max(first, 0)..planned.slots.size {
-    slot = planned.slots[at]
-    if slot.side.is_fresh { slot.from + slot.side.minutes == planned.serve }
+pub spec fn serves_fresh(timetable: Timetable, first: Int) -> Bool {
+  every at in max(first, 0)..timetable.slots.size {
+    slot = timetable.slots[at]
+    if slot.side.is_fresh { slot.from + slot.side.minutes == timetable.serve }
   }
 }
 
@@ -82,12 +82,12 @@ pub spec fn dishes_need(
 }
 
 // From position `first` on, every dish comes out at serving, and that's as soon as it could be.
-pub spec fn finish_together(planned: Timetable, first: Int, now: Int, ready: Int) -> Bool {
-  (every at in max(first, 0)..planned.slots.size {
-    planned.slots[at].from + planned.slots[at].side.minutes == planned.serve
+pub spec fn finish_together(timetable: Timetable, first: Int, now: Int, ready: Int) -> Bool {
+  (every at in max(first, 0)..timetable.slots.size {
+    timetable.slots[at].from + timetable.slots[at].side.minutes == timetable.serve
   })
-    and (planned.serve <= max(ready, now) or any slot in planned.slots {
-      slot.from <= now and slot.from + slot.side.minutes == planned.serve
+    and (timetable.serve <= max(ready, now) or any slot in timetable.slots {
+      slot.from <= now and slot.from + slot.side.minutes == timetable.serve
     })
 }
 
@@ -840,7 +840,7 @@ fn book_queue(edit oven: Oven, shelf: Size, queue: Queue, serve: Int) {
 
 // `ready` is when the roast will have rested, and `wanted` is the host's own time. Serving is later
 // than both only if the dishes need longer.
-pub fn plan(
+pub fn schedule(
   take oven: Oven,
   sides: [Side],
   now: Int,

@@ -11,22 +11,22 @@ fn summary(timetable: Timetable) -> Text {
 }
 
 test "with a shelf each, every dish comes out at serving" {
-  expect summary(plan(Oven(2, []), sides([20, 50]), now: 0, ready: 100))
+  expect summary(schedule(Oven(2, []), sides([20, 50]), now: 0, ready: 100))
     == "50 at 50, 20 at 80, serve at 100"
 }
 
 test "dishes that share a shelf follow each other, with the quickest last" {
-  expect summary(plan(Oven(2, []), sides([20, 50, 25]), now: 0, ready: 100))
+  expect summary(schedule(Oven(2, []), sides([20, 50, 25]), now: 0, ready: 100))
     == "50 at 50, 25 at 55, 20 at 80, serve at 100"
 }
 
 test "serving waits for dishes that can't be done in time" {
-  expect summary(plan(Oven(1, []), sides([20, 50]), now: 90, ready: 100))
+  expect summary(schedule(Oven(1, []), sides([20, 50]), now: 90, ready: 100))
     == "50 at 90, 20 at 140, serve at 160"
 }
 
 test "with no dishes, serving follows the roast" {
-  expect summary(plan(Oven(each(0, 2), []), [], now: 90, ready: 100)) == "serve at 100"
+  expect summary(schedule(Oven(each(0, 2), []), [], now: 90, ready: 100)) == "serve at 100"
 }
 
 fn started(minutes: dinner.CookingTime, from: Int) -> Slot {
@@ -34,15 +34,15 @@ fn started(minutes: dinner.CookingTime, from: Int) -> Slot {
 }
 
 test "a dish that's in stays where it is, and keeps its shelf" {
-  expect summary(plan(Oven(1, [started(50, 40)]), sides([20]), now: 60, ready: 100))
+  expect summary(schedule(Oven(1, [started(50, 40)]), sides([20]), now: 60, ready: 100))
     == "50 at 40, 20 at 90, serve at 110"
-  expect summary(plan(Oven(2, [started(50, 25)]), sides([20, 10]), now: 60, ready: 100))
+  expect summary(schedule(Oven(2, [started(50, 25)]), sides([20, 10]), now: 60, ready: 100))
     == "50 at 25, 20 at 80, 10 at 90, serve at 100"
 }
 
 test "a dish isn't done early to make way for one that another shelf could take" {
   oven = Oven(3, [started(60, 0), started(30, 0)])
-  expect summary(plan(oven, sides([25, 20]), now: 1, ready: 16))
+  expect summary(schedule(oven, sides([25, 20]), now: 1, ready: 16))
     == "60 at 0, 30 at 0, 25 at 35, 20 at 40, serve at 60"
 }
 
@@ -76,7 +76,7 @@ test "a host who follows each revision cooks every dish once, in an oven that's 
   var now = 0, gone_in = List<Slot>()
   for (wait, pause) in revisions {
     waiting = dishes.filter(dish => not gone_in.any(slot => slot.side == dish))
-    timetable = plan(Oven(shelves, gone_in), waiting, now, ready: now + wait)
+    timetable = schedule(Oven(shelves, gone_in), waiting, now, ready: now + wait)
     expect_sound(timetable, dishes, shelves)
     expect gone_in.all(slot => timetable.slots.has(slot))
     expect timetable.slots.all(slot => slot.from >= now or gone_in.has(slot))
@@ -94,7 +94,7 @@ test "a host who follows each revision cooks every dish once, in an oven that's 
 fn expect_no_slip(take gone_in: List<Slot>, shelves: FewShelves, dishes: [Side], ready: Int) {
   var waiting = copy dishes, now = 0, promised = Int.max_value()
   loop {
-    timetable = plan(Oven(shelves, gone_in), waiting, now, ready)
+    timetable = schedule(Oven(shelves, gone_in), waiting, now, ready)
     expect timetable.serve <= promised
     promised = timetable.serve
     next = timetable.slots[gone_in.size..].min_by(slot => slot.from) else return
@@ -135,14 +135,14 @@ test "no way of sharing out the dishes would serve sooner" (
   ready: Short,
 ) {
   oven = Oven(cooking.size, on_the_shelves(cooking))
-  timetable = plan(oven, sides(minutes.map(length => length)), now: 0, ready)
+  timetable = schedule(oven, sides(minutes.map(length => length)), now: 0, ready)
   best = max(soonest_possible(cooking.map(left => Int(left else 0)), minutes), ready)
   expect timetable.serve == best
 }
 
 test "dealing out the longest dish first isn't always the soonest way" {
   expect soonest_possible([0, 0], [30, 30, 20, 20, 20]) == 60
-  expect plan(Oven(2, []), sides([30, 30, 20, 20, 20]), now: 0, ready: 60).serve == 60
+  expect schedule(Oven(2, []), sides([30, 30, 20, 20, 20]), now: 0, ready: 60).serve == 60
 }
 
 type Feast = List<Short> where it.size <= 10
@@ -162,7 +162,8 @@ test "a dish comes out before serving only if every shelf is wanted" (
   ready: Short,
 ) {
   oven = Oven(cooking.size, on_the_shelves(cooking))
-  timetable = plan(oven, sides(minutes.map(length => length)), now: 0, ready: each(1, 3) * ready)
+  timetable =
+    schedule(oven, sides(minutes.map(length => length)), now: 0, ready: each(1, 3) * ready)
   for early in timetable.slots[oven.slots.size..].filter(slot => slot.until() < timetable.serve) {
     expect timetable.slots.count(slot => slot.from <= early.until() < slot.until()) == cooking.size
   }
@@ -170,9 +171,9 @@ test "a dish comes out before serving only if every shelf is wanted" (
 
 test "dishes are worked backward from a later time that the host wants" {
   oven = Oven(2, [started(50, 45)])
-  expect summary(plan(oven, sides([20, 10]), now: 60, ready: 100))
+  expect summary(schedule(oven, sides([20, 10]), now: 60, ready: 100))
     == "50 at 45, 20 at 70, 10 at 90, serve at 100"
-  expect summary(plan(oven, sides([20, 10]), now: 60, ready: 100, wanted: 130))
+  expect summary(schedule(oven, sides([20, 10]), now: 60, ready: 100, wanted: 130))
     == "50 at 45, 20 at 110, 10 at 120, serve at 130"
 }
 
@@ -186,8 +187,8 @@ test "serving is at the later of the wanted time and the one that would have bee
 ) {
   oven = Oven(cooking.size, on_the_shelves(cooking))
   dishes = sides(minutes.map(length => length))
-  unasked = plan(oven, dishes, now: 0, ready)
-  timetable = plan(oven, dishes, now: 0, ready, wanted: unasked.serve + offset)
+  unasked = schedule(oven, dishes, now: 0, ready)
+  timetable = schedule(oven, dishes, now: 0, ready, wanted: unasked.serve + offset)
   expect timetable.serve == unasked.serve + max(offset, 0)
   if offset <= 0 { expect timetable == unasked }
 }
@@ -195,10 +196,10 @@ test "serving is at the later of the wanted time and the one that would have bee
 test "a wanted time is met even where the rule of thumb alone would miss it" {
   oven = Oven(2, [started(60, 0)])
   dishes = sides([40, 40, 30, 20, 15, 15, 10, 10, 10, 10, 10])
-  expect plan(oven, dishes, now: 0, ready: 10).serve == 135
-  expect plan(oven, dishes, now: 0, ready: 136).serve == 140
+  expect schedule(oven, dishes, now: 0, ready: 10).serve == 135
+  expect schedule(oven, dishes, now: 0, ready: 136).serve == 140
 
-  timetable = plan(oven, dishes, now: 0, ready: 10, wanted: 136)
+  timetable = schedule(oven, dishes, now: 0, ready: 10, wanted: 136)
   expect timetable.serve == 136
   expect_sound(timetable, dishes + [oven.slots[0].side], shelves: 2)
 }
@@ -212,7 +213,7 @@ test "with no fresh dish, a thousand timetables are just as they always were" {
     gone_in = List.filled_by(rng.below(shelves + 1), _ => started(5 + 5 * rng.below(18), 0))
     dishes = sides(List.filled_by(rng.below(15), _ => 5 + 5 * rng.below(12)))
     ready = rng.below(200)
-    timetable = plan(Oven(shelves, gone_in), dishes, now: 0, ready, wanted: rng.below(300))
+    timetable = schedule(Oven(shelves, gone_in), dishes, now: 0, ready, wanted: rng.below(300))
     listed = timetable.slots.map(slot => "{slot.side.name} {slot.from} ").join("")
     for byte in "{listed}{timetable.serve}".bytes {
       checksum = (checksum * 257 + byte) % 1_000_000_007
@@ -231,12 +232,12 @@ fn fresh(minutes: [dinner.CookingTime]) -> List<Side> {
 }
 
 test "serving waits until each fresh dish has a shelf" {
-  expect summary(plan(Oven(2, [started(90, 0)]), fresh([20, 10]), now: 0, ready: 30))
+  expect summary(schedule(Oven(2, [started(90, 0)]), fresh([20, 10]), now: 0, ready: 30))
     == "90 at 0, 20 at 80, 10 at 90, serve at 100"
 }
 
 test "an ordinary dish moves to the shelf where it waits least for a fresh one" {
-  expect summary(plan(Oven(2, []), sides([30, 20]) + fresh([50, 10]), now: 0, ready: 200))
+  expect summary(schedule(Oven(2, []), sides([30, 20]) + fresh([50, 10]), now: 0, ready: 200))
     == "30 at 140, 50 at 150, 20 at 170, 10 at 190, serve at 200"
 }
 
@@ -280,7 +281,7 @@ test "no way of ending a shelf with each fresh dish would serve sooner" (
   dishes = menu(wishes, most: cooking.size)
   free_from = cooking.map(left => Int(left else 0))
   best = soonest_with_fresh(free_from, [], minutes_of(dishes, true), minutes_of(dishes, false))
-  timetable = plan(Oven(cooking.size, on_the_shelves(cooking)), dishes, now: 0, ready)
+  timetable = schedule(Oven(cooking.size, on_the_shelves(cooking)), dishes, now: 0, ready)
   expect timetable.serve == max(best, ready)
 }
 
@@ -292,8 +293,8 @@ test "fresh dishes come out just at serving, however many others there are" (
 ) {
   oven = Oven(cooking.size, on_the_shelves(cooking))
   dishes = menu(wishes, most: cooking.size)
-  unasked = plan(oven, dishes, now: 0, ready)
-  timetable = plan(oven, dishes, now: 0, ready, wanted: unasked.serve + offset)
+  unasked = schedule(oven, dishes, now: 0, ready)
+  timetable = schedule(oven, dishes, now: 0, ready, wanted: unasked.serve + offset)
   expect timetable.serve == unasked.serve + max(offset, 0)
   for slot in timetable.slots.filter(slot => slot.side.is_fresh) {
     expect slot.until() == timetable.serve
@@ -314,11 +315,11 @@ test "dinner never slips for a host who follows a timetable with fresh dishes" (
 }
 
 test "with too few shelves, the slowest fresh dishes come out early, after every ordinary one" {
-  expect summary(plan(Oven(1, []), fresh([20, 50]) + sides([10]), now: 0, ready: 100))
+  expect summary(schedule(Oven(1, []), fresh([20, 50]) + sides([10]), now: 0, ready: 100))
     == "10 at 20, 50 at 30, 20 at 80, serve at 100"
 
   // Serving could be at 110, if a fresh dish made way while the ordinary one was still cooking.
-  expect summary(plan(Oven(2, []), fresh([30, 30, 10]) + sides([100]), now: 0, ready: 0))
+  expect summary(schedule(Oven(2, []), fresh([30, 30, 10]) + sides([100]), now: 0, ready: 0))
     == "100 at 0, 30 at 90, 30 at 100, 10 at 120, serve at 130"
 }
 
@@ -335,7 +336,7 @@ test "a dish only comes out early for a full oven, and a fresh one for an oven o
 ) {
   oven = Oven(cooking.size, on_the_shelves(cooking))
   dishes = menu(wishes, most: wishes.size)
-  timetable = plan(oven, dishes, now: 0, ready, wanted: wanted.map(time => 5 * time))
+  timetable = schedule(oven, dishes, now: 0, ready, wanted: wanted.map(time => 5 * time))
   waiting = timetable.slots[oven.slots.size..]
   expect waiting.map(slot => slot.side).sorted_by(side => side.name)
     == dishes.sorted_by(side => side.name)
