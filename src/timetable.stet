@@ -105,6 +105,11 @@ fn Queue.clashes_with(self, batch: Batch) -> Bool {
   batch.is_fresh() and @sides.any(side => side.is_fresh)
 }
 
+// There are as many shelves as before, and each opens at the same time.
+spec fn has_same_shelves(queues: [Queue], before: [Queue]) -> Bool {
+  queues.size == before.size and every at, queue in queues { queue.opens == before[at].opens }
+}
+
 spec fn queued(queues: [Queue], dish: Side) -> Int {
   queues.sum(queue => queue.sides.count(side => side == dish))
 }
@@ -289,8 +294,7 @@ fn share_out(edit queues: List<Queue>, sides: [Side], ready: Int) {
     }
   }
 
-  claim queues.size == (old queues).size
-  claim every at, queue in queues { queue.opens == (old queues)[at].opens }
+  claim has_same_shelves(queues, old queues)
   claim every dish: Side {
     queued(queues, dish) == queued(old queues, dish) + sides.count(side => side == dish)
   }
@@ -310,8 +314,7 @@ fn share_out(edit queues: List<Queue>, sides: [Side], ready: Int) {
     invariant every queue in queues { fresh_minutes(queue.sides) <= fresh_minutes(sides) }
     invariant every queue in queues { is_fair(queue, queues.size, total_end(queues), ready) }
 
-    invariant queues.size == (old queues).size
-    invariant every at, queue in queues { queue.opens == (old queues)[at].opens }
+    invariant has_same_shelves(queues, old queues)
     invariant every now: Int { spare(queues, now) >= spare(old queues, now) - done }
     invariant every now: Int {
       if (every queue in old queues { queue.opens >= now })
@@ -341,8 +344,7 @@ spec fn all_end_by(queues: [Queue], serve: Int) -> Bool {
 
 // The same shelves have the same dishes between them.
 spec fn has_same_dishes(queues: [Queue], before: [Queue]) -> Bool {
-  queues.size == before.size
-    and (every at, queue in queues { queue.opens == before[at].opens })
+  has_same_shelves(queues, before)
     and every dish: Side { queued(queues, dish) == queued(before, dish) }
 }
 
@@ -368,8 +370,7 @@ fn fit_by(edit queues: List<Queue>, left: [Batch], deadline: Int) -> Bool {
   proved require all_end_by(queues, deadline)
 
   claim if not result { queues == old queues }
-  claim queues.size == (old queues).size
-  claim every at, queue in queues { queue.opens == (old queues)[at].opens }
+  claim has_same_shelves(queues, old queues)
   claim all_end_by(queues, deadline)
   claim if result {
     every dish: Side {
@@ -674,8 +675,7 @@ proof fn fair_bound(queues: [Queue], sides: [Side], serve: Int, ready: Int) {
 fn pack(edit queues: List<Queue>, sides: [Side], ready: Int) -> Int {
   proved require every queue in queues { queue.sides.is_empty() }
 
-  claim queues.size == (old queues).size
-  claim every at, queue in queues { queue.opens == (old queues)[at].opens }
+  claim has_same_shelves(queues, old queues)
   claim result >= ready and is_packed(queues, sides, result)
 
   // Serving is later only for the fresh dishes, a shelf that opens then, or a dish that had no room
@@ -712,8 +712,7 @@ fn postpone(edit queues: List<Queue>, sides: [Side], serve: Int) {
   proved require every dish: Side { queued(queues, dish) == sides.count(side => side == dish) }
   proved require suits_fresh(queues, sides)
 
-  claim queues.size == (old queues).size
-  claim every at, queue in queues { queue.opens == (old queues)[at].opens }
+  claim has_same_shelves(queues, old queues)
   claim is_packed(queues, sides, serve)
   claim every now: Int {
     if (every queue in old queues { queue.opens >= now and queue.sides.size <= 1 })
