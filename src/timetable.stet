@@ -6,6 +6,11 @@ import ./batches {
 }
 import ./dinner { Side, Slot }
 import ./oven { Oven, dishes_in, minutes_to_go }
+import ./queues {
+  Queue, all_end_by, all_end_fresh, end_of, ends_fresh, fresh_dishes_are_last, has_same_dishes,
+  has_same_shelves, is_idle, is_in_order, is_no_later, is_snug, put_in_order, queued, serving_time,
+  start_of, suits_fresh,
+}
 
 // Trying every packing of this many dishes takes a moment, and each one more multiplies that.
 const max_searched_dishes = 10
@@ -23,7 +28,7 @@ pub spec fn extends(slots: [Slot], before: [Slot], now: Int) -> Bool {
 }
 
 // On a shelf, the ordinary dishes cook before the fresh ones, and each kind cooks longest first.
-spec fn can_precede(side: Side, next: Side) -> Bool {
+pub spec fn can_precede(side: Side, next: Side) -> Bool {
   if side.is_fresh == next.is_fresh { side.minutes >= next.minutes } else { next.is_fresh }
 }
 
@@ -91,44 +96,7 @@ pub spec fn finish_together(timetable: Timetable, first: Int, now: Int, ready: I
     })
 }
 
-// The dishes that will follow each other on one shelf, which can take the first at `opens`.
-type Queue { opens: Int, sides: List<Side> }
-
-fn Queue.minutes(self) -> Int { @sides.sum(side => side.minutes) }
-
-fn Queue.soonest_end(self) -> Int { @opens + @minutes() }
-
-// A shelf can only end with one batch.
-fn Queue.clashes_with(self, batch: Batch) -> Bool {
-  claim result == (fresh_minutes(batch.sides) > 0 and fresh_minutes(@sides) > 0)
-
-  batch.is_fresh() and @sides.any(side => side.is_fresh)
-}
-
-// There are as many shelves as before, and each opens at the same time.
-spec fn has_same_shelves(queues: [Queue], before: [Queue]) -> Bool {
-  queues.size == before.size and every at, queue in queues { queue.opens == before[at].opens }
-}
-
-spec fn queued(queues: [Queue], dish: Side) -> Int {
-  queues.sum(queue => queue.sides.count(side => side == dish))
-}
-
-spec fn end_of(queue: Queue) -> Int { queue.opens + queue.sides.sum(side => side.minutes) }
-
 spec fn total_end(queues: [Queue]) -> Int { queues.sum(queue => end_of(queue)) }
-
-spec fn is_in_order(sides: [Side]) -> Bool {
-  every later, next in sides {
-    every earlier in 0..later { can_precede(sides[earlier], next) }
-  }
-}
-
-fn Queue.put_in_order(edit self) {
-  claim is_in_order(@sides) and is_permutation(@sides, old @sides) and @opens == old @opens
-
-  @sides.sort_by(side => (side.is_fresh, -side.minutes))
-}
 
 // Leaving out its fresh dishes, a queue runs past `ready` only if its last dish starts no later
 // than the average queue would end without that dish.
@@ -144,21 +112,6 @@ spec fn fresh_queues(queues: [Queue], at_least: Int) -> Int {
 
 spec fn all_wait_at_most(queues: [Queue], wait: Int) -> Bool {
   every queue in queues { waits_at_most(queue.sides, wait) }
-}
-
-// For this long before serving, every shelf has a fresh dish, and none comes out before then.
-spec fn ends_fresh(queue: Queue, wait: Int) -> Bool {
-  0 <= wait <= fresh_minutes(queue.sides) and waits_at_most(queue.sides, wait)
-}
-
-spec fn all_end_fresh(queues: [Queue], wait: Int) -> Bool {
-  every queue in queues { ends_fresh(queue, wait) }
-}
-
-// There's such a time, and it's 0 if each fresh dish can have a shelf.
-spec fn suits_fresh(queues: [Queue], sides: [Side]) -> Bool {
-  (any wait: Int { all_end_fresh(queues, wait) })
-    and if has_shelf_for_each_fresh(sides, queues.size) { all_end_fresh(queues, 0) }
 }
 
 // The queues are those of `before` with these batches added, and no two fresh ones together.
@@ -338,32 +291,6 @@ fn share_out(edit queues: List<Queue>, sides: [Side], ready: Int) {
   proof staggered_batches_end_fresh(queues, old queues, longest_first)
 }
 
-spec fn all_end_by(queues: [Queue], serve: Int) -> Bool {
-  every queue in queues { end_of(queue) <= serve }
-}
-
-// The same shelves have the same dishes between them.
-spec fn has_same_dishes(queues: [Queue], before: [Queue]) -> Bool {
-  has_same_shelves(queues, before)
-    and every dish: Side { queued(queues, dish) == queued(before, dish) }
-}
-
-// Any serving time that `before` could meet, these can too.
-spec fn is_no_later(queues: [Queue], before: [Queue], ready: Int) -> Bool {
-  every serve: Int {
-    if serve >= ready and all_end_by(before, serve) { all_end_by(queues, serve) }
-  }
-}
-
-fn serving_time(queues: [Queue], ready: Int) -> Int {
-  claim result >= ready and all_end_by(queues, result)
-  claim result == ready or any queue in queues { end_of(queue) == result }
-
-  var serve = ready
-  for queue in queues { serve = max(serve, queue.soonest_end()) }
-  serve
-}
-
 // Tries every way to add these batches, and keeps the first that has them all done by `deadline`.
 // The longest come first, so that a dead end is met before there are many ways to reach it.
 fn fit_by(edit queues: List<Queue>, left: [Batch], deadline: Int) -> Bool {
@@ -451,24 +378,6 @@ fn repack(edit queues: List<Queue>, sides: [Side], ready: Int) {
   }
 }
 
-// When the dish at this position goes in, if the queue ends at `serve`.
-spec fn start_of(queue: Queue, at: Int, serve: Int) -> Int {
-  require 0 <= at <= queue.sides.size
-
-  serve - queue.sides[at..].sum(side => side.minutes)
-}
-
-spec fn is_idle(queue: Queue, minute: Int, serve: Int) -> Bool {
-  queue.opens <= minute < serve - queue.sides.sum(side => side.minutes)
-}
-
-// No shelf is idle at a minute when one of these dishes makes way for the next.
-spec fn is_snug(queue: Queue, queues: [Queue], serve: Int) -> Bool {
-  every at in 1..queue.sides.size {
-    every other in queues { not is_idle(other, start_of(queue, at, serve), serve) }
-  }
-}
-
 // The shelf `idle` is empty when the dish at position `at` goes onto the shelf `busy`.
 data Swap { busy: Size, at: Size, idle: Size }
 
@@ -498,25 +407,6 @@ fn find_swap(queues: [Queue], serve: Int) -> Swap? {
   }
 
   none
-}
-
-proof fn fresh_dishes_are_last(queue: Queue, at: Int, wait: Int) {
-  require is_in_order(queue.sides), ends_fresh(queue, wait), 0 <= at < queue.sides.size
-
-  spec after = queue.sides[at + 1..].sum(side => side.minutes)
-  claim if queue.sides[at].is_fresh { after <= wait } else { after >= wait }
-
-  sides = queue.sides
-  if sides[at].is_fresh {
-    prove every side in sides[at..] { side.is_fresh }
-    prove fresh_minutes(sides[at..]) == sides[at].minutes + after
-    prove every earlier in 0..at {
-      if sides[earlier].is_fresh { sides[earlier].minutes <= fresh_minutes(sides[..at]) }
-    }
-  } else {
-    prove fresh_minutes(sides[..at + 1]) == 0
-    prove fresh_minutes(sides[at + 1..]) <= after
-  }
 }
 
 // If `idle` is shorter than the ending from `at` on, that ending has all of `busy`'s fresh dishes.
@@ -629,21 +519,6 @@ fn even_out(edit queues: List<Queue>, ready: Int) -> Int {
     serve = serving_time(queues, ready)
     swap_ends(edit queues, find_swap(queues, serve) else return serve)
   }
-}
-
-fn put_in_order(edit queues: List<Queue>) {
-  claim has_same_dishes(queues, old queues)
-  claim every at, queue in queues {
-    is_in_order(queue.sides)
-      and end_of(queue) == end_of((old queues)[at])
-      and queue.sides.size == (old queues)[at].sides.size
-  }
-
-  claim every wait: Int {
-    if all_end_fresh(old queues, wait) { all_end_fresh(queues, wait) }
-  }
-
-  for edit queue in queues { queue.put_in_order() }
 }
 
 // The queues hold just these dishes, and can be booked backward from `serve`.
