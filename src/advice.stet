@@ -8,6 +8,7 @@ import ./outlook {
   model_confirms,
 }
 import ./oven { Oven, Overfull, dishes_in }
+import ./scheduler
 import ./timetable {
   Timetable, bookings, dishes_need, finish_together, keeps_fresh_for_last, makes_way, runs_up_to,
   serves_fresh,
@@ -222,7 +223,7 @@ pub fn advise(dinner: Dinner) -> Advice {
   // The rest can be over already, and with no free shelves, nothing else keeps serving from the
   // past.
   ready = max(rested, now)
-  timetable = timetable.schedule(oven, dinner.waiting, now, ready, wanted: dinner.serve?.at)
+  timetable = scheduler.schedule(oven, dinner.waiting, now, ready, wanted: dinner.serve?.at)
 
   // A plan is made as of 00:00, so it's late just when something would have to start before then.
   if dinner.stage == :planned and dinner.serve is some(wanted) and timetable.serve > wanted.at {

@@ -67,10 +67,12 @@ fn add_batch(edit queues: List<Queue>, shelf: Size, batch: Batch) {
 
 pub spec fn total_end(queues: [Queue]) -> Int { queues.sum(queue => end_of(queue)) }
 
+// How many shelves are empty now, with nothing queued.
 pub spec fn spare(queues: [Queue], now: Int) -> Int {
   queues.count(queue => queue.opens == now and queue.sides.is_empty())
 }
 
+// No shelf has two dishes, and each dish can go in now or else is done by `ready`.
 spec fn one_each(queues: [Queue], now: Int, ready: Int) -> Bool {
   every queue in queues {
     queue.sides.is_empty()

@@ -1,4 +1,5 @@
 import random
+import ./dinner { Slot }
 
 fn sides(minutes: [dinner.CookingTime]) -> List<Side> {
   List.filled_by(minutes.size, at => Side { name: "dish {at}", minutes: minutes[at] })
