@@ -27,9 +27,9 @@ pub fn end_of_rest(dinner: Dinner, outlook: Outlook) -> Int? {
   if dinner.stage is :out(out) { return out.at + dinner.rest }
   match outlook {
     :not_started(allowance) => dinner.now() + allowance + dinner.rest
-    :reached(reading, :confirmed | :unconfirmed) => reading.at + dinner.rest
+    :reached(reading, trust) if trust.takes_roast_out => reading.at + dinner.rest
     :forecast(forecast) => max(forecast.window.closes, dinner.now()) + dinner.rest
-    :reached(_, :unexplained | :unsupported) | :withheld(_) => none
+    :reached(..) | :withheld(_) => none
   }
 }
 
@@ -129,7 +129,7 @@ pub fn advise(dinner: Dinner) -> Advice {
 
   claim if succeeds {
     (result.timetable is not none)
-      == (result.outlook is :not_started(_) | :forecast(_) | :reached(_, :confirmed | :unconfirmed))
+      == (result.outlook is :not_started(_) | :forecast(_) or result.outlook.takes_roast_out())
   }
 
   spec judged = dinner.judged_roast()
@@ -183,9 +183,7 @@ pub fn advise(dinner: Dinner) -> Advice {
   }
 
   // An `out` is accepted just when the readings until then would have taken the roast out.
-  claim if succeeds and dinner.stage is :out(_) {
-    result.outlook is :reached(_, :confirmed | :unconfirmed)
-  }
+  claim if succeeds and dinner.stage is :out(_) { result.outlook.takes_roast_out() }
 
   claim if fails OutTooSoon { line } {
     dinner.stage is :out(out) and out.line == line and not earns_taking_out(judged)
@@ -214,7 +212,7 @@ pub fn advise(dinner: Dinner) -> Advice {
     :in_oven | :out(_) => outlook.assess(dinner.judged_roast())
   }
 
-  if dinner.stage is :out(out) and outlook is not :reached(_, :confirmed | :unconfirmed) {
+  if dinner.stage is :out(out) and not outlook.takes_roast_out() {
     fail OutTooSoon { line: out.line }
   }
 

@@ -19,14 +19,24 @@ pub type Doubt =
   | poor_fit(stray: Reading, miss: F64)
 
 // A reading at the target is confirmed if the model explains it and earlier readings back it up.
-// Failing that, it's unconfirmed if one from another minute agrees. Only those take the roast out.
-pub type Trust = confirmed | unconfirmed | unexplained | unsupported
+// Failing that, it's unconfirmed if one from another minute agrees.
+pub table Trust | takes_roast_out: Bool {
+  confirmed     | true
+  unconfirmed   | true
+  unexplained   | false
+  unsupported   | false
+}
 
 pub type Outlook =
   | not_started(Allowance)
   | reached(reading: Reading, trust: Trust)
   | forecast(Forecast)
   | withheld(Doubt)
+
+// Claims use this too, so `assess` claims that it agrees with `earns_taking_out`.
+pub fn Outlook.takes_roast_out(self) -> Bool {
+  self is :reached(_, trust) and trust.takes_roast_out
+}
 
 // The root mean square of the misses is within 1.5 C, and the latest reading's is within 3 C.
 spec fn is_close(readings: [Reading], modeled: [F64]) -> Bool {
@@ -94,7 +104,7 @@ pub spec fn model_confirms(hot: Reading, roast: Roast) -> Bool {
   model_explains(roast) and warmed_before(hot.at, roast)
 }
 
-spec fn earns_belief(hot: Reading, roast: Roast) -> Bool {
+spec fn is_corroborated(hot: Reading, roast: Roast) -> Bool {
   two_minutes_agree(roast) or model_confirms(hot, roast)
 }
 
@@ -102,7 +112,7 @@ pub spec fn earns_taking_out(roast: Roast) -> Bool {
   any hot in roast.readings {
     speaks_for(hot, roast.readings)
       and exact_fahrenheit(hot.temperature) >= exact_fahrenheit(roast.target)
-      and earns_belief(hot, roast)
+      and is_corroborated(hot, roast)
   }
 }
 
@@ -110,8 +120,8 @@ pub spec fn is_due(trust: Trust, hot: Reading, roast: Roast) -> Bool {
   match trust {
     :confirmed => model_confirms(hot, roast)
     :unconfirmed => two_minutes_agree(roast) and not model_confirms(hot, roast)
-    :unexplained => not earns_belief(hot, roast) and not model_explains(roast)
-    :unsupported => not earns_belief(hot, roast) and model_explains(roast)
+    :unexplained => not is_corroborated(hot, roast) and not model_explains(roast)
+    :unsupported => not is_corroborated(hot, roast) and model_explains(roast)
   }
 }
 
@@ -249,10 +259,8 @@ pub fn assess(roast: Roast) -> Outlook {
   claim (result is :forecast(_)) == earns_forecast(roast)
 
   claim if result is :reached(reading, trust) { is_due(trust, reading, roast) }
-  claim if result is :forecast(_) | :reached(_, :confirmed | :unconfirmed) {
-    has_two_times(roast.readings)
-  }
-
+  claim result.takes_roast_out() == earns_taking_out(roast)
+  claim if result is :forecast(_) or result.takes_roast_out() { has_two_times(roast.readings) }
   claim if result is :forecast(forecast) { follows_readings(forecast.window, roast) }
 
   latest =

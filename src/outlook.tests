@@ -58,13 +58,13 @@ test "the target is reached at the target, and not a hundredth before" {
   expect outlook([(50, 17.0), (70, 31.0), (110, 56.99)]) is :forecast(_)
 }
 
-test "a hot reading that the model can't explain is believed once a second one agrees" {
+test "a hot reading that the model can't explain takes the roast out once a second one agrees" {
   expect outlook([(30, 7.0), (50, 17.0), (55, 75.0)]) is :reached(_, :unexplained)
   expect outlook([(30, 7.0), (50, 17.0), (55, 75.0), (56, 74.0)]) is :reached(_, :unconfirmed)
   expect outlook([(30, 70.0), (50, 17.0), (55, 75.0)]) is :reached(_, :unexplained)
 }
 
-test "a lone hot reading isn't believed, even if meat could have warmed that fast" {
+test "a lone hot reading doesn't take the roast out, even if meat could have warmed that fast" {
   expect outlook([(110, 57.0)]) is :reached(_, :unsupported)
   expect outlook([(10, 57.0)]) is :reached(_, :unexplained)
 }

@@ -83,7 +83,7 @@ fn cooled_lines(roast: Roast) -> List<Text> {
 
 fn reached_lines(roast: Roast, reading: Reading, trust: Trust) -> List<Text> {
   claim tells(result, :reached(reading, trust)) and not warns_of_stall(result)
-  claim if trust is :confirmed | :unconfirmed { warns_of_cooling(result) == has_cooled(roast) }
+  claim if trust.takes_roast_out { warns_of_cooling(result) == has_cooled(roast) }
 
   reached =
     "Target reached: the probe read {reading_text(reading)}, for a target of {roast.target}."
@@ -156,9 +156,7 @@ fn withheld_lines(roast: Roast, doubt: Doubt, now: Int) -> List<Text> {
 
 fn outlook_lines(dinner: Dinner, advice: Advice) -> List<Text> {
   claim tells(result, advice.outlook)
-  claim if advice.outlook is :reached(_, :confirmed | :unconfirmed) {
-    warns_of_cooling(result) == has_cooled(dinner.roast)
-  }
+  claim if advice.outlook.takes_roast_out() { warns_of_cooling(result) == has_cooled(dinner.roast) }
 
   claim warns_of_stall(result)
     == (advice.outlook is :not_started(_) | :forecast(_) and is_stall_prone(dinner.roast))

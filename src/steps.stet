@@ -139,11 +139,13 @@ fn roast_steps(dinner: Dinner, outlook: Outlook, serve: Int) -> List<Step> {
         Step { at: goes_in + allowance.ceil_div(2), action: :early_probe },
       ]
     }
-    :reached(reading, :confirmed | :unconfirmed) => [Step { at: reading.at, action: :rest_roast }]
+    :reached(reading, trust) if trust.takes_roast_out => [
+      Step { at: reading.at, action: :rest_roast },
+    ]
     :forecast(forecast) => [
       Step { at: max(forecast.window.opens, dinner.now()), action: :probe_roast },
     ]
-    :reached(_, :unexplained | :unsupported) | :withheld(_) => []
+    :reached(..) | :withheld(_) => []
   }
 }
 
@@ -159,7 +161,7 @@ spec fn is_roast_step(step: Step, dinner: Dinner, outlook: Outlook, serve: Int) 
           and (0 <= 3 * cooked - allowance < 3 or 0 <= 2 * cooked - allowance < 2))
     }
     :reached(reading, trust) =>
-      step.action == :rest_roast and trust is :confirmed | :unconfirmed and step.at == reading.at
+      step.action == :rest_roast and trust.takes_roast_out and step.at == reading.at
     :forecast(forecast) =>
       step.action == :probe_roast and step.at == max(forecast.window.opens, dinner.now())
     :withheld(_) => false
@@ -236,7 +238,7 @@ pub fn of_timetable(dinner: Dinner, outlook: Outlook, timetable: Timetable) -> L
         dinner.now() <= step.at <= timetable.serve
       :went_in(_) | :take_out(_) => step.at <= timetable.serve
       :rest_roast =>
-        outlook is :reached(reading, :confirmed | :unconfirmed) and step.at == reading.at
+        outlook is :reached(reading, trust) and trust.takes_roast_out and step.at == reading.at
       :came_out => dinner.stage is :out(out) and step.at == out.at
       :serve => step.at == timetable.serve
     }
