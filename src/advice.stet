@@ -1,6 +1,6 @@
 // Joins the roast's outlook to the timetable.
 
-import ./batches { fresh_minutes }
+import ./batches { fresh_minutes, has_shelf_for_each_fresh }
 import ./dinner { Dinner, Side, speaks_for }
 import ./fit
 import ./outlook {
@@ -81,11 +81,21 @@ spec fn lists_started_first(timetable: Timetable, dinner: Dinner) -> Bool {
     and every at in count..timetable.slots.size { timetable.slots[at].from >= dinner.now() }
 }
 
+// A fresh dish that's waiting never comes out ahead of an ordinary one. It comes out just at
+// serving, unless there are more fresh dishes than shelves.
+spec fn times_fresh_dishes(timetable: Timetable, dinner: Dinner) -> Bool {
+  keeps_fresh_for_last(timetable.slots, dinner.started.size)
+    and if has_shelf_for_each_fresh(dinner.waiting, dinner.shelves) {
+      serves_fresh(timetable, dinner.started.size)
+    }
+}
+
 pub spec fn is_sound(timetable: Timetable, dinner: Dinner, outlook: Outlook) -> Bool {
   fits_oven(timetable, dinner)
     and cooks_every_dish(timetable, dinner)
     and keeps_the_past(timetable, dinner)
     and lists_started_first(timetable, dinner)
+    and times_fresh_dishes(timetable, dinner)
     and lets_roast_rest(timetable, dinner, outlook)
     and timetable.serve >= dinner.now()
     and if dinner.serve is some(wanted) { timetable.serve >= wanted.at }
@@ -107,12 +117,6 @@ spec fn uses_spare_shelves(timetable: Timetable, dinner: Dinner, outlook: Outloo
   if dishes_in(dinner.started, now) + dinner.waiting.size > dinner.shelves { return true }
   rested_at(dinner, outlook) is some(rested)
     and finish_together(timetable, dinner.started.size, now, earliest_serving(dinner, rested))
-}
-
-pub spec fn serves_fresh_if_it_can(timetable: Timetable, dinner: Dinner) -> Bool {
-  if dinner.waiting.count(side => side.is_fresh) <= dinner.shelves {
-    serves_fresh(timetable, dinner.started.size)
-  }
 }
 
 pub fn advise(dinner: Dinner) -> Advice {
@@ -196,13 +200,6 @@ pub fn advise(dinner: Dinner) -> Advice {
   claim if succeeds and result.timetable is some(timetable) {
     works_backward(timetable, dinner, result.outlook)
       and uses_spare_shelves(timetable, dinner, result.outlook)
-  }
-
-  // A fresh dish that's waiting never comes out ahead of an ordinary one. It comes out just at
-  // serving, unless there are more fresh dishes than shelves.
-  claim if succeeds and result.timetable is some(timetable) {
-    keeps_fresh_for_last(timetable.slots, dinner.started.size)
-      and serves_fresh_if_it_can(timetable, dinner)
   }
 
   oven = Oven(dinner.shelves, dinner.started)

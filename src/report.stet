@@ -1,8 +1,6 @@
 // Puts the advice into words.
 
-import ./advice {
-  Advice, OutTooSoon, ServeTooSoon, end_of_rest, is_sound, rested_at, serves_fresh_if_it_can,
-}
+import ./advice { Advice, OutTooSoon, ServeTooSoon, end_of_rest, is_sound, rested_at }
 import ./batches { has_shelf_for_each_fresh }
 import ./dinner { Dinner, Reading, Roast, Side, Slot, speaks_for }
 import ./fit { Allowance }
@@ -238,7 +236,7 @@ fn fresh_lines(dinner: Dinner, advice: Advice) -> List<Text> {
 
 fn verdict_lines(dinner: Dinner, advice: Advice) -> List<Text> {
   proved require if advice.timetable is some(timetable) {
-    serves_fresh_if_it_can(timetable, dinner)
+    is_sound(timetable, dinner, advice.outlook)
   }
 
   // The host is always told if a waiting fresh dish is timed to come out before serving.
@@ -311,7 +309,7 @@ fn timetable_heading(dinner: Dinner, timetable: Timetable) -> Text {
 
 pub fn text(dinner: Dinner, advice: Advice) -> Text {
   proved require if advice.timetable is some(timetable) {
-    is_sound(timetable, dinner, advice.outlook) and serves_fresh_if_it_can(timetable, dinner)
+    is_sound(timetable, dinner, advice.outlook)
   }
 
   // The report is the verdict and then a line for each step, with nothing added or left out.
