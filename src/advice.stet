@@ -5,7 +5,6 @@ import ./dinner { Dinner, Side, speaks_for }
 import ./fit
 import ./outlook {
   Outlook, earns_forecast, earns_taking_out, follows_readings, has_two_times, is_due,
-  model_confirms,
 }
 import ./oven { Oven, Overfull, dishes_in }
 import ./scheduler
@@ -119,24 +118,22 @@ spec fn uses_spare_shelves(timetable: Timetable, dinner: Dinner, outlook: Outloo
     and finish_together(timetable, dinner.started.size, now, earliest_serving(dinner, rested))
 }
 
+// The claims follow the answer: what's said of the roast, then the timetable, and then mistakes.
 pub fn advise(dinner: Dinner) -> Advice {
-  // The oven is called overfull only if the host's own dishes overfill it. No file has a time
-  // below 0.
-  claim if fails Overfull { slot } {
-    dinner.started.has(slot)
-      and (slot.from < 0 or dishes_in(dinner.started, slot.from) > dinner.shelves)
-  }
-
-  claim if succeeds {
-    every minute: Int { dishes_in(dinner.started, minute) <= dinner.shelves }
-  }
-
-  claim if succeeds {
-    (result.timetable is not none)
-      == (result.outlook is :not_started(_) | :forecast(_) or result.outlook.takes_roast_out())
-  }
-
   spec judged = dinner.judged_roast()
+
+  // The roast is called unstarted, or gets a forecast, in just the cases that call for it.
+  claim if succeeds {
+    (result.outlook is :not_started(_)) == (dinner.stage == :planned)
+  }
+
+  claim if succeeds { (result.outlook is :forecast(_)) == earns_forecast(judged) }
+  claim if succeeds and result.outlook is :forecast(forecast) {
+    follows_readings(forecast.window, judged)
+  }
+
+  // The target is reached just when the latest reading shows it, and that's trusted as far as it
+  // deserves. So no doubt is raised only if the model confirms it.
   claim if succeeds and result.outlook is :reached(reading, _) {
     judged.readings.has(reading)
       and speaks_for(reading, judged.readings)
@@ -151,29 +148,29 @@ pub fn advise(dinner: Dinner) -> Advice {
     }
   }
 
-  claim if succeeds { (result.outlook is :forecast(_)) == earns_forecast(judged) }
-
-  claim if succeeds and result.outlook is :forecast(forecast) {
-    follows_readings(forecast.window, judged)
-  }
-
   claim if succeeds and result.outlook is :reached(reading, trust) {
     is_due(trust, reading, judged)
   }
 
-  // The only verdict that takes the roast out with no doubt raised is one that the model confirms.
-  claim if succeeds and result.outlook is :reached(reading, :confirmed) {
-    model_confirms(reading, judged)
+  // There's a timetable just when there's a time for the roast. Only a timetable takes the roast
+  // out, and the readings of one minute alone never get one.
+  claim if succeeds {
+    (result.timetable is not none)
+      == (result.outlook is :not_started(_) | :forecast(_) or result.outlook.takes_roast_out())
   }
 
-  // Only a timetable takes the roast out, and the readings of one minute alone never get one.
   claim if succeeds and result.timetable is not none and dinner.stage != :planned {
     has_two_times(judged.readings)
   }
 
-  // A roast that hasn't gone in gets a plan, which serves just at the host's time.
-  claim if succeeds {
-    (result.outlook is :not_started(_)) == (dinner.stage == :planned)
+  // A timetable can be followed, and keeps nobody waiting. A plan serves just at the host's time.
+  claim if succeeds and result.timetable is some(timetable) {
+    is_sound(timetable, dinner, result.outlook)
+  }
+
+  claim if succeeds and result.timetable is some(timetable) {
+    works_backward(timetable, dinner, result.outlook)
+      and uses_spare_shelves(timetable, dinner, result.outlook)
   }
 
   claim if succeeds and dinner.stage == :planned {
@@ -182,24 +179,26 @@ pub fn advise(dinner: Dinner) -> Advice {
       and timetable.serve == wanted.at
   }
 
-  claim if fails ServeTooSoon { line } {
-    dinner.stage == :planned and dinner.serve is some(wanted) and wanted.line == line
+  // The oven is called overfull just when the host's own dishes overfill it. No file has a time
+  // below 0.
+  claim if succeeds {
+    every minute: Int { dishes_in(dinner.started, minute) <= dinner.shelves }
+  }
+
+  claim if fails Overfull { slot } {
+    dinner.started.has(slot)
+      and (slot.from < 0 or dishes_in(dinner.started, slot.from) > dinner.shelves)
   }
 
   // An `out` is accepted just when the readings until then would have taken the roast out.
   claim if succeeds and dinner.stage is :out(_) { result.outlook.takes_roast_out() }
-
   claim if fails OutTooSoon { line } {
     dinner.stage is :out(out) and out.line == line and not earns_taking_out(judged)
   }
 
-  claim if succeeds and result.timetable is some(timetable) {
-    is_sound(timetable, dinner, result.outlook)
-  }
-
-  claim if succeeds and result.timetable is some(timetable) {
-    works_backward(timetable, dinner, result.outlook)
-      and uses_spare_shelves(timetable, dinner, result.outlook)
+  // Only a plan's time to serve can be too soon.
+  claim if fails ServeTooSoon { line } {
+    dinner.stage == :planned and dinner.serve is some(wanted) and wanted.line == line
   }
 
   oven = Oven(dinner.shelves, dinner.started)

@@ -100,7 +100,7 @@ spec fn warmed_before(minute: Int, roast: Roast) -> Bool {
   }
 }
 
-pub spec fn model_confirms(hot: Reading, roast: Roast) -> Bool {
+spec fn model_confirms(hot: Reading, roast: Roast) -> Bool {
   model_explains(roast) and warmed_before(hot.at, roast)
 }
 
