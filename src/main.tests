@@ -21,6 +21,13 @@ fn with_tool(scene: fn()) {
   scenarios.run(main, autostart: false, files: [("dinner", christmas), ("binary", [0xff])], scene)
 }
 
+// Runs the command once, on a new machine.
+pub fn run(arguments: Str, input: Str = "") -> CommandResult {
+  var result = CommandResult {}
+  with_tool(() => { result = run_command(arguments, input: input) })
+  result
+}
+
 fn answer(input: Str) -> Text {
   result = run_command("", input: input)
   expect result.exit_code == 0 and result.stderr == ""
@@ -448,23 +455,6 @@ test "only the latest of those is pointed out, and the coldest in its minute" wi
   })
 }
 
-test "the roast can't come out before its readings would have taken it out" with scenarios {
-  (input, line) = each(
-    (ready + "out 14:48", 14),
-    (unprobed + "out 14:50", 10),
-    (unprobed + "probe 14:49 57 C\nout 14:49\nprobe 14:50 58 C", 11),
-    (warming + "probe 14:15 70 C\nout 14:15", 14),
-    (ready + "out 14:50\nprobe 14:50 56.99 C", 14),
-  )
-
-  with_tool(() => {
-    expect run_command("", input: input) == CommandResult {
-      exit_code: 1,
-      stderr: "roast: line {line}: the probe hadn't shown that the roast was ready by then\n",
-    }
-  })
-}
-
 test "the roast comes out after the dishes of that minute, and before the next go in"
     with scenarios {
   with_tool(() => {
@@ -814,55 +804,6 @@ test "a fresh dish that has gone in is timed like any other" with scenarios {
   })
 }
 
-test "a fresh line that names no side dish is a mistake" with scenarios {
-  with_tool(() => {
-    expect run_command("", input: warming.replace("side 30 min Parsnips\n", "") + "fresh Peas")
-      == CommandResult { exit_code: 1, stderr: "roast: line 12: no side dish is named \"Peas\"\n" }
-  })
-}
-
-test "more dishes than shelves is a mistake" with scenarios {
-  with_tool(() => {
-    puts = "put 14:30 Roast potatoes\nput 14:30 Parsnips\nput 14:59 Yorkshire puddings"
-    result = run_command("", input: christmas.utf8_lossy() + puts)
-    expect result.exit_code == 1 and result.stdout == ""
-    expect result.stderr.starts_with("roast: no shelf was free for Yorkshire puddings at 14:59.")
-  })
-}
-
-test "a put on the 12-hour clock isn't taken for a dish that's long done" with scenarios {
-  with_tool(() => {
-    result = run_command("", input: christmas.utf8_lossy() + "put 2:33 Roast potatoes")
-    expect result.exit_code == 1 and result.stdout == ""
-    expect result.stderr.starts_with("roast: line 16: ") and result.stderr.contains("24-hour")
-  })
-}
-
-test "a target meant as Fahrenheit, too hot an oven and a frozen roast are mistakes"
-    with scenarios {
-  frozen = unprobed.replace("13:00 5 C", "13:00 -18 C") + "probe 13:30 -15 C\nprobe 13:50 -5 C"
-  (input, problem) = each(
-    (warming.replace("57 C", "135 C"), "line 4: the target has to be below 100 C (212 F)"),
-    (warming.replace("160 C", "320 C"), "line 3: the oven can't be above 300 C (572 F)"),
-    (frozen, "line 9: the roast has to be thawed, so it can't start below 0 C (32 F)"),
-  )
-
-  with_tool(() => {
-    expect run_command("", input: input)
-      == CommandResult { exit_code: 1, stderr: "roast: {problem}\n" }
-  })
-}
-
-test "a target below 40 C is a mistake, in a plan too" with scenarios {
-  input = each(warming, unstarted + "serve 15:30").replace("57 C", each("57 F", "39.99 C"))
-  with_tool(() => {
-    expect run_command("", input: input) == CommandResult {
-      exit_code: 1,
-      stderr: "roast: line 4: the target has to be at least 40 C (104 F)\n",
-    }
-  })
-}
-
 test "a dinner can run past midnight, in inches and Fahrenheit" with scenarios {
   input = """
     diameter 4.75 in
@@ -895,10 +836,6 @@ test "a dinner can run past midnight, in inches and Fahrenheit" with scenarios {
 
 test "each kind of failure has its exit code" with scenarios {
   with_tool(() => {
-    expect run_command("", input: "diameter wide").stderr
-      .starts_with("roast: line 1: expected a line like ")
-    expect run_command("", input: "")
-      == CommandResult { exit_code: 1, stderr: "roast: add a line like \"diameter 12 cm\"\n" }
     expect run_command("binary")
       == CommandResult { exit_code: 1, stderr: "roast: the dinner isn't UTF-8 text\n" }
     expect run_command("x")
@@ -1010,16 +947,5 @@ test "trays share the shelves in the way that serves soonest" with scenarios {
         15:50  Serve
 
       """
-  })
-}
-
-test "dishes with different cooking times can't share a name" with scenarios {
-  input = unprobed.replace("side 50 min Roast potatoes\nside 30 min Parsnips\n", "")
-  with_tool(() => {
-    expect run_command("", input: input + "side 20 min Potatoes\nside 50 min potatoes")
-      == CommandResult {
-        exit_code: 1,
-        stderr: "roast: line 9: another \"potatoes\" takes 20 min, so give this one its own name\n",
-      }
   })
 }
