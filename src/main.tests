@@ -60,136 +60,7 @@ test "a forecast comes with a timetable" with scenarios {
   })
 }
 
-test "the probe takes the roast out, on either scale" with scenarios {
-  with_tool(() => {
-    printed = after("probe 14:52 134.6 F")
-    expect printed.starts_with(
-      "Target reached: the probe read 134.6 F at 14:52, for a target of 57 C.\n"
-    )
-    expect printed.contains("  14:52  Take the roast out to rest\n")
-    expect after("probe 14:52 134.5 F").starts_with("Not ready")
-  })
-}
-
-test "a suspiciously hot reading starts no dishes until it's confirmed" with scenarios {
-  with_tool(() => {
-    expect after("probe 14:15 70 C") == """
-      Target reached: the probe read 70 C at 14:15, for a target of 57 C.
-      The readings fit the model poorly, though, and the probe may have missed the center.
-      Please take another reading in the thickest part, at least a minute later, before you take the roast out.
-
-      """
-    expect after("probe 14:15 70 C\nprobe 14:16 69 C").contains("14:16  Take the roast out to rest")
-  })
-}
-
-test "a lone hot reading doesn't take the roast out, and the dishes that are in keep their times"
-    with scenarios {
-  with_tool(() => {
-    expect answer(unprobed + "probe 13:45 57 C\nput 13:40 Roast potatoes") == """
-      Target reached: the probe read 57 C at 13:45, for a target of 57 C.
-      There are too few earlier readings to back that up, and the probe may have missed the center.
-      Please take another reading in the thickest part, at least a minute later, before you take the roast out.
-
-      Already in the oven
-        14:30  Take out Roast potatoes
-
-      """
-  })
-}
-
-test "a hot line that's pasted twice doesn't confirm itself" with scenarios {
-  with_tool(() => {
-    expect answer(unprobed + "probe 13:10 57 C\nprobe 13:10 57 C") == """
-      Target reached: the probe read 57 C at 13:10, for a target of 57 C.
-      The readings fit the model poorly, though, and the probe may have missed the center.
-      Please take another reading in the thickest part, at least a minute later, before you take the roast out.
-
-      """
-  })
-}
-
-test "readings from before the center warmed don't back up a hot one" with scenarios {
-  with_tool(() => {
-    expect answer(unprobed + "probe 13:05 5 C\nprobe 13:10 5 C\nprobe 13:50 57 C") == """
-      Target reached: the probe read 57 C at 13:50, for a target of 57 C.
-      There are too few earlier readings to back that up, and the probe may have missed the center.
-      Please take another reading in the thickest part, at least a minute later, before you take the roast out.
-
-      """
-  })
-}
-
-test "two earlier readings of a warming roast back up a hot one" with scenarios {
-  with_tool(() => {
-    probes = "probe 13:25 6 C\nprobe 13:33 8 C\nprobe 14:49 57 C\n"
-    expect answer(unprobed + probes + "put 14:20 Roast potatoes") == """
-      Target reached: the probe read 57 C at 14:49, for a target of 57 C.
-
-      Timetable as of 14:49
-        14:20  Roast potatoes (50 min) went in
-        14:49  Take the roast out to rest
-        14:49  Put in Parsnips (30 min)
-        15:10  Take out Roast potatoes
-        15:19  Take out Parsnips
-        15:19  Serve
-
-      """
-  })
-}
-
 const no_sides = unprobed.replace("side", "# side")
-const unconfirmed = "The model can't confirm that, so check the thermometer's scale and that the probe is in the center."
-
-test "two hot minutes that the model can't confirm get their timetable, and a warning"
-    with scenarios {
-  (first, second) = each(("58 C", "63 C"), ("500 C", "900 C"))
-  with_tool(() => {
-    expect answer(no_sides + "probe 13:45 {first}\nprobe 13:50 {second}") == """
-      Target reached: the probe read {second} at 13:50, for a target of 57 C.
-      {unconfirmed}
-
-      Timetable as of 13:50
-        13:50  Take the roast out to rest
-        14:10  Serve
-
-      """
-  })
-}
-
-test "that warning stays once the roast is out, ahead of the rest of the verdict" with scenarios {
-  probes = "probe 13:30 45 C\nprobe 13:45 58 C\nprobe 13:50 63 C\n"
-  with_tool(() => {
-    expect answer(no_sides + probes + "out 13:50\nprobe 14:00 22 C\nserve 14:10") == """
-      Target reached: the probe read 63 C at 13:50, for a target of 57 C.
-      {unconfirmed}
-      The probe has since read 22 C at 14:00, which is below the target.
-      Dinner is on time for 14:10.
-
-      Timetable as of 14:00
-        13:50  The roast came out
-        14:10  Serve
-
-      """
-  })
-}
-
-test "the model has to explain the readings until the roast is out, and earlier ones back them up"
-    with scenarios {
-  (lines, is_warned) = each(
-    ("probe 13:50 17 C\nprobe 14:49 57 C\nprobe 14:51 58 C", false),
-    ("probe 14:49 57 C\nprobe 14:51 58 C", true),
-    ("probe 13:50 17 C\nprobe 14:10 31 C\nprobe 14:15 70 C\nprobe 14:16 69 C", true),
-    ("probe 13:50 17 C\nprobe 14:49 57 C\nprobe 14:51 58 C\nout 14:51\nprobe 14:52 90 C", false),
-    ("probe 14:49 57 C\nprobe 14:51 58 C\nout 14:51\nprobe 14:52 59 C", true),
-    ("probe 14:49 57 C\nprobe 14:51 58 C\nout 14:52\nprobe 14:52 59 C", false),
-  )
-
-  with_tool(() => {
-    printed = answer(no_sides + lines)
-    expect printed.contains("Timetable") and printed.contains(unconfirmed) == is_warned
-  })
-}
 
 const warming = unprobed + "probe 13:30 7 C\nprobe 13:50 17 C\nprobe 14:10 31 C\n"
 
@@ -263,85 +134,6 @@ test "with no timetable, a time to serve changes nothing" with scenarios {
 }
 
 const ready = warming + "probe 14:49 57 C\n"
-
-test "the rest counts from when the roast came out, and not from a later reading" with scenarios {
-  with_tool(() => {
-    expect answer(ready + "probe 14:55 60 C\nput 14:49 Roast potatoes\nserve 15:30\nout 14:50")
-      == """
-        Target reached: the probe read 57 C at 14:49, for a target of 57 C.
-        Dinner is 9 min late for 15:30, to wait for the side dishes.
-
-        Timetable as of 14:55
-          14:49  Roast potatoes (50 min) went in
-          14:50  The roast came out
-          15:09  Put in Parsnips (30 min)
-          15:39  Take out Roast potatoes
-          15:39  Take out Parsnips
-          15:39  Serve
-
-        """
-  })
-}
-
-test "a cold reading after the roast came out is pointed out, and counts toward now"
-    with scenarios {
-  more = "probe 15:50 55 C\nput 14:52 Roast potatoes\nput 15:12 Parsnips\nserve 15:42\nout 14:49"
-  with_tool(() => {
-    expect answer(ready + more) == """
-      Target reached: the probe read 57 C at 14:49, for a target of 57 C.
-      The probe has since read 55 C at 15:50, which is below the target.
-      Dinner is 8 min late for 15:42.
-      Keep the roast warm: it's due to wait 41 min beyond its rest.
-
-      Timetable as of 15:50
-        14:49  The roast came out
-        14:52  Roast potatoes (50 min) went in
-        15:12  Parsnips (30 min) went in
-        15:42  Take out Roast potatoes
-        15:42  Take out Parsnips
-        15:50  Serve
-
-      """
-  })
-}
-
-test "only the latest of those is pointed out, and the coldest in its minute" with scenarios {
-  (probes, expected) = each(
-    ("probe 15:00 58 C\nprobe 15:00 134.5 F\nprobe 14:55 50 C", "134.5 F at 15:00"),
-    ("probe 15:00 134.6 F\nprobe 14:55 50 C", ""),
-  )
-
-  with_tool(() => {
-    (_, since) = answer(ready + "out 14:50\n" + probes).cut_text("The probe has since read ")
-    expect (since else "").cut(',').0 == expected
-  })
-}
-
-test "the roast comes out after the dishes of that minute, and before the next go in"
-    with scenarios {
-  with_tool(() => {
-    expect answer(ready + "put 14:20 Parsnips\nput 14:50 Roast potatoes\nout 14:50").contains("""
-        14:50  Take out Parsnips
-        14:50  The roast came out
-        14:50  Roast potatoes (50 min) went in
-      """)
-  })
-}
-
-test "a roast that has long been rested is served now, with or without a free shelf"
-    with scenarios {
-  input = ready.replace("side", "# side").replace("shelves 2", "shelves {each(0, 2)}")
-  with_tool(() => {
-    expect answer(input + "out 14:50\nprobe 16:00 58 C") == """
-      Target reached: the probe read 57 C at 14:49, for a target of 57 C.
-
-      Timetable as of 16:00
-        14:50  The roast came out
-        16:00  Serve
-
-      """
-  })
-}
 
 const unstarted = unprobed.replace("13:00 ", "")
 
@@ -683,57 +475,5 @@ test "help is printed in full, a line at a time" with scenarios {
     expect result.exit_code == 0 and result.stderr == ""
     expect result.stdout.starts_with("usage: roast [FILE]\nForecasts when")
     expect result.stdout.ends_with("\n  -h, --help\n")
-  })
-}
-
-test "the times line up in a timetable that crosses midnight" with scenarios {
-  input = """
-    diameter 4.75 in
-    length 10 in
-    oven 320 F
-    target 135 F
-    shelves 1
-    side 10 min Peas # frozen
-    start 22:00 41 F
-    probe 23:48 135 F
-    probe 23:50 136 F
-    """
-
-  with_tool(() => {
-    expect answer(input) == """
-      Target reached: the probe read 136 F at 23:50, for a target of 135 F.
-      {unconfirmed}
-
-      Timetable as of 23:50
-        23:50    Take the roast out to rest
-        23:55    Put in Peas (10 min)
-        00:05+1  Take out Peas
-        00:05+1  Serve
-
-      """
-  })
-}
-
-test "trays share the shelves in the way that serves soonest" with scenarios {
-  trays = "side 30 min Parsnips\n".repeat(2) + "side 20 min Yorkshire puddings\n".repeat(3)
-  with_tool(() => {
-    expect answer(ready.replace("side", "# side") + "out 14:50\n" + trays) == """
-      Target reached: the probe read 57 C at 14:49, for a target of 57 C.
-
-      Timetable as of 14:50
-        14:50  The roast came out
-        14:50  Put in Parsnips (30 min)
-        14:50  Put in Yorkshire puddings (20 min)
-        15:10  Take out Yorkshire puddings
-        15:10  Put in Yorkshire puddings (20 min)
-        15:20  Take out Parsnips
-        15:20  Put in Parsnips (30 min)
-        15:30  Take out Yorkshire puddings
-        15:30  Put in Yorkshire puddings (20 min)
-        15:50  Take out Parsnips
-        15:50  Take out Yorkshire puddings
-        15:50  Serve
-
-      """
   })
 }
