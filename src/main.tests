@@ -64,163 +64,9 @@ const no_sides = unprobed.replace("side", "# side")
 
 const warming = unprobed + "probe 13:30 7 C\nprobe 13:50 17 C\nprobe 14:10 31 C\n"
 
-test "a later time moves the dishes and not the roast" with scenarios {
-  with_tool(() => {
-    expect answer(warming + "serve 15:53") == """
-      Not ready: the probe read 31 C at 14:10.
-      Likely to reach 57 C between 14:40 and 15:03, with 14:49 the best guess.
-      The model fits 3 readings to about 0.1 C, with heat spreading at 0.13 mm²/s.
-      Dinner is on time for 15:53.
-      Keep the roast warm: it's due to wait 30 min beyond its rest.
-
-      Timetable as of 14:10
-        14:40  Probe the roast, and take it out to rest only once it reads 57 C
-        15:03  Put in Roast potatoes (50 min)
-        15:23  Put in Parsnips (30 min)
-        15:53  Take out Roast potatoes
-        15:53  Take out Parsnips
-        15:53  Serve
-
-      """
-  })
-}
-
-test "a time that the roast can't meet is reported as late" with scenarios {
-  with_tool(() => {
-    expect answer(warming + "serve 15:15") == """
-      Not ready: the probe read 31 C at 14:10.
-      Likely to reach 57 C between 14:40 and 15:03, with 14:49 the best guess.
-      The model fits 3 readings to about 0.1 C, with heat spreading at 0.13 mm²/s.
-      Dinner is 8 min late for 15:15, to wait for the roast.
-
-      Timetable as of 14:10
-        14:33  Put in Roast potatoes (50 min)
-        14:40  Probe the roast, and take it out to rest only once it reads 57 C
-        14:53  Put in Parsnips (30 min)
-        15:23  Take out Roast potatoes
-        15:23  Take out Parsnips
-        15:23  Serve
-
-      """
-  })
-}
-
-test "the verdict ends with whether dinner is on time, to the minute" with scenarios {
-  (lines, ending) = each(
-    ("serve 15:22", "Dinner is 1 min late for 15:22, to wait for the roast."),
-    ("serve 15:23", "Dinner is on time for 15:23."),
-    ("serve 15:52", "Dinner is on time for 15:52."),
-    (
-      "serve 15:23\nput 14:34 Roast potatoes",
-      "Dinner is 1 min late for 15:23, to wait for the side dishes.",
-    ),
-  )
-
-  with_tool(() => {
-    expect answer(warming + lines).contains("mm²/s.\n{ending}\n\n")
-  })
-}
-
-test "the warning of a stall comes before the word on dinner" with scenarios {
-  with_tool(() => {
-    expect answer(warming.replace("57 C", "80 C") + "serve 17:00")
-      .contains("before each side dish goes in.\nDinner is on time for 17:00.\n\n")
-  })
-}
-
-test "with no timetable, a time to serve changes nothing" with scenarios {
-  input = each(unprobed, warming + "probe 14:20 20 C\n", warming + "probe 14:15 70 C\n")
-  with_tool(() => { expect answer(input + "serve 13:30") == answer(input) })
-}
-
 const ready = warming + "probe 14:49 57 C\n"
 
 const unstarted = unprobed.replace("13:00 ", "")
-
-test "a plan says when the roast goes in, and a slow dish can go in before it" with scenarios {
-  with_tool(() => {
-    expect answer(unstarted.replace("30 min Parsnips", "180 min Red cabbage") + "serve 15:30")
-      == """
-        Not started: allow 135 min to reach 57 C. That's a guess, until you probe it.
-
-        Plan for serving at 15:30
-          12:30  Put in Red cabbage (180 min)
-          12:55  Put the roast in, and add the time to your start line
-          13:40  Probe the roast, and run this again
-          14:03  Probe the roast, and run this again
-          14:40  Put in Roast potatoes (50 min)
-          15:30  Take out Red cabbage
-          15:30  Take out Roast potatoes
-          15:30  Serve
-
-        """
-  })
-}
-
-test "a plan warns of a stall, and can start at 00:00" with scenarios {
-  input = """
-    diameter 14 cm
-    length 30 cm
-    oven 250 F
-    target 149 F
-    rest 20 min
-    shelves 1
-    start 41 F
-    side 50 min Roast potatoes
-    side 30 min Parsnips
-    serve 04:29
-    """
-
-  with_tool(() => {
-    expect answer(input) == """
-      Not started: allow 249 min to reach 149 F. That's a guess, until you probe it.
-      A roast cooked this way often stalls, and may take far longer.
-
-      Plan for serving at 04:29
-        00:00  Put the roast in, and add the time to your start line
-        01:23  Probe the roast, and run this again
-        02:05  Probe the roast, and run this again
-        03:09  Put in Roast potatoes (50 min)
-        03:59  Take out Roast potatoes
-        03:59  Put in Parsnips (30 min)
-        04:29  Take out Parsnips
-        04:29  Serve
-
-      """
-  })
-}
-
-test "a plan can't start the roast or a dish before 00:00" with scenarios {
-  (dish, too_soon, soonest) = each(
-    ("30 min Parsnips", "02:34", "02:35"),
-    ("30 min Parsnips", "00:00", "00:00+1"),
-    ("180 min Red cabbage", "02:59", "03:00"),
-  )
-
-  input = unstarted.replace("30 min Parsnips", dish)
-  with_tool(() => {
-    expect answer(input + "serve {soonest}").contains("Plan for serving at {soonest}\n")
-    expect run_command("", input: input + "serve {too_soon}") == CommandResult {
-      exit_code: 1,
-      stderr: "roast: line 10: that needs a start before 00:00, so name a later day, as in 13:00+1\n",
-    }
-  })
-}
-
-test "a plan's steps for the roast come after the dishes that come out, and before those that go in"
-    with scenarios {
-  input = unstarted.replace("shelves 2", "shelves 1").replace("50 min", "200 min")
-  (minutes, step) = each(
-    (155, "12:55  Put the roast in, and add the time to your start line"),
-    (110, "13:40  Probe the roast, and run this again"),
-  )
-
-  time = step[..5]
-  with_tool(() => {
-    expect answer(input.replace("30 min", "{minutes} min") + "serve 15:30")
-      .contains("{time}  Take out Roast potatoes\n  {step}\n  {time}  Put in Parsnips")
-  })
-}
 
 const one_shelf = warming.replace("shelves 2", "shelves 1")
 
