@@ -158,20 +158,20 @@ test "the dishes that are in still have their times when there's no forecast" {
 }
 
 test "a dish that's overdue is still listed when there's no forecast" {
-  expect answer(
-    christmas + "put 13:50 Roast potatoes\nput 13:55 Yorkshire puddings\nprobe 14:16 45 C"
-  ) == """
-    Not ready: the probe read 45 C at 14:16.
-    No forecast: the readings fit the model poorly.
-    The furthest off is 45 C at 14:16, which is 9.5 C above what the others suggest.
-    Please take another reading in the center of the thickest part.
-    Delete any reading that was a slip, and check the roast's size, the oven's 160 C and the starting 5 C at 13:00.
+  input = christmas
+  expect answer(input + "put 13:50 Roast potatoes\nput 13:55 Yorkshire puddings\nprobe 14:16 45 C")
+    == """
+      Not ready: the probe read 45 C at 14:16.
+      No forecast: the readings fit the model poorly.
+      The furthest off is 45 C at 14:16, which is 9.5 C above what the others suggest.
+      Please take another reading in the center of the thickest part.
+      Delete any reading that was a slip, and check the roast's size, the oven's 160 C and the starting 5 C at 13:00.
 
-    Already in the oven
-      14:15  Take out Yorkshire puddings
-      14:40  Take out Roast potatoes
+      Already in the oven
+        14:15  Take out Yorkshire puddings
+        14:40  Take out Roast potatoes
 
-    """
+      """
 }
 
 test "a dish that went in ahead of the roast has its time before there are readings" {

@@ -16,9 +16,8 @@ const three_fresh_trays = """
   """
 
 test "a fresh dish cooks last on a shared shelf" {
-  expect answer(
-    "fresh ROAST potatoes\n" + dinner(shelves: 1) + probed_to_31 + "fresh roast potatoes"
-  ) == """
+  input = "fresh ROAST potatoes\n" + dinner(shelves: 1) + probed_to_31
+  expect answer(input + "fresh roast potatoes") == """
     Not ready: the probe read 31 C at 14:10.
     Likely to reach 57 C between 14:40 and 15:03, with 14:49 the best guess.
     The model fits 3 readings to about 0.1 C, with heat spreading at 0.13 mm²/s.
@@ -139,10 +138,8 @@ test "a plan that fresh dishes would push before 00:00 is refused" {
 }
 
 test "more fresh dishes than shelves take turns, after the ordinary ones" {
-  expect answer(
-    dinner(shelves: 1) + probed_to_31 + "side 10 min Stuffing\nfresh Parsnips\nfresh Roast potatoes"
-  )
-    .ends_with("""
+  input = dinner(shelves: 1) + probed_to_31
+  expect answer(input + "side 10 min Stuffing\nfresh Parsnips\nfresh Roast potatoes").ends_with("""
       Timetable as of 14:10
         14:10  Put in Stuffing (10 min)
         14:20  Take out Stuffing
@@ -178,7 +175,7 @@ test "the verdict ends with a warning if there are more fresh trays than shelves
     """
 }
 
-test "a plan has that warning too" {
+test "a plan warns of more fresh trays than shelves too" {
   input = dinner(
     target: "104 F",
     shelves: 1,
@@ -202,7 +199,7 @@ test "a plan has that warning too" {
     """
 }
 
-test "a fresh tray that has gone in doesn't count toward that warning" {
+test "a fresh tray that has gone in doesn't count toward the warning of too few shelves" {
   more = "probe 14:51 58 C\nput 14:20 Roast potatoes"
   expect answer(dinner(sides: []) + probed_to_57 + three_fresh_trays + more) == """
     Target reached: the probe read 58 C at 14:51, for a target of 57 C.

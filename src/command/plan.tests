@@ -6,9 +6,8 @@ import ./helpers { answer, dinner, refusal }
 with scenarios
 
 test "a plan says when the roast goes in, and a slow dish can go in before it" {
-  expect answer(
-    dinner(sides: ["50 min Roast potatoes", "180 min Red cabbage"], start: "5 C") + "serve 15:30"
-  ) == """
+  input = dinner(sides: ["50 min Roast potatoes", "180 min Red cabbage"], start: "5 C")
+  expect answer(input + "serve 15:30") == """
     Not started: allow 135 min to reach 57 C. That's a guess, until you probe it.
 
     Plan for serving at 15:30

@@ -112,7 +112,7 @@ test "the times line up in a timetable that crosses midnight" {
     """
 }
 
-test "that warning stays once the roast is out, ahead of the rest of the verdict" {
+test "the warning that the model can't confirm it stays once the roast is out, and comes first" {
   probes = "probe 13:30 45 C\nprobe 13:45 58 C\nprobe 13:50 63 C\n"
   expect answer(dinner(sides: []) + probes + "out 13:50\nprobe 14:00 22 C\nserve 14:10") == """
     Target reached: the probe read 63 C at 13:50, for a target of 57 C.
@@ -142,9 +142,8 @@ test "the model has to explain the readings until the roast is out, and earlier 
 }
 
 test "the rest counts from when the roast came out, and not from a later reading" {
-  expect answer(
-    dinner() + probed_to_57 + "probe 14:55 60 C\nput 14:49 Roast potatoes\nserve 15:30\nout 14:50"
-  ) == """
+  input = dinner() + probed_to_57
+  expect answer(input + "probe 14:55 60 C\nput 14:49 Roast potatoes\nserve 15:30\nout 14:50") == """
     Target reached: the probe read 57 C at 14:49, for a target of 57 C.
     Dinner is 9 min late for 15:30, to wait for the side dishes.
 
