@@ -7,7 +7,14 @@ import ./measures { Minutes, Temperature, exact_fahrenheit, parse_clock, parse_s
 const default_rest = 15
 const clock_hint = "use the 24-hour clock, and write the next day as 00:30+1"
 
+// Every refusal of a dinner is one of these. It has no line if no one line is to blame.
 pub data Mistake { line: Int?, problem: Text }
+
+Mistake is Shown {
+  fn text(self) -> Text {
+    if @line is some(number) { "line {number}: {@problem}" } else { @problem }
+  }
+}
 
 table Keyword | example: Str            | limits: Str {
   diameter    | "12 cm"                 | "1 to 200 cm, or the same in inches, as 4.5 in"

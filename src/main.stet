@@ -6,7 +6,7 @@ import cli
 import io
 import system
 import ./advice
-import ./dinner_file
+import ./dinner_file { Mistake }
 import ./oven
 import ./report
 
@@ -62,6 +62,8 @@ fn complain(exit_code: u8, message: Str) -> u8 {
   io.report(exit_code, "roast: {system.unquoted_line(message)}")
 }
 
+fn refuse(mistake: Mistake) -> u8 { complain(1, "{mistake}") }
+
 // Returns the exit code.
 fn print(text: Str) -> u8 {
   io.write_stdout(text) catch e { return complain(3, "the output is incomplete: {e}") }
@@ -85,17 +87,14 @@ fn main() -> u8 {
   }
 
   input = read_input(options.file) catch e { return complain(2, "{e}") }
-  text = input.utf8() else return complain(1, "the dinner isn't UTF-8 text")
-  dinner = dinner_file.parse(text) catch mistake {
-    place = if mistake.line is some(number) { "line {number}: " } else { "" }
-    return complain(1, "{place}{mistake.problem}")
-  }
-
+  text =
+    input.utf8() else return refuse(Mistake { line: none, problem: "the dinner isn't UTF-8 text" })
+  dinner = dinner_file.parse(text) catch mistake { return refuse(mistake) }
   advice = advice.advise(dinner) catch e {
-    return complain(1, match e {
-      oven.Overfull(overfull) => report.overfull_text(overfull.slot)
-      advice.OutTooSoon(mistake) => report.out_too_soon_text(mistake)
-      advice.ServeTooSoon(mistake) => report.serve_too_soon_text(mistake)
+    return refuse(match e {
+      oven.Overfull(overfull) => report.overfull(overfull.slot)
+      advice.OutTooSoon(out) => report.out_too_soon(out.line)
+      advice.ServeTooSoon(serve) => report.serve_too_soon(serve.line)
     })
   }
 

@@ -1,8 +1,9 @@
 // Puts the advice into words.
 
-import ./advice { Advice, OutTooSoon, ServeTooSoon, end_of_rest, is_sound, rested_at }
+import ./advice { Advice, end_of_rest, is_sound, rested_at }
 import ./batches { has_shelf_for_each_fresh }
 import ./dinner { Dinner, Reading, Roast, Side, Slot, speaks_for }
+import ./dinner_file { Mistake }
 import ./fit { Allowance }
 import ./measures { Scale, Temperature, clock_text, exact_fahrenheit }
 import ./outlook { Doubt, Forecast, Outlook, Trust, is_likely_to_stall }
@@ -340,14 +341,17 @@ pub fn text(dinner: Dinner, advice: Advice) -> Text {
   lines.join("\n") + "\n"
 }
 
-pub fn overfull_text(slot: Slot) -> Text {
-  "no shelf was free for {slot.side.name} at {clock_text(slot.from)}. Correct the time or the shelves, or shorten a dish that came out early"
+pub fn overfull(slot: Slot) -> Mistake {
+  Mistake {
+    line: none,
+    problem: "no shelf was free for {slot.side.name} at {clock_text(slot.from)}. Correct the time or the shelves, or shorten a dish that came out early",
+  }
 }
 
-pub fn out_too_soon_text(mistake: OutTooSoon) -> Text {
-  "line {mistake.line}: the probe hadn't shown that the roast was ready by then"
+pub fn out_too_soon(line: Int) -> Mistake {
+  Mistake { line, problem: "the probe hadn't shown that the roast was ready by then" }
 }
 
-pub fn serve_too_soon_text(mistake: ServeTooSoon) -> Text {
-  "line {mistake.line}: that needs a start before 00:00, so name a later day, as in 13:00+1"
+pub fn serve_too_soon(line: Int) -> Mistake {
+  Mistake { line, problem: "that needs a start before 00:00, so name a later day, as in 13:00+1" }
 }

@@ -1,7 +1,6 @@
 // A host cooks through an afternoon, knowing only the file that she writes and the words that come
 // back. This reads those words for itself, and shares no rule with the code.
 
-import ./dinner_file
 import ./simulated_roast { SimulatedRoast }
 
 // Some of these names are meant to be mistaken for the report's own words.
