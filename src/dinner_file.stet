@@ -58,9 +58,6 @@ fn Line.reading(self) -> Reading {
   Reading { at, temperature }
 }
 
-// A `start` with just a temperature asks for a plan.
-fn Line.has_no_time(self) -> Bool { @words.size == 2 }
-
 fn Line.whole_number(self, word: Str) -> Int { word.to_int() else fail @malformed() }
 
 fn Line.rest(self) -> Minutes {
@@ -112,8 +109,12 @@ fn required_line(lines: [Line], keyword: Keyword) -> Line {
   }
 }
 
-fn read_start(line: Line, lines: [Line]) -> Reading {
-  if not line.has_no_time() { return line.reading() }
+// A `start` with just a temperature asks for a plan.
+fn asks_for_plan(lines: [Line]) -> Bool {
+  lines.any(line => line.keyword == :start and line.words.size == 2)
+}
+
+fn read_planned_start(line: Line, lines: [Line]) -> Reading {
   temperature = line.temperature()
   has_begun = lines.any(other => other.keyword is :probe | :put | :out)
   if has_begun or not lines.any(other => other.keyword == :serve) {
@@ -150,7 +151,7 @@ fn read_probes(lines: [Line], start: Reading) -> List<Reading> {
   readings
 }
 
-fn read_roast(lines: [Line]) -> Roast {
+fn read_roast(lines: [Line], is_plan: Bool) -> Roast {
   claim if succeeds { is_possible(result) }
 
   diameter = required_line(lines, :diameter).size()
@@ -162,7 +163,7 @@ fn read_roast(lines: [Line]) -> Roast {
   }
 
   start_line = required_line(lines, :start)
-  start = read_start(start_line, lines)
+  start = if is_plan { read_planned_start(start_line, lines) } else { start_line.reading() }
   if not start.temperature.is_at_least(Temperature.of_celsius(0)) {
     fail start_line.mistake("the roast has to be thawed, so it can't start below 0 C (32 F)")
   }
@@ -257,7 +258,8 @@ pub fn parse(text: Str) -> Dinner {
   claim if succeeds { is_possible(result.roast) }
 
   lines = split_lines(text)
-  roast = read_roast(lines)
+  is_plan = asks_for_plan(lines)
+  roast = read_roast(lines, is_plan)
   rest = if optional_line(lines, :rest) is some(line) { line.rest() } else { default_rest }
   var waiting = read_sides(lines)
   mark_fresh(lines, edit waiting)
@@ -268,7 +270,6 @@ pub fn parse(text: Str) -> Dinner {
   }
 
   started = read_started(lines, edit waiting, roast.start)
-  is_plan = required_line(lines, :start).has_no_time()
   went_in: Int? = if is_plan { none } else { roast.start.at }
   serve = read_named_time(lines, :serve, went_in)
   stage: Stage = match read_named_time(lines, :out, went_in) {
