@@ -7,6 +7,12 @@ import ./measures { Minutes, Temperature, exact_fahrenheit, parse_clock, parse_s
 const default_rest = 15
 const clock_hint = "use the 24-hour clock, and write the next day as 00:30+1"
 
+// A temperature beyond these is taken for a slip, such as one that's in the wrong scale.
+const hottest_oven = Temperature.of_celsius(300)
+const freezing_point = Temperature.of_celsius(0)
+const lowest_target = Temperature.of_celsius(40)
+const boiling_point = Temperature.of_celsius(100)
+
 // Every refusal of a dinner is one of these. It has no line if no one line is to blame.
 pub data Mistake { line: Int?, problem: Text }
 
@@ -151,6 +157,11 @@ fn read_probes(lines: [Line], start: Reading) -> List<Reading> {
   readings
 }
 
+// Each limit is a whole number of degrees in both scales.
+fn limit_text(limit: Temperature) -> Text {
+  "{limit} ({(limit.celsius() * 1.8 + 32.0).to_fixed(0)} F)"
+}
+
 fn read_roast(lines: [Line], is_plan: Bool) -> Roast {
   claim if succeeds { is_possible(result) }
 
@@ -158,24 +169,26 @@ fn read_roast(lines: [Line], is_plan: Bool) -> Roast {
   length = required_line(lines, :length).size()
   oven_line = required_line(lines, :oven)
   oven = oven_line.temperature()
-  if not Temperature.of_celsius(300).is_at_least(oven) {
-    fail oven_line.mistake("the oven can't be above 300 C (572 F)")
+  if not hottest_oven.is_at_least(oven) {
+    fail oven_line.mistake("the oven can't be above {limit_text(hottest_oven)}")
   }
 
   start_line = required_line(lines, :start)
   start = if is_plan { read_planned_start(start_line, lines) } else { start_line.reading() }
-  if not start.temperature.is_at_least(Temperature.of_celsius(0)) {
-    fail start_line.mistake("the roast has to be thawed, so it can't start below 0 C (32 F)")
+  if not start.temperature.is_at_least(freezing_point) {
+    fail start_line.mistake(
+      "the roast has to be thawed, so it can't start below {limit_text(freezing_point)}"
+    )
   }
 
   target_line = required_line(lines, :target)
   target = target_line.temperature()
-  if not target.is_at_least(Temperature.of_celsius(40)) {
-    fail target_line.mistake("the target has to be at least 40 C (104 F)")
+  if not target.is_at_least(lowest_target) {
+    fail target_line.mistake("the target has to be at least {limit_text(lowest_target)}")
   }
 
-  if target.is_at_least(Temperature.of_celsius(100)) {
-    fail target_line.mistake("the target has to be below 100 C (212 F)")
+  if target.is_at_least(boiling_point) {
+    fail target_line.mistake("the target has to be below {limit_text(boiling_point)}")
   }
 
   if target.is_at_least(oven) {

@@ -3,7 +3,7 @@
 
 import ./dinner { Reading, Roast, latest_position, speaks_for }
 import ./fit { Allowance, Fit, Window, miss_at, soonest_finish, total_square }
-import ./measures { Temperature, exact_fahrenheit }
+import ./measures { exact_fahrenheit }
 
 // These are in degrees Celsius.
 const max_typical_miss = 1.5
@@ -222,12 +222,6 @@ fn judge(roast: Roast, latest_at: Size, fit: Fit) -> Outlook {
     diffusivity: fit.diffusivity(),
     typical_miss: fit.typical_miss(),
   })
-}
-
-// Evaporation can hold such a roast short of its target for far longer than the model allows.
-pub fn is_likely_to_stall(roast: Roast) -> Bool {
-  is_slow_oven = Temperature.of_celsius(125).is_at_least(roast.oven)
-  roast.target.is_at_least(Temperature.of_celsius(if is_slow_oven { 65 } else { 80 }))
 }
 
 pub fn assess(roast: Roast) -> Outlook {

@@ -6,7 +6,7 @@ import ./dinner { Dinner, Reading, Roast, Side, Slot, speaks_for }
 import ./dinner_file { Mistake }
 import ./fit { Allowance }
 import ./measures { Scale, Temperature, clock_text, exact_fahrenheit }
-import ./outlook { Doubt, Forecast, Outlook, Trust, is_likely_to_stall }
+import ./outlook { Doubt, Forecast, Outlook, Trust }
 import ./steps { Action, Step, takes_out_started }
 import ./timetable { Timetable, serves_fresh }
 
@@ -15,6 +15,11 @@ const longest_wait = 20
 
 // In minutes. A roast that waits this long beyond its rest has to be kept warm.
 const cooling_wait = 30
+
+// A roast is likely to stall from this target up, or from a lower one in a slow oven.
+const stalling_target = Temperature.of_celsius(80)
+const stalling_target_in_slow_oven = Temperature.of_celsius(65)
+const hottest_slow_oven = Temperature.of_celsius(125)
 
 spec fn says(lines: [Text], opening: Str) -> Bool {
   any line in lines { line.starts_with(opening) }
@@ -37,6 +42,14 @@ spec fn tells(lines: [Text], outlook: Outlook) -> Bool {
 spec fn is_stall_prone(roast: Roast) -> Bool {
   target = exact_fahrenheit(roast.target)
   target >= 176_000 or (target >= 149_000 and exact_fahrenheit(roast.oven) <= 257_000)
+}
+
+// Evaporation can hold such a roast short of its target for far longer than the model allows.
+fn is_likely_to_stall(roast: Roast) -> Bool {
+  is_slow_oven = hottest_slow_oven.is_at_least(roast.oven)
+  roast.target.is_at_least(
+    if is_slow_oven { stalling_target_in_slow_oven } else { stalling_target }
+  )
 }
 
 spec fn warns_of_stall(lines: [Text]) -> Bool {
