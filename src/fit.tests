@@ -21,7 +21,7 @@ test "the window holds the real finish, and narrows with each whole-degree readi
   }
 
   centers = simulated.centers(300)
-  finish = centers.find_where(center => center >= 57.0) else panic("it's done in five hours")
+  finish = simulated.finish(centers)
   readings = [20, 35, 50, 65, 80, 90]
     .map(percent => finish * percent / 100)
     .map(at => (at, centers[at].round()))
@@ -66,8 +66,8 @@ test "the allowance is the time that slowish meat takes, rounded up" {
   }
 
   allowed = allowance(slowish.with_readings([]))
-  finish = slowish.centers(allowed + 1).find_where(center => center >= slowish.target)
-  expect finish is some(minute) and (minute - allowed).abs() <= 1
+  finish = slowish.finish(slowish.centers(allowed + 1))
+  expect (finish - allowed).abs() <= 1
 }
 
 test "the smallest roast is allowed a minute, and the largest longer than the clock runs" {

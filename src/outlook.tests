@@ -123,8 +123,7 @@ fn afternoon(
   error: F64 = 0.0,
 ) -> (Int, List<Outlook>) {
   centers = real.centers(420)
-  finish =
-    centers.find_where(center => center >= real.target) else panic("it's done in seven hours")
+  finish = real.finish(centers)
   var readings = List<(Int, F64)>(), outlooks = List<Outlook>()
   for index, percent in [20, 35, 50, 70, 85] {
     at = finish * percent / 100

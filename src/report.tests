@@ -385,7 +385,7 @@ test "the roast doesn't overcook while the host waits to probe it" (
   set_time_limit(120s)
   real = SimulatedRoast { diameter: F64(diameter) / 100.0, oven: 220.0, surface_transfer: 80.0 }
   centers = real.centers(diameter * 9)
-  finish = centers.find_where(center => center >= real.target) else panic("it's done by then")
+  finish = real.finish(centers)
   times = shares.map(share => max(finish * share / 100, 1))
   roast = real.with_readings(times.map(at => (at, centers[at])))
   page = page_for(Dinner { roast, rest: 15, shelves: 1, started: [], waiting: [] })
@@ -397,7 +397,7 @@ test "a quick roast isn't done before its plan's first probe" {
   diameter = each(5, 9, 14)
   real = SimulatedRoast { diameter: F64(diameter) / 100.0, oven: 220.0, surface_transfer: 80.0 }
   centers = real.centers(diameter * 9)
-  finish = centers.find_where(center => center >= real.target) else panic("it's done by then")
+  finish = real.finish(centers)
   page = page_for(Dinner {
     roast: real.with_readings([]),
     rest: 15,
@@ -468,7 +468,7 @@ test "a wet roast that outlasts its window came with a warning" {
   (target, oven) = each((90.0, 140.0), (85.0, 130.0), (74.0, 100.0), (65.0, 90.0))
   real = SimulatedRoast { diameter: 0.09, target, oven, evaporation: 80.0 }
   centers = real.centers(600)
-  finish = centers.find_where(center => center >= target) else panic("it's done in ten hours")
+  finish = real.finish(centers)
   roast = real.with_readings([25, 40, 55].map(at => (at, centers[at])))
   page = page_for(Dinner { roast, rest: 0, shelves: 1, started: [], waiting: [] })
   (closes, _) = page.lines.last() else panic("there's a timetable")

@@ -31,6 +31,11 @@ pub fn SimulatedRoast.centers(self, minutes: Int) -> List<F64> {
   centers
 }
 
+// The first minute in which these centers are at the target.
+pub fn SimulatedRoast.finish(self, centers: [F64]) -> Int {
+  centers.find_where(center => center >= @target) else panic("it isn't done in the simulated time")
+}
+
 fn SimulatedRoast.stepped(self, grid: [F64], seconds: F64) -> List<F64> {
   width = @diameter / 2.0 / F64(cells)
   height = @length / 2.0 / F64(cells)
