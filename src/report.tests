@@ -1,7 +1,7 @@
 // A host cooks through an afternoon, knowing only the file that she writes and the words that come
 // back. This reads those words for itself, and shares no rule with the code.
 
-import ./simulated_roast { SimulatedRoast }
+import ./page { Page, page_for, read_time }
 
 // Some of these names are meant to be mistaken for the report's own words.
 table Dish | title: Str               | minutes: Int {
@@ -41,11 +41,6 @@ type Kitchen {
 
 fn written(time: Int) -> Text { "{time / 60 % 24}:{(time % 60).zero_pad(2)}+{time / 1440}" }
 
-fn read_time(word: Str) -> Int {
-  numbers = word.replace("+", ":").split(':').map(part => part.to_int() else panic("not a time"))
-  numbers[0] * 60 + numbers[1] + (numbers.get(2) else 0) * 1440
-}
-
 // The newest lines come first, since their order isn't supposed to matter.
 fn Kitchen.file(self) -> Text {
   var file = ""
@@ -64,25 +59,7 @@ fn Kitchen.now(self) -> Int {
   max((@probes.map(probe => probe.0) + @puts.map(put => put.0)).max() else start, @out else start)
 }
 
-// What's printed, sorted by what each line says.
-type Page { verdict: List<Text> = [], heading: Text = "", lines: List<(Int, Text)> = [] }
-
 fn Kitchen.ask(self) -> Page { page_for(dinner_file.parse(@file())) }
-
-fn page_for(dinner: Dinner) -> Page {
-  (verdict, rest) = text(dinner, advice.advise(dinner)).cut_text("\n\n")
-  var page = Page { verdict: verdict.lines().map(line => "{line}") }
-  lines = (rest else "").lines()
-  page.heading = lines.first() else return page
-  for line in lines[1..] {
-    (time, words) = line.trim().cut(' ')
-    page.lines.push((read_time(time), (words else "").trim()))
-  }
-
-  page
-}
-
-fn Page.says(self, opening: Str) -> Bool { @verdict.any(line => line.starts_with(opening)) }
 
 // The lines that are worded like this, with NAME and TIME standing for a dish's.
 fn Page.dishes(self, wording: Str) -> List<(Int, Dish)> {
@@ -361,81 +338,6 @@ test "a plan cooks everything by the host's time, and is refused only if that ca
     == [goes_in, goes_in + 45, goes_in + 68]
 }
 
-// When the verdict tells her to probe next, if the last time that she wrote down was `now`.
-fn Page.next_probe(self, now: Int) -> Int {
-  for line in @verdict {
-    if line.cut_text("another reading in about ").1 is some(wait) {
-      return now + (wait.cut(' ').0.to_int() else panic("not a wait"))
-    }
-  }
-
-  (time, _) = @lines.first_where(line => line.1.starts_with("Probe the roast")) else return now
-  time
-}
-
-type Centimeters = Int where 5 <= it <= 14
-type Percent = Int where 0 <= it < 100
-type FewReadings = List<Percent> where it.size <= 2
-
-// She has probed at these shares of the cooking time, and now waits for as long as she's told to.
-test "the roast doesn't overcook while the host waits to probe it" (
-  diameter: Centimeters,
-  shares: FewReadings,
-) {
-  set_time_limit(120s)
-  real = SimulatedRoast { diameter: F64(diameter) / 100.0, oven: 220.0, surface_transfer: 80.0 }
-  centers = real.centers(diameter * 9)
-  finish = real.finish(centers)
-  times = shares.map(share => max(finish * share / 100, 1))
-  roast = real.with_readings(times.map(at => (at, centers[at])))
-  page = page_for(Dinner { roast, rest: 15, shelves: 1, started: [], waiting: [] })
-  now = times.max() else 0
-  expect now < page.next_probe(now) <= finish
-}
-
-test "a quick roast isn't done before its plan's first probe" {
-  diameter = each(5, 9, 14)
-  real = SimulatedRoast { diameter: F64(diameter) / 100.0, oven: 220.0, surface_transfer: 80.0 }
-  centers = real.centers(diameter * 9)
-  finish = real.finish(centers)
-  page = page_for(Dinner {
-    roast: real.with_readings([]),
-    rest: 15,
-    shelves: 1,
-    started: [],
-    waiting: [],
-    serve: dinner.NamedTime { at: 900, line: 1 },
-    stage: :planned,
-  })
-
-  (goes_in, _) = page.lines[0]
-  expect goes_in < page.next_probe(goes_in) <= goes_in + finish
-}
-
-type RawMinute = Int where 2 <= it <= 70
-type HotLines = List<Percent> where 1 <= it.size <= 3
-type HonestReadings = List<Percent> where it.size <= 4
-
-// The center is at 31 C or less. Her earlier readings were true, and this minute's are at the
-// target or up to 10 C above it.
-test "one minute with the probe off center doesn't take out a raw roast" (
-  minute: RawMinute,
-  shares: HonestReadings,
-  excesses: HotLines,
-) {
-  set_time_limit(120s)
-  real = SimulatedRoast {}
-  centers = real.centers(minute)
-  honest = shares.map(share => max(minute * share / 100, 1)).map(at => (Int(at), centers[at]))
-  hot = excesses.map(tenths => (Int(minute), real.target + F64(tenths) / 10.0))
-  roast = real.with_readings(honest + hot)
-  page = page_for(Dinner { roast, rest: 15, shelves: 1, started: [], waiting: [] })
-  expect page.says("Target reached") and page.lines.is_empty()
-  expect page.says("Please take another reading")
-}
-
-fn Page.warns(self) -> Bool { @says("A roast cooked this way often stalls") }
-
 test "the limits for the warning of a stall are exact in either scale" {
   (target, oven, is_warned) = each(
     ("80 C", "160 C", true),
@@ -452,7 +354,7 @@ test "the limits for the warning of a stall are exact in either scale" {
 
   file = Kitchen { menu: [], shelves: 1, rest: 15 }.file()
   page = page_for(dinner_file.parse(file.replace("134.6 F", target).replace("160 C", oven)))
-  expect page.says("Likely to reach") and page.warns() == is_warned
+  expect page.says("Likely to reach") and page.warns_of_stall() == is_warned
 
   unstarted = Kitchen { menu: [], shelves: 1, rest: 15, probes: [], serve: start }.file()
   plan = page_for(
@@ -460,19 +362,7 @@ test "the limits for the warning of a stall are exact in either scale" {
       unstarted.replace("22:30 ", "").replace("134.6 F", target).replace("160 C", oven)
     )
   )
-  expect plan.says("Not started") and plan.warns() == is_warned
-}
-
-test "a wet roast that outlasts its window came with a warning" {
-  set_time_limit(120s)
-  (target, oven) = each((90.0, 140.0), (85.0, 130.0), (74.0, 100.0), (65.0, 90.0))
-  real = SimulatedRoast { diameter: 0.09, target, oven, evaporation: 80.0 }
-  centers = real.centers(600)
-  finish = real.finish(centers)
-  roast = real.with_readings([25, 40, 55].map(at => (at, centers[at])))
-  page = page_for(Dinner { roast, rest: 0, shelves: 1, started: [], waiting: [] })
-  (closes, _) = page.lines.last() else panic("there's a timetable")
-  expect closes < finish and page.warns()
+  expect plan.says("Not started") and plan.warns_of_stall() == is_warned
 }
 
 // These are all the figures that go into the model, apart from the readings.
