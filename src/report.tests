@@ -29,6 +29,9 @@ type Kitchen {
   menu: List<Dish>,
   shelves: Int,
   rest: Int,
+  oven: Text = "160 C",
+  target: Text = "134.6 F",
+  is_planning: Bool = false,
   probes: List<(Int, Int)> = [(start + 30, 7), (start + 50, 17)],
   puts: List<(Int, Dish)> = [],
   serve: Int? = none,
@@ -50,9 +53,14 @@ fn Kitchen.file(self) -> Text {
   for (time, degrees) in reverse @probes { file.add("probe {written(time)} {degrees} C\n") }
   for dish in @fresh { file.add("fresh {dish.title.upper_ascii()}\n") }
   for dish in @menu { file.add("side {dish.minutes} min {dish.title}\n") }
-  file
-    + "diameter 12 cm\nlength 25 cm\noven 160 C\ntarget 134.6 F\nstart 22:30 5 C\n"
-    + "shelves {@shelves}\nrest {@rest} min\n"
+  file.add("diameter 12 cm\nlength 25 cm\noven {@oven}\ntarget {@target}\n")
+  file.add(if @is_planning { "start 5 C\n" } else { "start 22:30 5 C\n" })
+  file + "shelves {@shelves}\nrest {@rest} min\n"
+}
+
+// The same kitchen before the roast goes in, when she wants a plan for serving at this time.
+fn Kitchen.planning_for(self, serve: Int) -> Kitchen {
+  Kitchen { ..self, is_planning: true, probes: [], serve }
 }
 
 fn Kitchen.now(self) -> Int {
@@ -288,8 +296,8 @@ test "a plan has as many fresh dishes at serving as the shelves allow" (
   shelves: Shelves,
 ) {
   fresh = wishes.filter(dish => menu.has(dish))
-  kitchen = Kitchen { menu, shelves, rest: 15, probes: [], serve: start, fresh }
-  page = page_for(dinner_file.parse(kitchen.file().replace("22:30 ", "")))
+  kitchen = Kitchen { menu, shelves, rest: 15, fresh }.planning_for(start)
+  page = kitchen.ask()
   expect page.lines.last() == (start, "Serve") and page.to_put_in().size == menu.size
   expect_shelf_for_each_dish(page, shelves)
   expect_fresh_dishes_last(kitchen, page, start)
@@ -316,8 +324,7 @@ test "a plan cooks everything by the host's time, and is refused only if that ca
   rest: Rest,
   serve: SmallHours,
 ) {
-  file = Kitchen { menu, shelves, rest, probes: [], serve }.file().replace("22:30 ", "")
-  dinner = dinner_file.parse(file)
+  dinner = dinner_file.parse(Kitchen { menu, shelves, rest }.planning_for(serve).file())
   cooking = menu.sum(dish => dish.minutes)
   _ = advice.advise(dinner) catch advice.ServeTooSoon(mistake) {
     expect mistake.line == 1 and serve < max(135 + rest, cooking)
@@ -352,16 +359,11 @@ test "the limits for the warning of a stall are exact in either scale" {
     ("149 F", "257.01 F", false),
   )
 
-  file = Kitchen { menu: [], shelves: 1, rest: 15 }.file()
-  page = page_for(dinner_file.parse(file.replace("134.6 F", target).replace("160 C", oven)))
+  kitchen = Kitchen { menu: [], shelves: 1, rest: 15, oven, target }
+  page = kitchen.ask()
   expect page.says("Likely to reach") and page.warns_of_stall() == is_warned
 
-  unstarted = Kitchen { menu: [], shelves: 1, rest: 15, probes: [], serve: start }.file()
-  plan = page_for(
-    dinner_file.parse(
-      unstarted.replace("22:30 ", "").replace("134.6 F", target).replace("160 C", oven)
-    )
-  )
+  plan = kitchen.planning_for(start).ask()
   expect plan.says("Not started") and plan.warns_of_stall() == is_warned
 }
 
