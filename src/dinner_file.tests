@@ -8,8 +8,6 @@ const sample = """
 
   """
 
-fn celsius(degrees: measures.Degrees) -> Temperature { Temperature { degrees, scale: :celsius } }
-
 fn complaint(text: Str) -> Text {
   _ = parse(text) catch mistake { return "{mistake.line else 0}: {mistake.problem}" }
   "none"
@@ -23,9 +21,9 @@ test "a whole dinner is read" {
       diameter: 0.12,
       length: 0.254,
       oven: Temperature { degrees: 325, scale: :fahrenheit },
-      target: celsius(57),
-      start: Reading { at: 1380, temperature: celsius(5) },
-      readings: [Reading { at: 1450, temperature: celsius(21.5) }],
+      target: Temperature.of_celsius(57),
+      start: Reading { at: 1380, temperature: Temperature.of_celsius(5) },
+      readings: [Reading { at: 1450, temperature: Temperature.of_celsius(21.5) }],
     },
     rest: 20,
     shelves: 2,
@@ -157,7 +155,7 @@ test "the roast comes out once, after the start, and that counts toward now" {
 test "a start with no time asks for a plan, which takes a time to serve and nothing that's begun" {
   untimed = sample.replace("23:00 ", "") + "side 5 min Peas\n"
   dinner = parse(untimed + "serve 00:00")
-  expect dinner.stage == :planned and dinner.roast.start.temperature == celsius(5)
+  expect dinner.stage == :planned and dinner.roast.start.temperature == Temperature.of_celsius(5)
 
   begun = each("probe 13:30 7 C", "put 13:30 Peas", "out 14:50")
   expect complaint(untimed + each("", begun, begun + "\nserve 15:30"))

@@ -1,8 +1,14 @@
 import random
-import ./dinner { Slot }
+import ./dinner { CookingTime, Slot }
 
-fn sides(minutes: [dinner.CookingTime]) -> List<Side> {
-  List.filled_by(minutes.size, at => Side { name: "dish {at}", minutes: minutes[at] })
+type Short = Int where 1 <= it <= 90
+
+fn numbered(number: Int, minutes: CookingTime, is_fresh: Bool = false) -> Side {
+  Side { name: "dish {number}", minutes, is_fresh }
+}
+
+fn sides(minutes: [Short], is_fresh: Bool = false) -> List<Side> {
+  List.filled_by(minutes.size, at => numbered(at, minutes[at], is_fresh))
 }
 
 // Each dish's cooking time and start, in the order that they go in, and then the serving time.
@@ -30,7 +36,7 @@ test "with no dishes, serving follows the roast" {
   expect summary(schedule(Oven(each(0, 2), []), [], now: 90, ready: 100)) == "serve at 100"
 }
 
-fn started(minutes: dinner.CookingTime, from: Int) -> Slot {
+fn started(minutes: CookingTime, from: Int) -> Slot {
   Slot { side: Side { name: "started", minutes }, from }
 }
 
@@ -55,7 +61,6 @@ test "a dish can go in as another comes out, and not a minute before" {
 }
 
 type FewShelves = Int where 1 <= it <= 4
-type Short = Int where 1 <= it <= 90
 
 fn expect_sound(timetable: Timetable, dishes: [Side], shelves: Int) {
   var cooked = Map<Text, Int>()
@@ -73,7 +78,7 @@ test "a host who follows each revision cooks every dish once, in an oven that's 
   shelves: FewShelves,
   revisions: List<(Short, Short)>,
 ) {
-  dishes = sides(minutes.map(each_one => each_one))
+  dishes = sides(minutes)
   var now = 0, gone_in = List<Slot>()
   for (wait, pause) in revisions {
     waiting = dishes.filter(dish => not gone_in.any(slot => slot.side == dish))
@@ -136,7 +141,7 @@ test "no way of sharing out the dishes would serve sooner" (
   ready: Short,
 ) {
   oven = Oven(cooking.size, on_the_shelves(cooking))
-  timetable = schedule(oven, sides(minutes.map(length => length)), now: 0, ready)
+  timetable = schedule(oven, sides(minutes), now: 0, ready)
   best = max(soonest_possible(cooking.map(left => Int(left else 0)), minutes), ready)
   expect timetable.serve == best
 }
@@ -153,7 +158,7 @@ test "dinner never slips for a host who follows the timetable" (
   minutes: Feast,
   ready: Short,
 ) {
-  dishes = sides(minutes.map(length => length))
+  dishes = sides(minutes)
   expect_no_slip(on_the_shelves(cooking), cooking.size, dishes, ready)
 }
 
@@ -163,8 +168,7 @@ test "a dish comes out before serving only if every shelf is wanted" (
   ready: Short,
 ) {
   oven = Oven(cooking.size, on_the_shelves(cooking))
-  timetable =
-    schedule(oven, sides(minutes.map(length => length)), now: 0, ready: each(1, 3) * ready)
+  timetable = schedule(oven, sides(minutes), now: 0, ready: each(1, 3) * ready)
   for early in timetable.slots[oven.slots.size..].filter(slot => slot.until() < timetable.serve) {
     expect timetable.slots.count(slot => slot.from <= early.until() < slot.until()) == cooking.size
   }
@@ -187,7 +191,7 @@ test "serving is at the later of the wanted time and the one that would have bee
   offset: Offset,
 ) {
   oven = Oven(cooking.size, on_the_shelves(cooking))
-  dishes = sides(minutes.map(length => length))
+  dishes = sides(minutes)
   unasked = schedule(oven, dishes, now: 0, ready)
   timetable = schedule(oven, dishes, now: 0, ready, wanted: unasked.serve + offset)
   expect timetable.serve == unasked.serve + max(offset, 0)
@@ -224,22 +228,16 @@ test "with no fresh dish, a thousand timetables are just as they always were" {
   expect checksum == 374_786_554
 }
 
-fn fresh(minutes: [dinner.CookingTime]) -> List<Side> {
-  List.filled_by(minutes.size, at => Side {
-    name: "fresh {at}",
-    minutes: minutes[at],
-    is_fresh: true,
-  })
-}
-
 test "serving waits until each fresh dish has a shelf" {
-  expect summary(schedule(Oven(2, [started(90, 0)]), fresh([20, 10]), now: 0, ready: 30))
-    == "90 at 0, 20 at 80, 10 at 90, serve at 100"
+  expect summary(
+    schedule(Oven(2, [started(90, 0)]), sides([20, 10], is_fresh: true), now: 0, ready: 30)
+  ) == "90 at 0, 20 at 80, 10 at 90, serve at 100"
 }
 
 test "an ordinary dish moves to the shelf where it waits least for a fresh one" {
-  expect summary(schedule(Oven(2, []), sides([30, 20]) + fresh([50, 10]), now: 0, ready: 200))
-    == "30 at 140, 50 at 150, 20 at 170, 10 at 190, serve at 200"
+  expect summary(
+    schedule(Oven(2, []), sides([30, 20]) + sides([50, 10], is_fresh: true), now: 0, ready: 200)
+  ) == "30 at 140, 50 at 150, 20 at 170, 10 at 190, serve at 200"
 }
 
 // Each dish's cooking time, and whether it's fresh.
@@ -249,10 +247,9 @@ type TenWishes = Wishes where it.size <= 10
 
 // Only the first `most` of the dishes that are wanted fresh are so.
 fn menu(wishes: [(Short, Bool)], most: Int) -> List<Side> {
-  List.filled_by(wishes.size, at => Side {
-    name: "dish {at}",
-    minutes: wishes[at].0,
-    is_fresh: wishes[at].1 and wishes[..at].count(wish => wish.1) < most,
+  List.filled_by(wishes.size, at => {
+    (minutes, is_wanted_fresh) = wishes[at]
+    numbered(at, minutes, is_wanted_fresh and wishes[..at].count(wish => wish.1) < most)
   })
 }
 
@@ -316,17 +313,24 @@ test "dinner never slips for a host who follows a timetable with fresh dishes" (
 }
 
 test "with too few shelves, the slowest fresh dishes come out early, after every ordinary one" {
-  expect summary(schedule(Oven(1, []), fresh([20, 50]) + sides([10]), now: 0, ready: 100))
-    == "10 at 20, 50 at 30, 20 at 80, serve at 100"
+  expect summary(
+    schedule(Oven(1, []), sides([20, 50], is_fresh: true) + sides([10]), now: 0, ready: 100)
+  ) == "10 at 20, 50 at 30, 20 at 80, serve at 100"
 
   // Serving could be at 110, if a fresh dish made way while the ordinary one was still cooking.
-  expect summary(schedule(Oven(2, []), fresh([30, 30, 10]) + sides([100]), now: 0, ready: 0))
-    == "100 at 0, 30 at 90, 30 at 100, 10 at 120, serve at 130"
+  expect summary(
+    schedule(
+      Oven(2, []),
+      sides([30, 30, 10], is_fresh: true) + [numbered(3, 100)],
+      now: 0,
+      ready: 0,
+    )
+  ) == "100 at 0, 30 at 90, 30 at 100, 10 at 120, serve at 130"
 }
 
 // The two quick dishes could share a shelf, but would each want one once the slow dish was in.
 test "dinner doesn't slip when a fresh dish goes in and leaves a shelf for each of the others" {
-  expect_no_slip([], shelves: 2, fresh([60, 20, 20]), ready: 0)
+  expect_no_slip([], shelves: 2, sides([60, 20, 20], is_fresh: true), ready: 0)
 }
 
 test "a dish only comes out early for a full oven, and a fresh one for an oven of fresh ones" (
