@@ -102,25 +102,30 @@ fn felt_ovens(roast: Roast) -> List<F64> {
   ovens
 }
 
+// Walks the grid, and gives `visit` each curve with its temperature at the time of each reading.
+fn each_curve(roast: Roast, cylinders: [Cylinder], visit: fn(Curve, [F64])) {
+  ovens = felt_ovens(roast)
+  for surface, cylinder in cylinders {
+    for step in 0..diffusivity_count {
+      diffusivity = diffusivity_at(step)
+      gaps = gaps_at_readings(roast, cylinder, diffusivity)
+      for felt_oven in ovens {
+        modeled = temperatures(roast, gaps, felt_oven)
+        squared_misses = sum_of_squared_misses(roast.readings, modeled)
+        visit(Curve { surface, diffusivity, felt_oven, squared_misses }, modeled)
+      }
+    }
+  }
+}
+
 pub fn Fit.new(roast: Roast) -> Fit {
   require not roast.readings.is_empty()
 
   claim identical(result.roast, roast)
 
   cylinders = surface_transfers.map(transfer => Cylinder(roast.diameter, roast.length, transfer))
-  ovens = felt_ovens(roast)
   var curves = List<Curve>()
-  for surface, cylinder in cylinders {
-    for step in 0..diffusivity_count {
-      diffusivity = diffusivity_at(step)
-      gaps = gaps_at_readings(roast, cylinder, diffusivity)
-      for felt_oven in ovens {
-        squared_misses = sum_of_squared_misses(roast.readings, temperatures(roast, gaps, felt_oven))
-        curves.push(Curve { surface, diffusivity, felt_oven, squared_misses })
-      }
-    }
-  }
-
+  each_curve(roast, cylinders, (curve, _) => curves.push(curve))
   best = curves.min_by(curve => curve.squared_misses) else panic("the grid isn't empty")
   best_gaps = gaps_at_readings(roast, cylinders[best.surface], best.diffusivity)
 
@@ -140,24 +145,16 @@ pub fn Fit.miss(self, at: Size) -> F64 { @roast.readings[at].temperature.celsius
 // best curve for them all won't tell, since it bends toward a stray latest reading.
 pub fn Fit.odd_one_out(self) -> (Reading, F64) {
   readings = @roast.readings
-  ovens = felt_ovens(@roast)
   var odd = (readings[0], 0.0), least = F64.infinity()
-  for cylinder in @cylinders {
-    for step in 0..diffusivity_count {
-      gaps = gaps_at_readings(@roast, cylinder, diffusivity_at(step))
-      for felt_oven in ovens {
-        modeled = temperatures(@roast, gaps, felt_oven)
-        total = sum_of_squared_misses(readings, modeled)
-        for at, reading in readings {
-          miss = reading.temperature.celsius() - modeled[at]
-          if total - miss * miss < least {
-            least = total - miss * miss
-            odd = (reading, miss)
-          }
-        }
+  each_curve(@roast, @cylinders, (curve, modeled) => {
+    for at, reading in readings {
+      miss = reading.temperature.celsius() - modeled[at]
+      if curve.squared_misses - miss * miss < least {
+        least = curve.squared_misses - miss * miss
+        odd = (reading, miss)
       }
     }
-  }
+  })
 
   odd
 }
