@@ -229,15 +229,15 @@ test "with no fresh dish, a thousand timetables are just as they always were" {
 }
 
 test "serving waits until each fresh dish has a shelf" {
-  expect summary(
-    schedule(Oven(2, [started(90, 0)]), sides([20, 10], is_fresh: true), now: 0, ready: 30)
-  ) == "90 at 0, 20 at 80, 10 at 90, serve at 100"
+  dishes = sides([20, 10], is_fresh: true)
+  expect summary(schedule(Oven(2, [started(90, 0)]), dishes, now: 0, ready: 30))
+    == "90 at 0, 20 at 80, 10 at 90, serve at 100"
 }
 
 test "an ordinary dish moves to the shelf where it waits least for a fresh one" {
-  expect summary(
-    schedule(Oven(2, []), sides([30, 20]) + sides([50, 10], is_fresh: true), now: 0, ready: 200)
-  ) == "30 at 140, 50 at 150, 20 at 170, 10 at 190, serve at 200"
+  dishes = sides([30, 20]) + sides([50, 10], is_fresh: true)
+  expect summary(schedule(Oven(2, []), dishes, now: 0, ready: 200))
+    == "30 at 140, 50 at 150, 20 at 170, 10 at 190, serve at 200"
 }
 
 // Each dish's cooking time, and whether it's fresh.
@@ -313,19 +313,14 @@ test "dinner never slips for a host who follows a timetable with fresh dishes" (
 }
 
 test "with too few shelves, the slowest fresh dishes come out early, after every ordinary one" {
-  expect summary(
-    schedule(Oven(1, []), sides([20, 50], is_fresh: true) + sides([10]), now: 0, ready: 100)
-  ) == "10 at 20, 50 at 30, 20 at 80, serve at 100"
+  dishes = sides([20, 50], is_fresh: true) + sides([10])
+  expect summary(schedule(Oven(1, []), dishes, now: 0, ready: 100))
+    == "10 at 20, 50 at 30, 20 at 80, serve at 100"
 
   // Serving could be at 110, if a fresh dish made way while the ordinary one was still cooking.
-  expect summary(
-    schedule(
-      Oven(2, []),
-      sides([30, 30, 10], is_fresh: true) + [numbered(3, 100)],
-      now: 0,
-      ready: 0,
-    )
-  ) == "100 at 0, 30 at 90, 30 at 100, 10 at 120, serve at 130"
+  with_slow_dish = sides([30, 30, 10], is_fresh: true) + [numbered(3, 100)]
+  expect summary(schedule(Oven(2, []), with_slow_dish, now: 0, ready: 0))
+    == "100 at 0, 30 at 90, 30 at 100, 10 at 120, serve at 130"
 }
 
 // The two quick dishes could share a shelf, but would each want one once the slow dish was in.

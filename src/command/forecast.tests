@@ -158,9 +158,8 @@ test "the dishes that are in still have their times when there's no forecast" {
 }
 
 test "a dish that's overdue is still listed when there's no forecast" {
-  input = christmas
-  expect answer(input + "put 13:50 Roast potatoes\nput 13:55 Yorkshire puddings\nprobe 14:16 45 C")
-    == """
+  more = "put 13:50 Roast potatoes\nput 13:55 Yorkshire puddings\nprobe 14:16 45 C"
+  expect answer(christmas + more) == """
       Not ready: the probe read 45 C at 14:16.
       No forecast: the readings fit the model poorly.
       The furthest off is 45 C at 14:16, which is 9.5 C above what the others suggest.
